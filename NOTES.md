@@ -1,0 +1,15 @@
+# Notes
+
+## Open questions about the spec
+- **What happens to a label that arrives after its item has closed?** Only open items are kept, so it would look like the first label of a new item, and its judge could count twice. So the user opens each item, and a label or an answer for one that isn't open is refused. Opening a name again starts a new item.
+- **Do unresolved items teach the tables?** The spec only says that confident ones do. Here every closed item with two or more judges does, shared among the classes by how likely each is. Learning only from confident items flatters the judges: in a simulation, it made the panel 98% sure of judges who tossed coins.
+- **May one trusted judge close an item alone?** Yes, since the spec closes an item once it's confident. The option `min_judges` asks for more.
+- **Which measure of agreement?** Cohen's kappa between each item's first two judges. Measures that use every label are skewed when disputed items get more labels than others, and can then find agreement among coin tossers.
+
+## Rules that must always hold
+1. A judge counts once per item, and a later label replaces the earlier one.
+2. No judge gains credit from an item that nobody else labeled, unless its answer is known.
+3. An item that's closed without enough confidence is always marked as unresolved.
+4. Only open items are kept, and an item never leaves without a verdict.
+5. A call that's refused changes nothing.
+6. Confidence means what it says: of the verdicts given at 95%, about 95% or more are right, if the judges err independently.
