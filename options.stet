@@ -1,9 +1,22 @@
 // What a user can choose about a panel.
 
+// It's over a half so that a tie is never confident, and under 1 since no judge is beyond doubt.
+pub type Confidence = F64 where 0.5 < it < 1.0
+
 pub type Accuracy = F64 where 0.0 < it < 1.0
 pub type Count = Int where it >= 1
 
 pub data Options {
+  // An item is confident once its likeliest class is at least this likely.
+  confidence: Confidence = 0.95,
+
+  // No item is confident with fewer judges than this. With 1, a trusted judge can close items
+  // alone, and nobody checks those. With 2, the judges go on checking each other.
+  min_judges: Count = 1,
+
+  // An item that still isn't confident with this many judges is closed as unresolved.
+  max_judges: Count? = none,
+
   // How often a new judge is assumed to be right. It has to be better than guessing.
   starting_accuracy: Accuracy = 0.7,
 
