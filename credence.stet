@@ -21,11 +21,13 @@ pub type Count = choices.Count
 pub data Estimate { class: Text, confidence: F64, judges: Size }
 
 // An unresolved item holds no class, so that a guess can't be mistaken for a result.
-pub type Outcome = confident(Text) | unresolved
+pub type Outcome = confident(Text) | known(Text) | unresolved
 
+// The estimate comes from the labels alone, so it may differ from a known answer.
 pub data Verdict { item: Text, outcome: Outcome, estimate: Estimate }
 
-pub type Status = needs_opinion(Estimate) | closed(Verdict)
+// A test item needs no opinions, but takes them until it's closed.
+pub type Status = needs_opinion(Estimate) | test_item | closed(Verdict)
 
 // Why a panel can't be made.
 pub type BadSetup = too_few_classes | repeated_class(Text) | no_better_than_chance | max_below_min
@@ -54,7 +56,8 @@ Refusal is Shown {
   }
 }
 
-type Item { labels: Labels = Map() }
+// An item has an answer while it's open only if it's a test item.
+type Item { labels: Labels = Map(), answer: Class? = none }
 
 pub type Panel {
   pub readonly classes: List<Text>,
@@ -89,17 +92,25 @@ pub fn Panel.new(classes: [Str], options: Options = Options {}) -> Panel fails B
 
 // Starts taking labels for an item. Closed items are forgotten, so opening the name of one starts
 // a new item.
-pub fn Panel.open(edit self, item: Str) fails Refusal {
-  claim fails == (old self).is_open(item)
+//
+// With an answer, it's a test item, which any number of judges may label. It stays open until it's
+// closed by hand, and they're credited then.
+pub fn Panel.open(edit self, item: Str, answer: Str? = none) fails Refusal {
+  claim fails == ((old self).is_open(item) or (answer is some(name) and not @positions.has(name)))
   claim if fails { identical(self, old self) }
+  claim keeps_other_items(old self, self, item) and teaches_nothing(old self, self)
   claim if succeeds {
-    @items.get(item) is some(opened) and opened.labels.is_empty()
+    @items.get(item) is some(opened)
+      and opened.labels.is_empty()
+      and if answer is some(name) {
+        opened.answer == @positions[name]
+      } else {
+        opened.answer is none
+      }
   }
 
-  claim keeps_other_items(old self, self, item) and teaches_nothing(old self, self)
-
   if @is_open(item) { fail :already_open(item) }
-  @items[item] = Item {}
+  @items[item] = if answer is some(name) { Item { answer: @class_named(name) } } else { Item {} }
 }
 
 pub fn Panel.is_open(self, item: Str) -> Bool { @items.has(item) }
@@ -112,11 +123,12 @@ pub fn Panel.label(edit self, item: Str, judge: Str, label: Str) -> Status fails
   claim keeps_other_items(old self, self, item)
   claim if succeeds {
     spec labeled = relabeled((old @items)[item], judge, @positions[label])
+    spec stays_open = identical(@items.get(item), some(labeled)) and teaches_nothing(old self, self)
     match result {
-      :closed(verdict) => closes(old self, self, item, labeled, verdict)
-      :needs_opinion(estimate) => identical(@items.get(item), some(labeled))
+      :closed(verdict) => labeled.answer is none and closes(old self, self, item, labeled, verdict)
+      :test_item => stays_open and labeled.answer is not none
+      :needs_opinion(estimate) => stays_open
         and identical(estimate, @estimate_of(labeled))
-        and teaches_nothing(old self, self)
         and not has_enough_confidence(estimate, @options)
     }
   }
@@ -124,6 +136,7 @@ pub fn Panel.label(edit self, item: Str, judge: Str, label: Str) -> Status fails
   class = @class_named(label)
   edit entry = @items.get(item) else fail :not_open(item)
   entry.labels[judge] = class
+  if entry.answer is not none { return :test_item }
 
   estimate = @estimate_of(@items[item])
   is_full = @options.max_judges is some(most) and estimate.judges >= most
@@ -139,6 +152,10 @@ pub fn Panel.close(edit self, item: Str) -> Verdict fails Refusal {
   claim if succeeds { closes(old self, self, item, (old @items)[item], result) }
 
   entry = @items.swap_remove(item) else fail :not_open(item)
+
+  // Test items are picked by hand, so they say nothing about how common each class is.
+  if entry.answer is some(truth) { return @conclude_known(item, entry, truth) }
+
   chances = @experience.weigh(entry.labels)
   estimate = @estimate_from(chances, entry.labels.size)
 
@@ -151,6 +168,34 @@ pub fn Panel.close(edit self, item: Str) -> Verdict fails Refusal {
 
   outcome: Outcome = if @is_confident(estimate) { :confident(estimate.class) } else { :unresolved }
   Verdict { item, outcome, estimate }
+}
+
+// Closes an open item whose true class has become known, and holds its judges' labels against that.
+// On a test item, this answer replaces the one that it was opened with.
+pub fn Panel.answer(edit self, item: Str, answer: Str) -> Verdict fails Refusal {
+  claim fails == not ((old self).is_open(item) and @positions.has(answer))
+  claim if fails { identical(self, old self) }
+  claim keeps_other_items(old self, self, item)
+  claim if succeeds {
+    closes(old self, self, item, Item { ..(old @items)[item], answer: @positions[answer] }, result)
+  }
+
+  truth = @class_named(answer)
+  entry = @items.swap_remove(item) else fail :not_open(item)
+  verdict = @conclude_known(item, entry, truth)
+  if entry.answer is none { @experience.count_class(@certainly(truth)) }
+  verdict
+}
+
+fn Panel.conclude_known(edit self, item: Str, entry: Item, truth: Class) -> Verdict {
+  estimate = @estimate_of(entry)
+  @experience.credit(entry.labels, @certainly(truth))
+  Verdict { item, outcome: :known(@classes[truth]), estimate }
+}
+
+// The chance of each class for an item whose answer is known.
+fn Panel.certainly(self, truth: Class) -> List<F64> {
+  List.filled_by(@classes.size, class => if class == truth { 1.0 } else { 0.0 })
 }
 
 fn Panel.class_named(self, name: Str) -> Class fails Refusal {
@@ -192,13 +237,14 @@ spec fn closes(before: Panel, after: Panel, item: Str, entry: Item, verdict: Ver
   spec weighs_each_judge_once = verdict.estimate.judges == entry.labels.size
     and identical(verdict.estimate, before.estimate_of(entry))
 
+  spec is_sure = has_enough_confidence(verdict.estimate, before.options)
   spec is_marked_honestly = match verdict.outcome {
-    :confident(class) =>
-      has_enough_confidence(verdict.estimate, before.options) and class == verdict.estimate.class
-    :unresolved => not has_enough_confidence(verdict.estimate, before.options)
+    :known(class) => entry.answer is some(truth) and before.classes.get(truth) == class
+    :confident(class) => entry.answer is none and is_sure and class == verdict.estimate.class
+    :unresolved => entry.answer is none and not is_sure
   }
 
-  spec credits_fairly = if entry.labels.size >= 2 {
+  spec credits_fairly = if entry.labels.size >= 2 or entry.answer is not none {
     credits_once(before.experience, after.experience, entry.labels)
   } else {
     teaches_nothing(before, after)

@@ -90,6 +90,54 @@ test "judges who have agreed before need less help" {
   expect panel.label("new", "bob", "cat") is :closed(Verdict { outcome: :confident("cat"), .. })
 }
 
+// What the panel makes of one label from this judge.
+fn Panel.opinion_of(self, judge: Str, label: Str) -> Estimate {
+  var trial = copy self
+  trial.open("trial")
+  if trial.label("trial", judge, label) is :closed(verdict) { return verdict.estimate }
+  trial.close("trial").estimate
+}
+
+test "a known answer closes an item, and overrules its judges" {
+  var panel = panel_with("photo")
+  for judge in ["ann", "bob"] { _ = panel.label("photo", judge, "dog") }
+  verdict = panel.answer("photo", "fox")
+  expect verdict.outcome == :known("fox") and verdict.estimate.class == "dog"
+  expect not panel.is_open("photo")
+  expect panel.opinion_of("ann", "dog").confidence < panel.opinion_of("newcomer", "dog").confidence
+}
+
+test "a lone judge gains credit from a known answer" {
+  var panel = panel_with("photo")
+  _ = panel.label("photo", "ann", "fox")
+  _ = panel.answer("photo", "fox")
+
+  // There have been 5 foxes to 4 of each other class, and Ann has named 3.8 of the 5.
+  expect panel.opinion_of("ann", "fox").confidence.is_near(3.8 / (3.8 + 0.6 + 0.6), 1e-12)
+}
+
+test "a test item takes any number of judges, and credits their last labels when it's closed" {
+  var panel = Panel.new(animals, Options { max_judges: 2 })
+  panel.open("quiz", answer: "cat")
+  for judge in ["ann", "bob", "cy", "dee", "eve"] {
+    expect panel.label("quiz", judge, "fox") == :test_item
+    expect panel.label("quiz", judge, "cat") == :test_item
+  }
+
+  expect panel.experience.tables.is_empty()
+  expect panel.close("quiz").outcome == :known("cat")
+  expect panel.opinion_of("eve", "cat").confidence.is_near(0.76 / (0.76 + 0.15 + 0.15), 1e-12)
+}
+
+test "a test item's answer can be corrected, and doesn't make its class seem common" {
+  var panel = Panel.new(animals)
+  panel.open("quiz", answer: "cat")
+  expect panel.answer("quiz", "dog").outcome == :known("dog")
+  panel.open("quiz", answer: "cat")
+  expect panel.close("quiz").outcome == :known("cat")
+  expect panel == Panel.new(animals)
+}
+
 test "a refused call changes nothing" {
   var panel = panel_with("photo")
   _ = panel.label("photo", "ann", "fox")
@@ -97,6 +145,9 @@ test "a refused call changes nothing" {
   expect panel.open("photo") fails :already_open("photo")
   expect panel.label("photo", "ann", "owl") fails :unknown_class("owl")
   expect panel.label("other", "ann", "fox") fails :not_open("other")
+  expect panel.open("other", answer: "owl") fails :unknown_class("owl")
+  expect panel.answer("photo", "owl") fails :unknown_class("owl")
+  expect panel.answer("other", "fox") fails :not_open("other")
   expect panel == before
 }
 
