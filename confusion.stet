@@ -64,3 +64,27 @@ pub fn Table.add_evidence(self, label: Class, prior: Prior, edit scores: [F64]) 
     scores[truth] += ((count + prior.count(truth, label)) / (@seen[truth] + prior.items)).ln()
   }
 }
+
+// The share of the judge's items that they got right, leaving out the made-up ones.
+pub fn Table.accuracy(self) -> F64? {
+  if @items == 0 { return none }
+  @seen_by_label.map((label, counts) => counts[label]).sum() / F64(@items)
+}
+
+// `rate` is the share of the judge's items of that class that got this label.
+pub data Mistake { truth: Class, label: Class, items: F64, rate: F64 }
+
+// Returns the mistakes that the judge has made, commonest first.
+pub fn Table.mistakes(self) -> List<Mistake> {
+  var found = List<Mistake>()
+  for label, counts in @seen_by_label {
+    for truth, items in counts {
+      if truth != label and items > 0.0 {
+        found.push(Mistake { truth, label, items, rate: items / @seen[truth] })
+      }
+    }
+  }
+
+  found.sort_by(mistake => (-mistake.items, mistake.truth, mistake.label))
+  found
+}

@@ -29,6 +29,14 @@ pub data Verdict { item: Text, outcome: Outcome, estimate: Estimate }
 // A test item needs no opinions, but takes them until it's closed.
 pub type Status = needs_opinion(Estimate) | test_item | closed(Verdict)
 
+// How many items a judge has been credited with, and the share of those that they got right. An
+// item whose class is uncertain counts as partly right.
+pub data Reliability { judge: Text, items: Int, accuracy: F64 }
+
+// A judge gave `label` to this many items that were really `truth`, which is this share of all
+// such items that they've been credited with.
+pub data Confusion { truth: Text, label: Text, items: F64, rate: F64 }
+
 // Why a panel can't be made.
 pub type BadSetup = too_few_classes | repeated_class(Text) | no_better_than_chance | max_below_min
 
@@ -185,6 +193,31 @@ pub fn Panel.answer(edit self, item: Str, answer: Str) -> Verdict fails Refusal 
   verdict = @conclude_known(item, entry, truth)
   if entry.answer is none { @experience.count_class(@certainly(truth)) }
   verdict
+}
+
+// Returns none for a judge who has no credit yet.
+pub fn Panel.reliability(self, judge: Str) -> Reliability? {
+  claim (if result is some(found) { found.items } else { 0 }) == @experience.items_of(judge)
+
+  record = try @experience.tables.get(judge)
+  Reliability { judge, items: record.items, accuracy: try record.accuracy() }
+}
+
+// Returns every judge who has credit, the most accurate first.
+pub fn Panel.reliabilities(self) -> List<Reliability> {
+  judges = @experience.tables.filter_map((judge, _) => @reliability(judge))
+  judges.sorted_by(each => (-each.accuracy, each.judge[..]))
+}
+
+// Returns a judge's mistakes, the commonest first.
+pub fn Panel.confusions(self, judge: Str) -> List<Confusion> {
+  record = @experience.tables.get(judge) else return []
+  record.mistakes().map(mistake => Confusion {
+    truth: @classes[mistake.truth],
+    label: @classes[mistake.label],
+    items: mistake.items,
+    rate: mistake.rate,
+  })
 }
 
 fn Panel.conclude_known(edit self, item: Str, entry: Item, truth: Class) -> Verdict {

@@ -138,6 +138,43 @@ test "a test item's answer can be corrected, and doesn't make its class seem com
   expect panel == Panel.new(animals)
 }
 
+fn Panel.quiz(edit self, judge: Str, truth: Str, label: Str) {
+  @open("quiz", answer: truth)
+  _ = @label("quiz", judge, label)
+  _ = @close("quiz")
+}
+
+test "reliability and confusions follow a judge's record" {
+  var panel = Panel.new(animals)
+  panel.quiz("ann", "cat", "dog")
+  for label in ["fox", "dog", "dog", "fox"] { panel.quiz("ann", "fox", label) }
+  panel.quiz("bob", "cat", "cat")
+
+  expect panel.reliabilities() == [
+    Reliability { judge: "bob", items: 1, accuracy: 1.0 },
+    Reliability { judge: "ann", items: 5, accuracy: 0.4 },
+  ]
+
+  expect panel.confusions("ann") == [
+    Confusion { truth: "fox", label: "dog", items: 2.0, rate: 0.5 },
+    Confusion { truth: "cat", label: "dog", items: 1.0, rate: 1.0 },
+  ]
+
+  expect panel.confusions("bob").is_empty()
+}
+
+test "a judge has no reliability until an item credits them" {
+  var panel = panel_with("photo")
+  for judge in ["ann", "bob"] { _ = panel.label("photo", judge, "fox") }
+  expect panel.reliability("ann") is none and panel.confusions("ann").is_empty()
+
+  // It's unresolved, so they're only as right as the item is likely to be a fox.
+  verdict = panel.close("photo")
+  expect verdict.outcome == :unresolved
+  expect panel.reliability("ann")
+    == Reliability { judge: "ann", items: 1, accuracy: verdict.estimate.confidence }
+}
+
 test "a refused call changes nothing" {
   var panel = panel_with("photo")
   _ = panel.label("photo", "ann", "fox")

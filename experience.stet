@@ -81,6 +81,6 @@ pub spec fn credits_once(before: Experience, after: Experience, labels: Labels) 
   }
 }
 
-spec fn Experience.items_of(self, judge: Text) -> Int {
+pub spec fn Experience.items_of(self, judge: Text) -> Int {
   if @tables.get(judge) is some(confusions) { confusions.items } else { 0 }
 }
