@@ -7,10 +7,12 @@
 
 pub module
 
+import ./agreement as kappa { Pairs }
 import ./confusion { Class }
 import ./experience { Experience, Labels, credits_once }
 import ./options as choices
 
+pub type Agreement = kappa.Agreement
 pub type Options = choices.Options
 pub type Confidence = choices.Confidence
 pub type Accuracy = choices.Accuracy
@@ -73,6 +75,7 @@ pub type Panel {
   positions: Map<Text, Class>,
   items: Map<Text, Item>,
   experience: Experience,
+  pairs: Pairs,
 }
 
 // Makes a panel that sorts items into these classes. Judges join it by labeling.
@@ -95,6 +98,7 @@ pub fn Panel.new(classes: [Str], options: Options = Options {}) -> Panel fails B
     positions,
     items: Map(),
     experience: Experience.new(classes.size, options),
+    pairs: Pairs.new(classes.size),
   }
 }
 
@@ -160,6 +164,7 @@ pub fn Panel.close(edit self, item: Str) -> Verdict fails Refusal {
   claim if succeeds { closes(old self, self, item, (old @items)[item], result) }
 
   entry = @items.swap_remove(item) else fail :not_open(item)
+  @pairs.record(entry.labels)
 
   // Test items are picked by hand, so they say nothing about how common each class is.
   if entry.answer is some(truth) { return @conclude_known(item, entry, truth) }
@@ -190,6 +195,7 @@ pub fn Panel.answer(edit self, item: Str, answer: Str) -> Verdict fails Refusal 
 
   truth = @class_named(answer)
   entry = @items.swap_remove(item) else fail :not_open(item)
+  @pairs.record(entry.labels)
   verdict = @conclude_known(item, entry, truth)
   if entry.answer is none { @experience.count_class(@certainly(truth)) }
   verdict
@@ -219,6 +225,10 @@ pub fn Panel.confusions(self, judge: Str) -> List<Confusion> {
     rate: mistake.rate,
   })
 }
+
+// Says how far the judges of closed items agreed beyond chance. It's none until some item has had
+// two judges, and for as long as those have only ever named one class.
+pub fn Panel.agreement(self) -> Agreement? { @pairs.agreement() }
 
 fn Panel.conclude_known(edit self, item: Str, entry: Item, truth: Class) -> Verdict {
   estimate = @estimate_of(entry)
@@ -257,7 +267,7 @@ spec fn keeps_other_items(before: Panel, after: Panel, item: Str) -> Bool {
 }
 
 spec fn teaches_nothing(before: Panel, after: Panel) -> Bool {
-  identical(after.experience, before.experience)
+  identical(after.experience, before.experience) and identical(after.pairs, before.pairs)
 }
 
 spec fn has_enough_confidence(estimate: Estimate, options: Options) -> Bool {

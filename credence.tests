@@ -175,6 +175,21 @@ test "a judge has no reliability until an item credits them" {
     == Reliability { judge: "ann", items: 1, accuracy: verdict.estimate.confidence }
 }
 
+test "agreement counts closed items, by their judges' last labels" {
+  var panel = panel_with("one")
+  panel.open("two")
+  for judge in ["ann", "bob"] {
+    _ = panel.label("one", judge, "fox")
+    _ = panel.label("two", judge, if judge == "ann" { "dog" } else { "cat" })
+  }
+
+  _ = panel.label("two", "ann", "cat")
+  expect panel.agreement() is none
+  _ = panel.close("one")
+  _ = panel.answer("two", "dog")
+  expect panel.agreement() == Agreement { items: 2, observed: 1.0, by_chance: 0.5, kappa: 1.0 }
+}
+
 test "a refused call changes nothing" {
   var panel = panel_with("photo")
   _ = panel.label("photo", "ann", "fox")

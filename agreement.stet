@@ -1,0 +1,56 @@
+// Cohen's kappa between the first two judges of each item.
+//
+// Later judges are left out on purpose. They're mostly asked because the first two disagreed, and
+// that would skew the result, so that even judges who toss coins would seem to agree.
+
+import ./confusion { Class }
+import ./experience { Labels }
+
+pub data Agreement {
+  // How many closed items had at least two judges.
+  items: Int,
+
+  // The share of those on which the first two agreed, and the share that chance would explain.
+  observed: F64,
+  by_chance: F64,
+
+  // 1 is perfect agreement, 0 is what chance would give, and less than 0 is worse than that.
+  kappa: F64,
+}
+
+// `first` and `second` count how often an item's first and second judge named each class.
+pub type Pairs { items: Int, agreed: Int, first: List<Int>, second: List<Int> }
+
+pub fn Pairs.new(class_count: Size) -> Pairs {
+  zeros = List.filled(class_count, 0)
+  Pairs { items: 0, agreed: 0, first: zeros, second: zeros }
+}
+
+pub fn Pairs.record(edit self, labels: Labels) {
+  claim if labels.size < 2 { identical(self, old self) }
+
+  if labels.size < 2 { return }
+  first: Class = labels.value_at(0)
+  second: Class = labels.value_at(1)
+  @items += 1
+  if first == second { @agreed += 1 }
+  @first[first] += 1
+  @second[second] += 1
+}
+
+// Returns none if there are no pairs, or if all of their labels are the same, since chance then
+// explains everything and kappa would be 0 / 0.
+pub fn Pairs.agreement(self) -> Agreement? {
+  // These count the ways to match any item's first label with any item's second.
+  possible = i128(@items) * @items
+  var matching: i128 = 0
+  for class, count in @first { matching += i128(count) * @second[class] }
+  if matching == possible { return none }
+
+  Agreement {
+    items: @items,
+    observed: F64(@agreed) / F64(@items),
+    by_chance: F64(matching) / F64(possible),
+    kappa: F64(i128(@agreed) * @items - matching) / F64(possible - matching),
+  }
+}
