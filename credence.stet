@@ -31,6 +31,9 @@ pub data Verdict { item: Text, outcome: Outcome, estimate: Estimate }
 // A test item needs no opinions, but takes them until it's closed.
 pub type Status = needs_opinion(Estimate) | test_item | closed(Verdict)
 
+// An open item that needs another opinion, and the judges who have already given theirs.
+pub data Doubt { item: Text, estimate: Estimate, labeled_by: List<Text> }
+
 // How many items a judge has been credited with, and the share of those that they got right. An
 // item whose class is uncertain counts as partly right.
 pub data Reliability { judge: Text, items: Int, accuracy: F64 }
@@ -201,6 +204,45 @@ pub fn Panel.answer(edit self, item: Str, answer: Str) -> Verdict fails Refusal 
   verdict
 }
 
+// Returns the names of all open items, including test items, in no particular order.
+pub fn Panel.open_items(self) -> List<Text> { @items.keys() }
+
+// Returns the open items that need another opinion, the least certain first. It weighs every open
+// item afresh.
+pub fn Panel.doubts(self) -> List<Doubt> {
+  doubts = @items.filter_map((item, entry) => {
+    if entry.answer is not none { return none }
+    estimate = @estimate_of(entry)
+    if @is_confident(estimate) { return none }
+    Doubt { item, estimate, labeled_by: entry.labels.keys() }
+  })
+
+  doubts.sorted_by(doubt => (doubt.estimate.confidence, doubt.item[..]))
+}
+
+// An item can become confident with no new label, as its judges earn trust elsewhere. This closes
+// all such items, which leaves only the doubts and the test items. It weighs every open item
+// afresh.
+pub fn Panel.close_confident(edit self) -> List<Verdict> {
+  claim every verdict in result { verdict.outcome is :confident(_) }
+  claim @items.size + result.size == old @items.size
+
+  var verdicts = List<Verdict>()
+  loop {
+    decreases @items.size
+
+    // Each item that closes changes the tables, and may make one that was passed over confident.
+    open_before = @items.size
+    for item in @open_items() {
+      if @is_ready(item) {
+        verdicts.push(@close(item) catch _ { panic("a ready item is open") })
+      }
+    }
+
+    if @items.size == open_before { return verdicts }
+  }
+}
+
 // Returns none for a judge who has no credit yet.
 pub fn Panel.reliability(self, judge: Str) -> Reliability? {
   claim (if result is some(found) { found.items } else { 0 }) == @experience.items_of(judge)
@@ -252,6 +294,10 @@ fn Panel.estimate_of(self, entry: Item) -> Estimate {
 fn Panel.estimate_from(self, chances: [F64], judges: Size) -> Estimate {
   best = chances.find_max_by(chance => chance) else panic("there are at least two classes")
   Estimate { class: @classes[best], confidence: chances[best], judges }
+}
+
+fn Panel.is_ready(self, item: Str) -> Bool {
+  @items.get(item) is some(entry) and entry.answer is none and @is_confident(@estimate_of(entry))
 }
 
 fn Panel.is_confident(self, estimate: Estimate) -> Bool {

@@ -190,6 +190,49 @@ test "agreement counts closed items, by their judges' last labels" {
   expect panel.agreement() == Agreement { items: 2, observed: 1.0, by_chance: 0.5, kappa: 1.0 }
 }
 
+test "doubts come least certain first, and say who has been asked" {
+  var panel = panel_with("labeled")
+  panel.open("untouched")
+  panel.open("quiz", answer: "fox")
+  _ = panel.label("labeled", "ann", "cat")
+  expect panel.doubts().map(doubt => doubt.item) == ["untouched", "labeled"]
+  expect panel.doubts()[1].labeled_by == ["ann"]
+  expect panel.open_items().sorted() == ["labeled", "quiz", "untouched"]
+}
+
+test "a waiting item can be closed once its judge has earned trust" {
+  var panel = panel_with("by ann")
+  panel.open("by bob")
+  _ = panel.label("by ann", "ann", "cat")
+  _ = panel.label("by bob", "bob", "cat")
+  expect panel.close_confident().is_empty()
+
+  for n in 0..90 { panel.quiz("ann", animals[n % 3], animals[n % 3]) }
+  panel.open("quiz", answer: "fox")
+  _ = panel.label("quiz", "ann", "fox")
+  expect panel.doubts().map(doubt => doubt.item) == ["by bob"]
+  expect panel.close_confident().map(verdict => verdict.outcome) == [:confident("cat")]
+  expect panel.open_items().sorted() == ["by bob", "quiz"]
+}
+
+test "closing one waiting item can settle one that was opened before it" {
+  // Bob's word is worth 0.7 at first, and 0.738 after the item that he shares with Ann.
+  var panel = panel_with("by bob", Options { confidence: 0.73 })
+  panel.open("by both")
+  _ = panel.label("by bob", "bob", "fox")
+
+  // Two new judges would close this one at once, so Ann starts with a poor record.
+  for _ in 0..20 { panel.quiz("ann", "fox", "dog") }
+  for judge in ["ann", "bob"] {
+    expect panel.label("by both", judge, "fox") is :needs_opinion(_)
+  }
+
+  for _ in 0..20 { panel.quiz("ann", "fox", "fox") }
+
+  expect panel.doubts().map(doubt => doubt.item) == ["by bob"]
+  expect panel.close_confident().map(verdict => verdict.item) == ["by both", "by bob"]
+}
+
 test "a refused call changes nothing" {
   var panel = panel_with("photo")
   _ = panel.label("photo", "ann", "fox")
