@@ -1,0 +1,256 @@
+// Compares the package with a slow, plain model that keeps every closed item, and works out each
+// number from that history whenever it's asked.
+
+import credence { Estimate, Options, Panel, Status, Verdict }
+import random
+
+// There are few of each, so that steps often meet.
+type Photo = first | second | third
+type Judge = ann | bob | cy | dee
+type Animal = fox | dog | cat
+
+type Step =
+  | open(Photo)
+  | open_test(Photo, Animal)
+  | label(Photo, Judge, Animal)
+  | answer(Photo, Animal)
+  | close(Photo)
+
+const starting_accuracy = 0.6
+const starting_weight = 2
+
+data Vote { judge: Judge, label: Animal }
+data Open { photo: Photo, test_answer: Animal?, votes: List<Vote> = [] }
+data Closed { votes: List<Vote>, chances: List<F64>, is_known: Bool, is_test: Bool }
+data Model { options: Options, open: List<Open> = [], closed: List<Closed> = [] }
+
+fn Model.lessons(self) -> List<Closed> {
+  @closed.filter(item => item.is_known or item.votes.size > 1)
+}
+
+fn Model.count(self, judge: Judge, truth: Animal, label: Animal) -> F64 {
+  @lessons()
+    .filter(item => item.votes.has(Vote { judge, label }))
+    .sum(item => item.chances[Int(truth)])
+}
+
+fn Model.seen(self, judge: Judge, truth: Animal) -> F64 {
+  Animal.all.sum(label => @count(judge, truth, label))
+}
+
+fn Model.chances(self, votes: [Vote]) -> List<F64> {
+  made_up = F64(starting_weight)
+  weights = Animal.all.map(truth => {
+    var weight =
+      made_up + @lessons().filter(item => not item.is_test).sum(item => item.chances[Int(truth)])
+
+    for vote in votes {
+      share = if vote.label == truth { starting_accuracy } else { (1.0 - starting_accuracy) / 2.0 }
+      weight *= (@count(vote.judge, truth, vote.label) + made_up * share)
+        / (@seen(vote.judge, truth) + made_up)
+    }
+
+    weight
+  })
+
+  weights.map(weight => weight / weights.sum())
+}
+
+fn Model.is_sure(self, votes: [Vote]) -> Bool {
+  votes.size >= @options.min_judges and @chances(votes).any(chance => chance >= @options.confidence)
+}
+
+// Rounding may break a tie either way, so any class that's as likely as the best will do.
+fn Model.check_estimate(self, votes: [Vote], estimate: Estimate) {
+  chances = @chances(votes)
+  class = Animal.from_name(estimate.class) else panic("it isn't a class")
+  expect estimate.judges == votes.size
+  expect estimate.confidence.is_near(chances[Int(class)], 1e-9)
+  expect chances.all(chance => chance <= estimate.confidence + 1e-9)
+}
+
+fn Model.close(edit self, at: Size, answer: Animal?, verdict: Verdict) {
+  item = @open.remove(at)
+  expect verdict.item == item.photo.name
+  @check_estimate(item.votes, verdict.estimate)
+
+  known = answer else item.test_answer
+  var chances = @chances(item.votes)
+  if known is some(truth) {
+    expect verdict.outcome == :known(truth.name)
+    chances = Animal.all.map(class => if class == truth { 1.0 } else { 0.0 })
+  } else if @is_sure(item.votes) {
+    expect verdict.outcome == :confident(verdict.estimate.class)
+  } else {
+    expect verdict.outcome == :unresolved
+  }
+
+  is_test = item.test_answer is not none
+  @closed.push(Closed { votes: item.votes, chances, is_known: known is not none, is_test })
+}
+
+fn Model.label(edit self, at: Size, vote: Vote, status: Status) {
+  edit votes = @open[at].votes
+  if votes.find_where(earlier => earlier.judge == vote.judge) is some(place) {
+    votes[place] = vote
+  } else {
+    votes.push(vote)
+  }
+
+  item = @open[at]
+  is_done = @is_sure(item.votes) or item.votes.size == @options.max_judges
+  expect (status is :test_item) == (item.test_answer is not none)
+  match status {
+    :test_item => {}
+    :needs_opinion(estimate) => {
+      expect not is_done
+      @check_estimate(item.votes, estimate)
+    }
+    :closed(verdict) => {
+      expect is_done
+      @close(at, none, verdict)
+    }
+  }
+}
+
+fn Model.find(self, photo: Photo) -> Size? { @open.find_where(item => item.photo == photo) }
+
+fn Model.start(edit self, edit panel: Panel, photo: Photo, test_answer: Animal?) {
+  if @find(photo) is not none {
+    expect panel.open(photo.name, test_answer?.name) fails :already_open(_)
+    return
+  }
+
+  panel.open(photo.name, test_answer?.name)
+  @open.push(Open { photo, test_answer })
+}
+
+// Takes a step in both the model and the panel.
+fn Model.follow(edit self, edit panel: Panel, step: Step) {
+  match step {
+    :open(photo) => @start(edit panel, photo, none)
+    :open_test(photo, answer) => @start(edit panel, photo, answer)
+    :label(photo, judge, label) => if @find(photo) is some(at) {
+      @label(at, Vote { judge, label }, panel.label(photo.name, judge.name, label.name))
+    } else {
+      expect panel.label(photo.name, judge.name, label.name) fails :not_open(_)
+    }
+    :answer(photo, answer) => if @find(photo) is some(at) {
+      @close(at, answer, panel.answer(photo.name, answer.name))
+    } else {
+      expect panel.answer(photo.name, answer.name) fails :not_open(_)
+    }
+    :close(photo) => if @find(photo) is some(at) {
+      @close(at, none, panel.close(photo.name))
+    } else {
+      expect panel.close(photo.name) fails :not_open(_)
+    }
+  }
+}
+
+fn Model.check_doubts(self, panel: Panel) {
+  expect panel.open_items().sorted() == @open.map(item => "{item.photo.name}").sorted()
+  doubtful = @open.filter(item => item.test_answer is none and not @is_sure(item.votes))
+  doubts = panel.doubts()
+  expect doubts.size == doubtful.size
+  expect every at in 1..doubts.size {
+    doubts[at - 1].estimate.confidence <= doubts[at].estimate.confidence
+  }
+
+  for item in doubtful {
+    doubt = doubts.first_where(doubt => doubt.item == item.photo.name) else panic("it's left out")
+    @check_estimate(item.votes, doubt.estimate)
+    expect doubt.labeled_by == item.votes.map(vote => "{vote.judge.name}")
+  }
+}
+
+fn Model.check_judge(self, panel: Panel, judge: Judge) {
+  items = @lessons().count(item => item.votes.any(vote => vote.judge == judge))
+  reliability = panel.reliability(judge.name)
+  expect (reliability is none) == (items == 0)
+  if reliability is some(found) {
+    right = Animal.all.sum(class => @count(judge, class, class))
+    expect found.items == items and found.accuracy.is_near(right / F64(items), 1e-9)
+  }
+
+  confusions = panel.confusions(judge.name)
+  for truth in Animal.all {
+    for label in Animal.all {
+      count = if truth == label { 0.0 } else { @count(judge, truth, label) }
+      listed = confusions.filter(each => each.truth == truth.name and each.label == label.name)
+      expect listed.size == if count > 0.0 { 1 } else { 0 }
+      expect listed.all(each => each.items.is_near(count, 1e-9))
+      expect listed.all(each => each.rate.is_near(count / @seen(judge, truth), 1e-9))
+    }
+  }
+}
+
+fn Model.check_agreement(self, panel: Panel) {
+  pairs = @closed
+    .filter(item => item.votes.size > 1)
+    .map(item => (item.votes[0].label, item.votes[1].label))
+
+  if Set.of(pairs.flat_map(((a, b)) => [a, b])).size < 2 {
+    expect panel.agreement() is none
+    return
+  }
+
+  observed = F64(pairs.count(((a, b)) => a == b)) / F64(pairs.size)
+  by_chance = F64(pairs.sum(one => pairs.count(other => one.0 == other.1))) / F64(pairs.size.pow(2))
+  found = panel.agreement() else panic("there should be a measure")
+  expect found.items == pairs.size
+  expect found.observed.is_near(observed, 1e-9) and found.by_chance.is_near(by_chance, 1e-9)
+  expect found.kappa.is_near((observed - by_chance) / (1.0 - by_chance), 1e-9)
+}
+
+fn compare(steps: [Step], is_careful: Bool, has_limit: Bool) -> Model {
+  // The threshold is an odd number so that no chance lands on it, where rounding would decide.
+  options = Options {
+    confidence: 0.7777713,
+    min_judges: if is_careful { 3 } else { 1 },
+    max_judges: if has_limit { 3 } else { none },
+    starting_accuracy,
+    starting_weight,
+  }
+
+  var panel = Panel.new(["fox", "dog", "cat"], options), model = Model { options }
+  for step in steps {
+    model.follow(edit panel, step)
+    model.check_doubts(panel)
+  }
+
+  for verdict in panel.close_confident() {
+    at = model.open.find_where(item => item.photo.name == verdict.item) else panic("it wasn't open")
+    expect verdict.outcome is :confident(_)
+    model.close(at, none, verdict)
+  }
+
+  expect model.open.all(item => item.test_answer is not none or not model.is_sure(item.votes))
+  model.check_doubts(panel)
+  for judge in Judge.all { model.check_judge(panel, judge) }
+  model.check_agreement(panel)
+  model
+}
+
+test "it agrees with the model" (steps: List<Step>, is_careful: Bool, has_limit: Bool) {
+  _ = compare(steps, is_careful, has_limit)
+}
+
+// Generated runs are short, and mostly close items before they have many labels.
+test "it agrees with the model on long runs that are mostly labels" {
+  var rng = random.new(each(0..5)), steps = List<Step>()
+  for _ in 0..300 {
+    photo = Photo.all[rng.below(3)]
+    animal = Animal.all[if rng.chance(0.7) { Int(photo) } else { rng.below(3) }]
+    steps.push(match rng.below(20) {
+      0 => :open_test(photo, animal)
+      1 => :answer(photo, animal)
+      2 => :close(photo)
+      3..=7 => :open(photo)
+      else => :label(photo, Judge.all[rng.below(4)], animal)
+    })
+  }
+
+  model = compare(steps, each(false, true), each(false, true))
+  expect model.closed.count(item => not item.is_known and item.votes.size > 1) >= 5
+}
