@@ -3,7 +3,7 @@
 ## Open questions about the spec
 - **What happens to a label that arrives after its item has closed?** Only open items are kept, so it would look like the first label of a new item, and its judge could count twice. So the user opens each item, and a label or an answer for one that isn't open is refused. Opening a name again starts a new item.
 - **Do unresolved items teach the tables?** The spec only says that confident ones do. Here every closed item with two or more judges does, shared among the classes by how likely each is. Learning only from confident items flatters the judges: in a simulation, it made the panel 98% sure of judges who tossed coins.
-- **May one trusted judge close an item alone?** Yes, since the spec closes an item once it's confident. The option `min_judges` asks for more.
+- **May one trusted judge close an item alone?** By default no item counts as confident until two judges have labeled it. Lone items teach nothing, so otherwise a trusted judge who goes bad is never noticed, and reliability is measured on the hard items alone: in a simulation, judges who were 97% right were reported as low as 87%. `min_judges: 1` allows it.
 - **Which measure of agreement?** Cohen's kappa between each item's first two judges. Measures that use every label are skewed when disputed items get more labels than others, and can then find agreement among coin tossers.
 
 ## Rules that must always hold

@@ -55,18 +55,18 @@ test "a dispute closes as unresolved at max_judges, and a change of mind isn't a
   expect panel.label("photo", "bob", "dog") is :closed(Verdict { outcome: :unresolved, .. })
 }
 
-test "a trusted judge closes an item alone, unless min_judges asks for more" {
-  var trusting = panel_with("photo", Options { starting_accuracy: 0.99 })
+test "a trusted judge closes an item alone only if min_judges allows it" {
+  var trusting = panel_with("photo", Options { starting_accuracy: 0.99, min_judges: 1 })
   expect trusting.label("photo", "ann", "fox")
     is :closed(Verdict { outcome: :confident("fox"), .. })
 
-  var careful = panel_with("photo", Options { starting_accuracy: 0.99, min_judges: 2 })
+  var careful = panel_with("photo", Options { starting_accuracy: 0.99 })
   expect careful.label("photo", "ann", "fox") is :needs_opinion(_)
   expect careful.close("photo").outcome == :unresolved
 }
 
 test "a lone judge gains nothing, even from items that close as confident" {
-  options = Options { starting_accuracy: each(0.7, 0.99) }
+  options = Options { starting_accuracy: each(0.7, 0.99), min_judges: 1 }
   var panel = Panel.new(animals, options)
   for _ in 0..100 {
     panel.open("photo")
@@ -201,7 +201,7 @@ test "doubts come least certain first, and say who has been asked" {
 }
 
 test "a waiting item can be closed once its judge has earned trust" {
-  var panel = panel_with("by ann")
+  var panel = panel_with("by ann", Options { min_judges: 1 })
   panel.open("by bob")
   _ = panel.label("by ann", "ann", "cat")
   _ = panel.label("by bob", "bob", "cat")
@@ -217,7 +217,7 @@ test "a waiting item can be closed once its judge has earned trust" {
 
 test "closing one waiting item can settle one that was opened before it" {
   // Bob's word is worth 0.7 at first, and 0.738 after the item that he shares with Ann.
-  var panel = panel_with("by bob", Options { confidence: 0.73 })
+  var panel = panel_with("by bob", Options { confidence: 0.73, min_judges: 1 })
   panel.open("by both")
   _ = panel.label("by bob", "bob", "fox")
 

@@ -11,8 +11,9 @@ pub data Options {
   confidence: Confidence = 0.95,
 
   // No item is confident with fewer judges than this. With 1, a trusted judge can close items
-  // alone, and nobody checks those. With 2, the judges go on checking each other.
-  min_judges: Count = 1,
+  // alone. That saves labels, but nobody notices if that judge goes bad, and the judges seem worse
+  // than they are, since only the harder items are left to credit them.
+  min_judges: Count = 2,
 
   // An item that still isn't confident with this many judges is closed as unresolved.
   max_judges: Count? = none,
