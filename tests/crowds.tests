@@ -1,0 +1,113 @@
+// Runs simulated judges, whose real habits are known, and checks what the panel concludes.
+
+import credence { Options, Panel }
+import random
+
+const item_count = 3000
+const classes: [Str] = ["a", "b", "c"]
+const even = [1.0, 1.0, 1.0]
+
+type Habit =
+  | right(F64)      // Is right this often, and otherwise picks any wrong class.
+  | calls_a_b(F64)  // Is right, except for calling this share of the a's b.
+  | always_a
+  | always_next
+
+fn Habit.label(self, truth: Int, edit rng: random.Rng) -> Int {
+  match self {
+    :right(share) => if rng.chance(share) { truth } else { (truth + 1 + rng.below(2)) % 3 }
+    :calls_a_b(share) => if truth == 0 and rng.chance(share) { 1 } else { truth }
+    :always_a => 0
+    :always_next => (truth + 1) % 3
+  }
+}
+
+data Run { panel: Panel, confident: Int = 0, right: Int = 0, promised: F64 = 0.0, labels: Int = 0 }
+
+// Asks the judges in a random order until each item closes. Judges are named by their positions.
+fn run(crowd: [Habit], class_weights: [F64], options: Options = Options {}) -> Run {
+  var rng = random.new(each(0..3)), order = List.filled_by(crowd.size, judge => judge)
+  var outcome = Run { panel: Panel.new(classes, options) }
+  for _ in 0..item_count {
+    truth = rng.weighted(class_weights) else panic("the weights are positive")
+    rng.shuffle(edit order)
+    outcome.panel.open("item")
+    for judge in order {
+      outcome.labels += 1
+      status = outcome.panel.label("item", "{judge}", classes[crowd[judge].label(truth, edit rng)])
+      :closed(verdict) = status else continue
+      if verdict.outcome is :confident(class) {
+        outcome.confident += 1
+        outcome.promised += verdict.estimate.confidence
+        if class == classes[truth] { outcome.right += 1 }
+      }
+
+      break
+    }
+
+    if outcome.panel.is_open("item") { expect outcome.panel.close("item").outcome == :unresolved }
+  }
+
+  outcome
+}
+
+// Confident verdicts are right at least as often as was asked, and about as often as they said.
+fn Run.is_honest(self) -> Bool {
+  share_right = F64(@right) / F64(@confident)
+  share_right >= @panel.options.confidence
+    and share_right.is_near(@promised / F64(@confident), 0.02)
+}
+
+fn Run.accuracy_of(self, judge: Int) -> F64 {
+  @panel.reliability("{judge}")?.accuracy else panic("the judge has no credit")
+}
+
+test "a mixed crowd is sorted out with no known answers" {
+  shares = [0.97, 0.85, 0.8, 0.7, 0.34]
+  outcome = run(shares.map(share => Habit.right(share)) + [Habit.always_a], even)
+  expect outcome.is_honest()
+  expect outcome.confident > item_count * 9 / 10 and outcome.labels < item_count * 4
+  for judge, share in shares { expect outcome.accuracy_of(judge).is_near(share, 0.05) }
+  expect outcome.accuracy_of(5).is_near(1.0 / 3.0, 0.05)
+}
+
+test "confidence is honest among weak judges, and where one class is most of the items" {
+  expect run(List.filled(8, Habit.right(0.6)), even).is_honest()
+  expect run(List.filled(6, Habit.right(0.8)), [90.0, 7.0, 3.0]).is_honest()
+}
+
+test "good judges get their due where one class is most of the items" {
+  outcome = run(List.filled(6, Habit.right(0.97)), [90.0, 7.0, 3.0])
+  for judge in 0..6 { expect outcome.accuracy_of(judge).is_near(0.97, 0.02) }
+}
+
+// Only the harder items teach it then, so it's more modest than it needs to be.
+test "a panel that lets one judge close an item doesn't overstate its confidence" {
+  crowd = List.filled(6, Habit.right(each(0.8, 0.97)))
+  outcome = run(crowd, [90.0, 7.0, 3.0], Options { min_judges: 1 })
+  expect outcome.confident > item_count * 8 / 10 and F64(outcome.right) >= outcome.promised
+}
+
+test "a judge's typical confusion is found" {
+  crowd = List.filled(4, Habit.right(0.85)) + [Habit.calls_a_b(0.4)]
+  worst = run(crowd, even).panel.confusions("4")[0]
+  expect worst.truth == "a" and worst.label == "b" and worst.rate.is_near(0.4, 0.07)
+}
+
+test "a judge who's always wrong in the same way is as useful as a good one" {
+  outcome = run(List.filled(4, Habit.right(0.8)) + [Habit.always_next], even)
+  expect outcome.is_honest() and outcome.accuracy_of(4) < 0.05
+  expect outcome.labels < run(List.filled(5, Habit.right(0.8)), even).labels
+}
+
+test "judges who guess are seldom believed, and agree only by chance" {
+  outcome = run(List.filled(6, Habit.right(1.0 / 3.0)), even)
+  expect outcome.confident < item_count / 50
+  expect outcome.panel.agreement() is some(found) and found.kappa.is_near(0.0, 0.04)
+}
+
+test "agreement doesn't depend on how much confidence is asked for" {
+  // Two judges agree on 0.8 * 0.8 + 2 * 0.1 * 0.1 of the items, and chance explains a third.
+  outcome = run(List.filled(6, Habit.right(0.8)), even, Options { confidence: each(0.9, 0.999) })
+  expect outcome.panel.agreement() is some(found) and found.kappa.is_near(0.49, 0.04)
+}
