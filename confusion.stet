@@ -1,16 +1,34 @@
 // One judge's running table of confusions: what they said about the items of each class.
 //
 // An item's true class is seldom certain, so the item is shared among the classes by how likely
-// each is, and the counts are fractions.
+// each is. The shares are whole numbers, so that an item can be taken back out without a trace.
 
 import ./options { Options }
 
 // A position in the panel's list of classes.
 pub type Class = Size
 
+// How many shares make one item. It leaves room in an Int for trillions of items.
+const whole_item = 1 << 20
+
+// Shares an item among the classes, given the chance that it's of each.
+pub fn shares_of(chances: [F64]) -> List<Int> {
+  chances.map(chance => {
+    (chance * F64(whole_item)).round().to_int(0, whole_item) else panic("a chance is from 0 to 1")
+  })
+}
+
+pub fn in_items(shares: Int) -> F64 { F64(shares) / F64(whole_item) }
+
+// Whether an item is being counted, or taken back out.
+pub table Change | sign: Int {
+  add            | 1
+  withdraw       | -1
+}
+
 // The made-up items of each class that every judge starts with, so that a few real ones can't make
 // a judge seem perfect or worthless.
-pub type Prior { items: F64, right: F64, each_wrong_label: F64 }
+pub type Prior { pub readonly items: F64, right: F64, each_wrong_label: F64 }
 
 pub fn Prior.new(class_count: Size, options: Options) -> Prior {
   require class_count >= 2
@@ -30,29 +48,30 @@ fn Prior.count(self, truth: Class, label: Class) -> F64 {
 pub type Table {
   pub readonly items: Int,
 
-  // How many of those items were of each class.
-  seen: List<F64>,
+  // The shares of those items that each class has.
+  seen: List<Int>,
 
   // The same, for the items that got each label. Labels that the judge never used are left out, so
   // a passing volunteer takes little memory even if there are many classes.
-  seen_by_label: Map<Class, List<F64>>,
+  seen_by_label: Map<Class, List<Int>>,
 }
 
 pub fn Table.new(class_count: Size) -> Table {
-  Table { items: 0, seen: List.filled(class_count, 0.0), seen_by_label: Map() }
+  Table { items: 0, seen: List.filled(class_count, 0), seen_by_label: Map() }
 }
 
-// Counts one item that the judge gave this label, given the chance that it's of each class.
-pub fn Table.record(edit self, label: Class, chances: [F64]) {
-  claim @items == old @items + 1
+// Counts one item that the judge gave this label, or withdraws one that was counted that way.
+pub fn Table.count(edit self, change: Change, label: Class, shares: [Int]) {
+  claim @items == old @items + change.sign
 
-  edit counts = @seen_by_label.get_or_insert_by(label, () => List.filled(chances.size, 0.0))
-  for truth, chance in chances {
-    counts[truth] += chance
-    @seen[truth] += chance
+  edit counts = @seen_by_label.get_or_insert_by(label, () => List.filled(shares.size, 0))
+  for truth, share in shares {
+    counts[truth] += change.sign * share
+    @seen[truth] += change.sign * share
   }
 
-  @items += 1
+  if counts.all(count => count == 0) { @seen_by_label.swap_remove(label) }
+  @items += change.sign
 }
 
 // Adds to each class's score the logarithm of the chance that the judge would give an item of that
@@ -60,15 +79,16 @@ pub fn Table.record(edit self, label: Class, chances: [F64]) {
 pub fn Table.add_evidence(self, label: Class, prior: Prior, edit scores: [F64]) {
   counts = @seen_by_label.get(label)
   for truth in 0..scores.size {
-    count = if counts is some(known) { known[truth] } else { 0.0 }
-    scores[truth] += ((count + prior.count(truth, label)) / (@seen[truth] + prior.items)).ln()
+    count = if counts is some(known) { known[truth] } else { 0 }
+    labeled = in_items(count) + prior.count(truth, label)
+    scores[truth] += (labeled / (in_items(@seen[truth]) + prior.items)).ln()
   }
 }
 
 // The share of the judge's items that they got right, leaving out the made-up ones.
 pub fn Table.accuracy(self) -> F64? {
   if @items == 0 { return none }
-  @seen_by_label.map((label, counts) => counts[label]).sum() / F64(@items)
+  in_items(@seen_by_label.map((label, counts) => counts[label]).sum()) / F64(@items)
 }
 
 // `rate` is the share of the judge's items of that class that got this label.
@@ -78,9 +98,10 @@ pub data Mistake { truth: Class, label: Class, items: F64, rate: F64 }
 pub fn Table.mistakes(self) -> List<Mistake> {
   var found = List<Mistake>()
   for label, counts in @seen_by_label {
-    for truth, items in counts {
-      if truth != label and items > 0.0 {
-        found.push(Mistake { truth, label, items, rate: items / @seen[truth] })
+    for truth, count in counts {
+      if truth != label and count > 0 {
+        rate = F64(count) / F64(@seen[truth])
+        found.push(Mistake { truth, label, items: in_items(count), rate })
       }
     }
   }

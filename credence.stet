@@ -8,7 +8,7 @@
 pub module
 
 import ./agreement as kappa { Pairs }
-import ./confusion { Class }
+import ./confusion { Class, shares_of }
 import ./experience { Experience, Labels, credits_once }
 import ./options as choices
 
@@ -178,8 +178,9 @@ pub fn Panel.close(edit self, item: Str) -> Verdict fails Refusal {
   // A lone judge would only be agreeing with themselves. Unresolved items do count, since learning
   // from the confident ones alone would make every judge look better than they are.
   if entry.labels.size >= 2 {
-    @experience.credit(entry.labels, chances)
-    @experience.count_class(chances)
+    shares = shares_of(chances)
+    @experience.credit(:add, entry.labels, shares)
+    @experience.count_class(:add, shares)
   }
 
   outcome: Outcome = if @is_confident(estimate) { :confident(estimate.class) } else { :unresolved }
@@ -200,7 +201,7 @@ pub fn Panel.answer(edit self, item: Str, answer: Str) -> Verdict fails Refusal 
   entry = @items.swap_remove(item) else fail :not_open(item)
   @pairs.record(entry.labels)
   verdict = @conclude_known(item, entry, truth)
-  if entry.answer is none { @experience.count_class(@certainly(truth)) }
+  if entry.answer is none { @experience.count_class(:add, @certainly(truth)) }
   verdict
 }
 
@@ -274,13 +275,13 @@ pub fn Panel.agreement(self) -> Agreement? { @pairs.agreement() }
 
 fn Panel.conclude_known(edit self, item: Str, entry: Item, truth: Class) -> Verdict {
   estimate = @estimate_of(entry)
-  @experience.credit(entry.labels, @certainly(truth))
+  @experience.credit(:add, entry.labels, @certainly(truth))
   Verdict { item, outcome: :known(@classes[truth]), estimate }
 }
 
-// The chance of each class for an item whose answer is known.
-fn Panel.certainly(self, truth: Class) -> List<F64> {
-  List.filled_by(@classes.size, class => if class == truth { 1.0 } else { 0.0 })
+// Each class's share of an item whose answer is known.
+fn Panel.certainly(self, truth: Class) -> List<Int> {
+  shares_of(List.filled_by(@classes.size, class => if class == truth { 1.0 } else { 0.0 }))
 }
 
 fn Panel.class_named(self, name: Str) -> Class fails Refusal {
@@ -334,7 +335,7 @@ spec fn closes(before: Panel, after: Panel, item: Str, entry: Item, verdict: Ver
   }
 
   spec credits_fairly = if entry.labels.size >= 2 or entry.answer is not none {
-    credits_once(before.experience, after.experience, entry.labels)
+    credits_once(before.experience, after.experience, :add, entry.labels)
   } else {
     teaches_nothing(before, after)
   }

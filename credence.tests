@@ -171,8 +171,8 @@ test "a judge has no reliability until an item credits them" {
   // It's unresolved, so they're only as right as the item is likely to be a fox.
   verdict = panel.close("photo")
   expect verdict.outcome == :unresolved
-  expect panel.reliability("ann")
-    == Reliability { judge: "ann", items: 1, accuracy: verdict.estimate.confidence }
+  accuracy = (verdict.estimate.confidence * 1048576.0).round() / 1048576.0
+  expect panel.reliability("ann") == Reliability { judge: "ann", items: 1, accuracy }
 }
 
 test "agreement counts closed items, by their judges' last labels" {

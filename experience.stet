@@ -3,7 +3,7 @@
 // This is Dawid and Skene's model, fitted as the items go by. `weigh` is the expectation step for
 // one item, and `credit` and `count_class` are its share of the maximization step.
 
-import ./confusion { Class, Prior, Table }
+import ./confusion { Change, Class, Prior, Table, in_items }
 import ./options { Options }
 
 // Each judge's latest label for one item, in the order that the judges first spoke.
@@ -16,8 +16,8 @@ pub type Experience {
   // The table of every judge who has no credit yet.
   newcomer: Table,
 
-  // How many items of each class there have been, counting the made-up ones that it starts with.
-  class_counts: List<F64>,
+  // The shares of all items that each class has.
+  class_counts: List<Int>,
 }
   claim @newcomer.items == 0
 
@@ -28,13 +28,13 @@ pub fn Experience.new(class_count: Size, options: Options) -> Experience {
     prior: Prior.new(class_count, options),
     tables: Map(),
     newcomer: Table.new(class_count),
-    class_counts: List.filled(class_count, F64(options.starting_weight)),
+    class_counts: List.filled(class_count, 0),
   }
 }
 
 // Returns the chance that an item with these labels is of each class.
 pub fn Experience.weigh(self, labels: Labels) -> List<F64> {
-  var scores = @class_counts.map(count => count.ln())
+  var scores = @class_counts.map(count => (in_items(count) + @prior.items).ln())
   for judge, label in labels {
     confusions = @tables.get(judge) else @newcomer
     confusions.add_evidence(label, @prior, edit scores)
@@ -48,33 +48,39 @@ pub fn Experience.weigh(self, labels: Labels) -> List<F64> {
   scores
 }
 
-// Credits each of an item's judges, given the chance that it's of each class.
-pub fn Experience.credit(edit self, labels: Labels, chances: [F64]) {
-  claim credits_once(old self, self, labels)
+// Counts an item in the table of each of its judges, or withdraws it from them.
+pub fn Experience.credit(edit self, change: Change, labels: Labels, shares: [Int]) {
+  claim credits_once(old self, self, change, labels)
 
   for judge, label in labels {
     invariant every other: Text {
       if labels.has(other) and not _rest.has(other) {
-        @items_of(other) == (old self).items_of(other) + 1
+        @items_of(other) == (old self).items_of(other) + change.sign
       } else {
         identical(@tables.get(other), (old @tables).get(other))
       }
     }
 
-    @tables.get_or_insert(judge, @newcomer).record(label, chances)
+    @tables.get_or_insert(judge, @newcomer).count(change, label, shares)
   }
 }
 
 // Counts an item toward how common each class is.
-pub fn Experience.count_class(edit self, chances: [F64]) {
-  for class, chance in chances { @class_counts[class] += chance }
+pub fn Experience.count_class(edit self, change: Change, shares: [Int]) {
+  for class, share in shares { @class_counts[class] += change.sign * share }
 }
 
-// Each of these judges has one more item in their table, and nobody else's table has changed.
-pub spec fn credits_once(before: Experience, after: Experience, labels: Labels) -> Bool {
+// Each of these judges has one item more or less in their table, and nobody else's table has
+// changed.
+pub spec fn credits_once(
+  before: Experience,
+  after: Experience,
+  change: Change,
+  labels: Labels,
+) -> Bool {
   every judge: Text {
     if labels.has(judge) {
-      after.items_of(judge) == before.items_of(judge) + 1
+      after.items_of(judge) == before.items_of(judge) + change.sign
     } else {
       identical(after.tables.get(judge), before.tables.get(judge))
     }

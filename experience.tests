@@ -1,3 +1,5 @@
+import ./confusion { shares_of }
+
 fn labels_of(take pairs: List<(Text, Class)>) -> Labels { Map.of_pairs(pairs) }
 
 test "new judges are weighed by Bayes' rule" {
@@ -10,15 +12,15 @@ test "new judges are weighed by Bayes' rule" {
 
 test "a common class is likelier" {
   var experience = Experience.new(2, Options {})
-  for _ in 0..8 { experience.count_class([0.0, 1.0]) }
+  for _ in 0..8 { experience.count_class(:add, shares_of([0.0, 1.0])) }
   expect experience.weigh(Map())[1].is_near(12.0 / 16.0, 1e-12)
 }
 
 test "a judge who always swaps two classes is read backward" {
   var experience = Experience.new(2, Options {})
   for _ in 0..96 {
-    experience.credit(labels_of([("ann", 1)]), [1.0, 0.0])
-    experience.credit(labels_of([("ann", 0)]), [0.0, 1.0])
+    experience.credit(:add, labels_of([("ann", 1)]), shares_of([1.0, 0.0]))
+    experience.credit(:add, labels_of([("ann", 0)]), shares_of([0.0, 1.0]))
   }
 
   expect experience.weigh(labels_of([("ann", 1)]))[0].is_near(0.972, 1e-12)

@@ -24,6 +24,11 @@ data Open { photo: Photo, test_answer: Animal?, votes: List<Vote> = [] }
 data Closed { votes: List<Vote>, chances: List<F64>, is_known: Bool, is_test: Bool }
 data Model { options: Options, open: List<Open> = [], closed: List<Closed> = [] }
 
+// The tables keep each chance to the nearest 2^-20.
+fn rounded(chances: [F64]) -> List<F64> {
+  chances.map(chance => chance.ldexp(20).round().ldexp(-20))
+}
+
 fn Model.lessons(self) -> List<Closed> {
   @closed.filter(item => item.is_known or item.votes.size > 1)
 }
@@ -75,7 +80,7 @@ fn Model.close(edit self, at: Size, answer: Animal?, verdict: Verdict) {
   @check_estimate(item.votes, verdict.estimate)
 
   known = answer else item.test_answer
-  var chances = @chances(item.votes)
+  var chances = rounded(@chances(item.votes))
   if known is some(truth) {
     expect verdict.outcome == :known(truth.name)
     chances = Animal.all.map(class => if class == truth { 1.0 } else { 0.0 })
