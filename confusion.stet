@@ -76,12 +76,15 @@ pub fn Table.count(edit self, change: Change, label: Class, shares: [Int]) {
 
 // Adds to each class's score the logarithm of the chance that the judge would give an item of that
 // class this label. A product of the chances themselves would underflow with many judges.
-pub fn Table.add_evidence(self, label: Class, prior: Prior, edit scores: [F64]) {
+//
+// `own` has the shares of the item that's being weighed, if it's in this table with this label.
+pub fn Table.add_evidence(self, label: Class, prior: Prior, own: [Int]?, edit scores: [F64]) {
   counts = @seen_by_label.get(label)
   for truth in 0..scores.size {
     count = if counts is some(known) { known[truth] } else { 0 }
-    labeled = in_items(count) + prior.count(truth, label)
-    scores[truth] += (labeled / (in_items(@seen[truth]) + prior.items)).ln()
+    left_out = if own is some(shares) { shares[truth] } else { 0 }
+    labeled = in_items(count - left_out) + prior.count(truth, label)
+    scores[truth] += (labeled / (in_items(@seen[truth] - left_out) + prior.items)).ln()
   }
 }
 

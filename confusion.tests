@@ -3,7 +3,7 @@ const prior = Prior.new(3, Options { starting_accuracy: 0.8, starting_weight: 10
 // The chance of this label for an item of each of three classes.
 fn Table.expects(self, label: Class, chances: [F64]) -> Bool {
   var scores = [0.0; 3]
-  @add_evidence(label, prior, edit scores)
+  @add_evidence(label, prior, none, edit scores)
   every truth, chance in chances { scores[truth].exp().is_near(chance, 1e-12) }
 }
 

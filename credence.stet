@@ -8,8 +8,9 @@
 pub module
 
 import ./agreement as kappa { Pairs }
-import ./confusion { Class, shares_of }
-import ./experience { Experience, Labels, credits_once }
+import ./confusion { Class }
+import ./experience { Experience }
+import ./item { Item, revises, with_label }
 import ./options as choices
 
 pub type Agreement = kappa.Agreement
@@ -35,7 +36,7 @@ pub type Status = needs_opinion(Estimate) | test_item | closed(Verdict)
 pub data Doubt { item: Text, estimate: Estimate, labeled_by: List<Text> }
 
 // How many items a judge has been credited with, and the share of those that they got right. An
-// item whose class is uncertain counts as partly right.
+// item whose class is uncertain counts as partly right, and an open one counts as it stands now.
 pub data Reliability { judge: Text, items: Int, accuracy: F64 }
 
 // A judge gave `label` to this many items that were really `truth`, which is this share of all
@@ -68,9 +69,6 @@ Refusal is Shown {
     }
   }
 }
-
-// An item has an answer while it's open only if it's a test item.
-type Item { labels: Labels = Map(), answer: Class? = none }
 
 pub type Panel {
   pub readonly classes: List<Text>,
@@ -113,7 +111,7 @@ pub fn Panel.new(classes: [Str], options: Options = Options {}) -> Panel fails B
 pub fn Panel.open(edit self, item: Str, answer: Str? = none) fails Refusal {
   claim fails == ((old self).is_open(item) or (answer is some(name) and not @positions.has(name)))
   claim if fails { identical(self, old self) }
-  claim keeps_other_items(old self, self, item) and teaches_nothing(old self, self)
+  claim keeps_other_items(old self, self, item) and identical(@experience, old @experience)
   claim if succeeds {
     @items.get(item) is some(opened)
       and opened.labels.is_empty()
@@ -125,7 +123,7 @@ pub fn Panel.open(edit self, item: Str, answer: Str? = none) fails Refusal {
   }
 
   if @is_open(item) { fail :already_open(item) }
-  @items[item] = if answer is some(name) { Item { answer: @class_named(name) } } else { Item {} }
+  @items[item] = Item.new(if answer is some(name) { @class_named(name) } else { none })
 }
 
 pub fn Panel.is_open(self, item: Str) -> Bool { @items.has(item) }
@@ -137,26 +135,31 @@ pub fn Panel.label(edit self, item: Str, judge: Str, label: Str) -> Status fails
   claim if fails { identical(self, old self) }
   claim keeps_other_items(old self, self, item)
   claim if succeeds {
-    spec labeled = relabeled((old @items)[item], judge, @positions[label])
-    spec stays_open = identical(@items.get(item), some(labeled)) and teaches_nothing(old self, self)
-    match result {
-      :closed(verdict) => labeled.answer is none and closes(old self, self, item, labeled, verdict)
-      :test_item => stays_open and labeled.answer is not none
-      :needs_opinion(estimate) => stays_open
-        and identical(estimate, @estimate_of(labeled))
-        and not has_enough_confidence(estimate, @options)
-    }
+    spec was = (old @items)[item]
+    spec labels = with_label(was.labels, judge, @positions[label])
+    spec stays_open =
+      @items.get(item) is some(now) and identical(now.labels, labels) and now.answer == was.answer
+
+    revises(old @experience, @experience, was, labels, labels.size >= 2 and was.answer is none)
+      and (result is :test_item) == (was.answer is not none)
+      and match result {
+        :closed(verdict) => closes(self, item, labels.size, none, verdict)
+        :test_item => stays_open
+        :needs_opinion(estimate) => stays_open and not has_enough_confidence(estimate, @options)
+      }
   }
 
   class = @class_named(label)
   edit entry = @items.get(item) else fail :not_open(item)
-  entry.labels[judge] = class
-  if entry.answer is not none { return :test_item }
-
-  estimate = @estimate_of(@items[item])
+  chances = entry.label(judge, class, edit @experience) else return :test_item
+  estimate = @estimate_from(chances, @items[item].labels.size)
   is_full = @options.max_judges is some(most) and estimate.judges >= most
-  if @is_confident(estimate) or is_full { return :closed(@close(item)) }
-  :needs_opinion(estimate)
+  if not (@is_confident(estimate) or is_full) { return :needs_opinion(estimate) }
+
+  // What the item teaches is up to date, so it only has to be forgotten.
+  @pairs.record(@items[item].labels)
+  @items.swap_remove(item)
+  :closed(@verdict(item, estimate, none))
 }
 
 // Closes an item with the labels that it has, for when no more opinions are coming.
@@ -164,27 +167,11 @@ pub fn Panel.close(edit self, item: Str) -> Verdict fails Refusal {
   claim fails == not (old self).is_open(item)
   claim if fails { identical(self, old self) }
   claim keeps_other_items(old self, self, item)
-  claim if succeeds { closes(old self, self, item, (old @items)[item], result) }
-
-  entry = @items.swap_remove(item) else fail :not_open(item)
-  @pairs.record(entry.labels)
-
-  // Test items are picked by hand, so they say nothing about how common each class is.
-  if entry.answer is some(truth) { return @conclude_known(item, entry, truth) }
-
-  chances = @experience.weigh(entry.labels)
-  estimate = @estimate_from(chances, entry.labels.size)
-
-  // A lone judge would only be agreeing with themselves. Unresolved items do count, since learning
-  // from the confident ones alone would make every judge look better than they are.
-  if entry.labels.size >= 2 {
-    shares = shares_of(chances)
-    @experience.credit(:add, entry.labels, shares)
-    @experience.count_class(:add, shares)
+  claim if succeeds {
+    concludes(old self, self, item, (old @items)[item].answer, result)
   }
 
-  outcome: Outcome = if @is_confident(estimate) { :confident(estimate.class) } else { :unresolved }
-  Verdict { item, outcome, estimate }
+  @conclude(item, none)
 }
 
 // Closes an open item whose true class has become known, and holds its judges' labels against that.
@@ -193,16 +180,9 @@ pub fn Panel.answer(edit self, item: Str, answer: Str) -> Verdict fails Refusal 
   claim fails == not ((old self).is_open(item) and @positions.has(answer))
   claim if fails { identical(self, old self) }
   claim keeps_other_items(old self, self, item)
-  claim if succeeds {
-    closes(old self, self, item, Item { ..(old @items)[item], answer: @positions[answer] }, result)
-  }
+  claim if succeeds { concludes(old self, self, item, @positions[answer], result) }
 
-  truth = @class_named(answer)
-  entry = @items.swap_remove(item) else fail :not_open(item)
-  @pairs.record(entry.labels)
-  verdict = @conclude_known(item, entry, truth)
-  if entry.answer is none { @experience.count_class(:add, @certainly(truth)) }
-  verdict
+  @conclude(item, @class_named(answer))
 }
 
 // Returns the names of all open items, including test items, in no particular order.
@@ -273,15 +253,25 @@ pub fn Panel.confusions(self, judge: Str) -> List<Confusion> {
 // two judges, and for as long as those have only ever named one class.
 pub fn Panel.agreement(self) -> Agreement? { @pairs.agreement() }
 
-fn Panel.conclude_known(edit self, item: Str, entry: Item, truth: Class) -> Verdict {
-  estimate = @estimate_of(entry)
-  @experience.credit(:add, entry.labels, @certainly(truth))
-  Verdict { item, outcome: :known(@classes[truth]), estimate }
+fn Panel.conclude(edit self, item: Str, answer: Class?) -> Verdict fails Refusal {
+  entry = @items.swap_remove(item) else fail :not_open(item)
+  @pairs.record(entry.labels)
+  known = answer else entry.answer
+  judges = entry.labels.size
+  chances = entry.close(known, edit @experience)
+  @verdict(item, @estimate_from(chances, judges), known)
 }
 
-// Each class's share of an item whose answer is known.
-fn Panel.certainly(self, truth: Class) -> List<Int> {
-  shares_of(List.filled_by(@classes.size, class => if class == truth { 1.0 } else { 0.0 }))
+fn Panel.verdict(self, item: Str, take estimate: Estimate, known: Class?) -> Verdict {
+  outcome: Outcome = if known is some(truth) {
+    :known(@classes[truth])
+  } else if @is_confident(estimate) {
+    :confident(estimate.class)
+  } else {
+    :unresolved
+  }
+
+  Verdict { item, outcome, estimate }
 }
 
 fn Panel.class_named(self, name: Str) -> Class fails Refusal {
@@ -289,7 +279,7 @@ fn Panel.class_named(self, name: Str) -> Class fails Refusal {
 }
 
 fn Panel.estimate_of(self, entry: Item) -> Estimate {
-  @estimate_from(@experience.weigh(entry.labels), entry.labels.size)
+  @estimate_from(entry.chances(@experience), entry.labels.size)
 }
 
 fn Panel.estimate_from(self, chances: [F64], judges: Size) -> Estimate {
@@ -313,42 +303,30 @@ spec fn keeps_other_items(before: Panel, after: Panel, item: Str) -> Bool {
   }
 }
 
-spec fn teaches_nothing(before: Panel, after: Panel) -> Bool {
-  identical(after.experience, before.experience) and identical(after.pairs, before.pairs)
-}
-
 spec fn has_enough_confidence(estimate: Estimate, options: Options) -> Bool {
   estimate.confidence >= options.confidence and estimate.judges >= options.min_judges
 }
 
-// All that has to hold when an item closes, whichever call closes it.
-spec fn closes(before: Panel, after: Panel, item: Str, entry: Item, verdict: Verdict) -> Bool {
-  spec is_forgotten = not after.items.has(item)
-  spec weighs_each_judge_once = verdict.estimate.judges == entry.labels.size
-    and identical(verdict.estimate, before.estimate_of(entry))
-
-  spec is_sure = has_enough_confidence(verdict.estimate, before.options)
+// The item is forgotten, and its verdict is marked honestly, whichever call closed it.
+spec fn closes(after: Panel, item: Str, judges: Int, known: Class?, verdict: Verdict) -> Bool {
+  spec is_sure = has_enough_confidence(verdict.estimate, after.options)
   spec is_marked_honestly = match verdict.outcome {
-    :known(class) => entry.answer is some(truth) and before.classes.get(truth) == class
-    :confident(class) => entry.answer is none and is_sure and class == verdict.estimate.class
-    :unresolved => entry.answer is none and not is_sure
+    :known(class) => known is some(truth) and after.classes.get(truth) == class
+    :confident(class) => known is none and is_sure and class == verdict.estimate.class
+    :unresolved => known is none and not is_sure
   }
 
-  spec credits_fairly = if entry.labels.size >= 2 or entry.answer is not none {
-    credits_once(before.experience, after.experience, :add, entry.labels)
-  } else {
-    teaches_nothing(before, after)
-  }
-
-  verdict.item == item
-    and is_forgotten
-    and weighs_each_judge_once
+  not after.items.has(item)
+    and verdict.item == item
+    and verdict.estimate.judges == judges
     and is_marked_honestly
-    and credits_fairly
 }
 
-fn relabeled(take entry: Item, judge: Str, class: Class) -> Item {
-  var changed = entry
-  changed.labels[judge] = class
-  changed
+// The item closes with the labels that it had, and credits its judges only if it may.
+spec fn concludes(before: Panel, after: Panel, item: Str, known: Class?, verdict: Verdict) -> Bool {
+  was = before.items.get(item) else return false
+  spec counts = was.labels.size >= 2 or known is not none
+  closes(after, item, was.labels.size, known, verdict)
+    and identical(verdict.estimate, before.estimate_of(was))
+    and revises(before.experience, after.experience, was, was.labels, counts)
 }

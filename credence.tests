@@ -18,6 +18,7 @@ test "an item stays open until enough judges agree, and is then forgotten" {
 
 test "a judge who repeats a label adds nothing" {
   var panel = panel_with("photo")
+  if each(false, true) { _ = panel.label("photo", "bob", "fox") }
   first = panel.label("photo", "ann", "fox")
   for _ in 0..10 { expect panel.label("photo", "ann", "fox") == first }
 }
@@ -163,10 +164,12 @@ test "reliability and confusions follow a judge's record" {
   expect panel.confusions("bob").is_empty()
 }
 
-test "a judge has no reliability until an item credits them" {
+test "an item credits a judge once somebody else labels it, and not again when it closes" {
   var panel = panel_with("photo")
-  for judge in ["ann", "bob"] { _ = panel.label("photo", judge, "fox") }
+  _ = panel.label("photo", "ann", "fox")
   expect panel.reliability("ann") is none and panel.confusions("ann").is_empty()
+  for _ in 0..3 { _ = panel.label("photo", "bob", "fox") }
+  expect panel.reliabilities().map(each => each.items) == [1, 1]
 
   // It's unresolved, so they're only as right as the item is likely to be a fox.
   verdict = panel.close("photo")

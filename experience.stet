@@ -1,4 +1,4 @@
-// What closed items have taught: each judge's confusions, and how common each class is.
+// What the items have taught: each judge's confusions, and how common each class is.
 //
 // This is Dawid and Skene's model, fitted as the items go by. `weigh` is the expectation step for
 // one item, and `credit` and `count_class` are its share of the maximization step.
@@ -32,12 +32,17 @@ pub fn Experience.new(class_count: Size, options: Options) -> Experience {
   }
 }
 
-// Returns the chance that an item with these labels is of each class.
-pub fn Experience.weigh(self, labels: Labels) -> List<F64> {
-  var scores = @class_counts.map(count => (in_items(count) + @prior.items).ln())
+// Returns the chance that an item with these labels is of each class. If the item has been counted,
+// pass its shares, and it's weighed as if it hadn't.
+pub fn Experience.weigh(self, labels: Labels, leaving_out: [Int]? = none) -> List<F64> {
+  var scores = List.filled_by(@class_counts.size, class => {
+    left_out = if leaving_out is some(shares) { shares[class] } else { 0 }
+    (in_items(@class_counts[class] - left_out) + @prior.items).ln()
+  })
+
   for judge, label in labels {
     confusions = @tables.get(judge) else @newcomer
-    confusions.add_evidence(label, @prior, edit scores)
+    confusions.add_evidence(label, @prior, leaving_out, edit scores)
   }
 
   // Scores are taken relative to the best, so that at least one of them doesn't underflow.
@@ -72,7 +77,7 @@ pub fn Experience.count_class(edit self, change: Change, shares: [Int]) {
 
 // Each of these judges has one item more or less in their table, and nobody else's table has
 // changed.
-pub spec fn credits_once(
+spec fn credits_once(
   before: Experience,
   after: Experience,
   change: Change,

@@ -26,6 +26,17 @@ test "a judge who always swaps two classes is read backward" {
   expect experience.weigh(labels_of([("ann", 1)]))[0].is_near(0.972, 1e-12)
 }
 
+test "an item can be weighed as if it hadn't been counted" {
+  var experience = Experience.new(2, Options {})
+  labels = labels_of([("ann", 0), ("bob", 0)])
+  chances = experience.weigh(labels)
+  shares = shares_of(chances)
+  experience.credit(:add, labels, shares)
+  experience.count_class(:add, shares)
+  expect experience.weigh(labels)[0] > chances[0]
+  expect experience.weigh(labels, leaving_out: shares) == chances
+}
+
 test "thousands of judges who cancel out leave the last one to decide" {
   labels: Labels = Map.of_pairs(List.filled_by(10_001, n => ("{n}", Class(n / 5001))))
   expect Experience.new(2, Options {}).weigh(labels)[0].is_near(0.7, 1e-6)

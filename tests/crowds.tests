@@ -1,6 +1,6 @@
 // Runs simulated judges, whose real habits are known, and checks what the panel concludes.
 
-import credence { Options, Panel }
+import credence { Options, Panel, Verdict }
 import random
 
 const item_count = 3000
@@ -22,33 +22,54 @@ fn Habit.label(self, truth: Int, edit rng: random.Rng) -> Int {
   }
 }
 
-data Run { panel: Panel, confident: Int = 0, right: Int = 0, promised: F64 = 0.0, labels: Int = 0 }
+type Pace = one_item_at_a_time | in_rounds | at_random
 
-// Asks the judges in a random order until each item closes. Judges are named by their positions.
+data Run {
+  panel: Panel,
+  pace: Pace,
+  confident: Int = 0,
+  right: Int = 0,
+  promised: F64 = 0.0,
+  labels: Int = 0,
+}
+
+// Asks the judges in a random order until each item closes, at each pace. Items and judges are
+// named by their positions.
 fn run(crowd: [Habit], class_weights: [F64], options: Options = Options {}) -> Run {
-  var rng = random.new(each(0..3)), order = List.filled_by(crowd.size, judge => judge)
-  var outcome = Run { panel: Panel.new(classes, options) }
-  for _ in 0..item_count {
-    truth = rng.weighted(class_weights) else panic("the weights are positive")
-    rng.shuffle(edit order)
-    outcome.panel.open("item")
-    for judge in order {
-      outcome.labels += 1
-      status = outcome.panel.label("item", "{judge}", classes[crowd[judge].label(truth, edit rng)])
-      :closed(verdict) = status else continue
-      if verdict.outcome is :confident(class) {
-        outcome.confident += 1
-        outcome.promised += verdict.estimate.confidence
-        if class == classes[truth] { outcome.right += 1 }
-      }
+  var rng = random.new(each(0..3))
+  var outcome = Run { panel: Panel.new(classes, options), pace: each(Pace.all) }
+  truths = List.filled_by(item_count, _ => rng.weighted(class_weights) else panic("no weights"))
+  everyone = List.filled_by(crowd.size, judge => judge)
+  var unasked = List.filled_by(item_count, _ => rng.sample(everyone, crowd.size))
+  var turns = List.filled_by(item_count * crowd.size, turn => turn % item_count)
+  match outcome.pace {
+    :one_item_at_a_time => turns.sort()
+    :in_rounds => {}
+    :at_random => rng.shuffle(edit turns)
+  }
 
-      break
+  for item in 0..item_count { outcome.panel.open("{item}") }
+  for item in turns {
+    if not outcome.panel.is_open("{item}") { continue }
+    judge = unasked[item].pop() else panic("each item has a turn for each judge")
+    label = classes[crowd[judge].label(truths[item], edit rng)]
+    outcome.labels += 1
+    status = outcome.panel.label("{item}", "{judge}", label)
+    if status is :closed(verdict) {
+      outcome.score(verdict, truths[item])
+    } else if unasked[item].is_empty() {
+      expect outcome.panel.close("{item}").outcome == :unresolved
     }
-
-    if outcome.panel.is_open("item") { expect outcome.panel.close("item").outcome == :unresolved }
   }
 
   outcome
+}
+
+fn Run.score(edit self, verdict: Verdict, truth: Int) {
+  :confident(class) = verdict.outcome else return
+  @confident += 1
+  @promised += verdict.estimate.confidence
+  if class == classes[truth] { @right += 1 }
 }
 
 // Confident verdicts are right at least as often as was asked, and about as often as they said.
@@ -71,9 +92,16 @@ test "a mixed crowd is sorted out with no known answers" {
   expect outcome.accuracy_of(5).is_near(1.0 / 3.0, 0.05)
 }
 
-test "confidence is honest among weak judges, and where one class is most of the items" {
+test "confidence is honest among weak judges" {
   expect run(List.filled(8, Habit.right(0.6)), even).is_honest()
-  expect run(List.filled(6, Habit.right(0.8)), [90.0, 7.0, 3.0]).is_honest()
+}
+
+// With every item open at once, the panel is slow to learn how lopsided they are, and says 97% of
+// verdicts that are 99% right.
+test "confidence isn't overstated where one class is most of the items" {
+  outcome = run(List.filled(6, Habit.right(0.8)), [90.0, 7.0, 3.0])
+  expect outcome.confident > item_count * 8 / 10 and F64(outcome.right) >= outcome.promised
+  if outcome.pace is :one_item_at_a_time { expect outcome.is_honest() }
 }
 
 test "good judges get their due where one class is most of the items" {

@@ -20,7 +20,10 @@ const starting_accuracy = 0.6
 const starting_weight = 2
 
 data Vote { judge: Judge, label: Animal }
-data Open { photo: Photo, test_answer: Animal?, votes: List<Vote> = [] }
+
+// `chances` are those that the item had after its latest label.
+data Open { photo: Photo, test_answer: Animal?, votes: List<Vote> = [], chances: List<F64> = [] }
+
 data Closed { votes: List<Vote>, chances: List<F64>, is_known: Bool, is_test: Bool }
 data Model { options: Options, open: List<Open> = [], closed: List<Closed> = [] }
 
@@ -29,8 +32,21 @@ fn rounded(chances: [F64]) -> List<F64> {
   chances.map(chance => chance.ldexp(20).round().ldexp(-20))
 }
 
+// An open item teaches what it would have if it had closed at its latest label.
 fn Model.lessons(self) -> List<Closed> {
-  @closed.filter(item => item.is_known or item.votes.size > 1)
+  waiting = @open.filter(item => item.test_answer is none).map(item => Closed {
+    votes: item.votes,
+    chances: item.chances,
+    is_known: false,
+    is_test: false,
+  })
+
+  (@closed + waiting).filter(item => item.is_known or item.votes.size > 1)
+}
+
+// An item is weighed by what all the others teach.
+fn Model.without(self, photo: Photo) -> Model {
+  Model { ..self, open: @open.filter(item => item.photo != photo) }
 }
 
 fn Model.count(self, judge: Judge, truth: Animal, label: Animal) -> F64 {
@@ -64,6 +80,8 @@ fn Model.chances(self, votes: [Vote]) -> List<F64> {
 fn Model.is_sure(self, votes: [Vote]) -> Bool {
   votes.size >= @options.min_judges and @chances(votes).any(chance => chance >= @options.confidence)
 }
+
+fn Model.is_ready(self, item: Open) -> Bool { @without(item.photo).is_sure(item.votes) }
 
 // Rounding may break a tie either way, so any class that's as likely as the best will do.
 fn Model.check_estimate(self, votes: [Vote], estimate: Estimate) {
@@ -102,14 +120,16 @@ fn Model.label(edit self, at: Size, vote: Vote, status: Status) {
     votes.push(vote)
   }
 
+  others = @without(@open[at].photo)
+  @open[at].chances = rounded(others.chances(@open[at].votes))
   item = @open[at]
-  is_done = @is_sure(item.votes) or item.votes.size == @options.max_judges
+  is_done = others.is_sure(item.votes) or item.votes.size == @options.max_judges
   expect (status is :test_item) == (item.test_answer is not none)
   match status {
     :test_item => {}
     :needs_opinion(estimate) => {
       expect not is_done
-      @check_estimate(item.votes, estimate)
+      others.check_estimate(item.votes, estimate)
     }
     :closed(verdict) => {
       expect is_done
@@ -155,7 +175,7 @@ fn Model.follow(edit self, edit panel: Panel, step: Step) {
 
 fn Model.check_doubts(self, panel: Panel) {
   expect panel.open_items().sorted() == @open.map(item => "{item.photo.name}").sorted()
-  doubtful = @open.filter(item => item.test_answer is none and not @is_sure(item.votes))
+  doubtful = @open.filter(item => item.test_answer is none and not @is_ready(item))
   doubts = panel.doubts()
   expect doubts.size == doubtful.size
   expect every at in 1..doubts.size {
@@ -164,7 +184,7 @@ fn Model.check_doubts(self, panel: Panel) {
 
   for item in doubtful {
     doubt = doubts.first_where(doubt => doubt.item == item.photo.name) else panic("it's left out")
-    @check_estimate(item.votes, doubt.estimate)
+    @without(item.photo).check_estimate(item.votes, doubt.estimate)
     expect doubt.labeled_by == item.votes.map(vote => "{vote.judge.name}")
   }
 }
@@ -230,7 +250,7 @@ fn compare(steps: [Step], is_careful: Bool, has_limit: Bool) -> Model {
     model.close(at, none, verdict)
   }
 
-  expect model.open.all(item => item.test_answer is not none or not model.is_sure(item.votes))
+  expect model.open.all(item => item.test_answer is not none or not model.is_ready(item))
   model.check_doubts(panel)
   for judge in Judge.all { model.check_judge(panel, judge) }
   model.check_agreement(panel)

@@ -1,0 +1,119 @@
+// An open item's labels, and what it adds to the panel's experience.
+//
+// An item counts as soon as it has two judges. Each new label revises that, and closing makes it
+// final. Waiting for it to close would mislead the panel whenever many items are open: those whose
+// judges agree close first, so the tables would see little but agreement, and even judges who toss
+// coins would come to be trusted.
+
+import ./confusion { Class, shares_of }
+import ./experience { Experience, Labels }
+
+pub type Item {
+  pub readonly labels: Labels,
+
+  // Only a test item has an answer while it's open. It isn't counted until it closes.
+  pub readonly answer: Class?,
+
+  // How the item is shared among the classes in the tables, if it's counted there.
+  shares: List<Int>?,
+}
+  claim (@shares is not none) == (@labels.size >= 2 and @answer is none)
+
+pub fn Item.new(answer: Class?) -> Item { Item { labels: Map(), answer, shares: none } }
+
+// Returns the chance that the item is of each class. It doesn't get to vouch for its own judges.
+pub fn Item.chances(self, experience: Experience) -> List<F64> {
+  experience.weigh(@labels, leaving_out: @shares)
+}
+
+// Takes a judge's label, in place of any earlier one of theirs. Returns the new chance of each
+// class, or none for a test item, whose labels needn't be weighed yet.
+pub fn Item.label(edit self, judge: Str, class: Class, edit experience: Experience) -> List<F64>? {
+  claim identical(@labels, with_label(old @labels, judge, class)) and @answer == old @answer
+  claim (result is none) == (@answer is not none)
+  claim revises(old experience, experience, old self, @labels, @is_counted())
+
+  @withdraw(edit experience)
+  @labels[judge] = class
+  if @answer is not none { return none }
+
+  chances = experience.weigh(@labels)
+  @shares = teach(edit experience, @labels, chances)
+  chances
+}
+
+// Makes what the item teaches final, and returns the chances that its labels alone give.
+pub fn Item.close(take self, known: Class?, edit experience: Experience) -> List<F64> {
+  claim identical(result, (old self).chances(old experience))
+  claim revises(
+    old experience,
+    experience,
+    old self,
+    old @labels,
+    old @labels.size >= 2 or known is not none,
+  )
+
+  chances = @chances(experience)
+  @withdraw(edit experience)
+  if known is some(truth) {
+    shares =
+      shares_of(List.filled_by(chances.size, class => if class == truth { 1.0 } else { 0.0 }))
+    experience.credit(:add, @labels, shares)
+
+    // Test items are picked by hand, so they say nothing about how common each class is.
+    if @answer is none { experience.count_class(:add, shares) }
+  } else {
+    _ = teach(edit experience, @labels, chances)
+  }
+
+  chances
+}
+
+// Counts an item whose answer isn't known, and returns the shares that it was counted with.
+fn teach(edit experience: Experience, labels: Labels, chances: [F64]) -> List<Int>? {
+  // A lone judge would only be agreeing with themselves. Doubtful items do count, since learning
+  // from the confident ones alone would make every judge look better than they are.
+  if labels.size < 2 { return none }
+
+  shares = shares_of(chances)
+  experience.credit(:add, labels, shares)
+  experience.count_class(:add, shares)
+  shares
+}
+
+fn Item.withdraw(self, edit experience: Experience) {
+  shares = @shares else return
+  experience.credit(:withdraw, @labels, shares)
+  experience.count_class(:withdraw, shares)
+}
+
+// The claims are written in these terms, which the running code doesn't use.
+
+pub spec fn Item.is_counted(self) -> Bool { @labels.size >= 2 and @answer is none }
+
+// Says what a call does to the judges' credit. The item was `was`, and now has these labels. It
+// gives one item of credit to each of its judges if it counts, in place of any that it gave before.
+// Nobody else's table changes, and if it doesn't count, nothing at all is learned.
+pub spec fn revises(
+  before: Experience,
+  after: Experience,
+  was: Item,
+  labels: Labels,
+  counts: Bool,
+) -> Bool {
+  if not counts { return identical(after, before) }
+  every judge: Text {
+    if labels.has(judge) {
+      after.items_of(judge)
+        == before.items_of(judge) + if was.is_counted() and was.labels.has(judge) { 0 } else { 1 }
+    } else {
+      identical(after.tables.get(judge), before.tables.get(judge))
+    }
+  }
+}
+
+pub fn with_label(labels: Labels, judge: Str, class: Class) -> Labels {
+  var changed = copy labels
+  changed[judge] = class
+  changed
+}
