@@ -3,11 +3,11 @@
 // Later judges are left out on purpose. They're mostly asked because the first two disagreed, and
 // that would skew the result, so that even judges who toss coins would seem to agree.
 
-import ./confusion { Class }
+import ./confusion { Change, Class }
 import ./experience { Labels }
 
 pub data Agreement {
-  // How many closed items had at least two judges.
+  // How many items have had at least two judges.
   items: Int,
 
   // The share of those on which the first two agreed, and the share that chance would explain.
@@ -26,16 +26,15 @@ pub fn Pairs.new(class_count: Size) -> Pairs {
   Pairs { items: 0, agreed: 0, first: zeros, second: zeros }
 }
 
-pub fn Pairs.record(edit self, labels: Labels) {
-  claim if labels.size < 2 { identical(self, old self) }
-
+// Counts an item's first two labels, or withdraws them.
+pub fn Pairs.count(edit self, change: Change, labels: Labels) {
   if labels.size < 2 { return }
   first: Class = labels.value_at(0)
   second: Class = labels.value_at(1)
-  @items += 1
-  if first == second { @agreed += 1 }
-  @first[first] += 1
-  @second[second] += 1
+  @items += change.sign
+  if first == second { @agreed += change.sign }
+  @first[first] += change.sign
+  @second[second] += change.sign
 }
 
 // Returns none if there are no pairs, or if all of their labels are the same, since chance then

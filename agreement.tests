@@ -4,7 +4,7 @@ fn agreement_of(rows: [(List<Class>, Int)]) -> Agreement? {
   for (classes, count) in rows {
     var labels: Labels = Map()
     for judge, class in classes { labels["{judge}"] = class }
-    for _ in 0..count { pairs.record(labels) }
+    for _ in 0..count { pairs.count(:add, labels) }
   }
 
   pairs.agreement()

@@ -7,7 +7,7 @@
 
 pub module
 
-import ./agreement as kappa { Pairs }
+import ./agreement as kappa
 import ./confusion { Class }
 import ./experience { Experience }
 import ./item { Item, revises, with_label }
@@ -76,7 +76,6 @@ pub type Panel {
   positions: Map<Text, Class>,
   items: Map<Text, Item>,
   experience: Experience,
-  pairs: Pairs,
 }
 
 // Makes a panel that sorts items into these classes. Judges join it by labeling.
@@ -99,7 +98,6 @@ pub fn Panel.new(classes: [Str], options: Options = Options {}) -> Panel fails B
     positions,
     items: Map(),
     experience: Experience.new(classes.size, options),
-    pairs: Pairs.new(classes.size),
   }
 }
 
@@ -157,7 +155,6 @@ pub fn Panel.label(edit self, item: Str, judge: Str, label: Str) -> Status fails
   if not (@is_confident(estimate) or is_full) { return :needs_opinion(estimate) }
 
   // What the item teaches is up to date, so it only has to be forgotten.
-  @pairs.record(@items[item].labels)
   @items.swap_remove(item)
   :closed(@verdict(item, estimate, none))
 }
@@ -249,13 +246,12 @@ pub fn Panel.confusions(self, judge: Str) -> List<Confusion> {
   })
 }
 
-// Says how far the judges of closed items agreed beyond chance. It's none until some item has had
+// Says how far the judges have agreed beyond chance. It's none until some item has had
 // two judges, and for as long as those have only ever named one class.
-pub fn Panel.agreement(self) -> Agreement? { @pairs.agreement() }
+pub fn Panel.agreement(self) -> Agreement? { @experience.pairs.agreement() }
 
 fn Panel.conclude(edit self, item: Str, answer: Class?) -> Verdict fails Refusal {
   entry = @items.swap_remove(item) else fail :not_open(item)
-  @pairs.record(entry.labels)
   known = answer else entry.answer
   judges = entry.labels.size
   chances = entry.close(known, edit @experience)

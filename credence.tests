@@ -178,7 +178,7 @@ test "an item credits a judge once somebody else labels it, and not again when i
   expect panel.reliability("ann") == Reliability { judge: "ann", items: 1, accuracy }
 }
 
-test "agreement counts closed items, by their judges' last labels" {
+test "agreement counts each item once, open or closed, by its judges' last labels" {
   var panel = panel_with("one")
   panel.open("two")
   for judge in ["ann", "bob"] {
@@ -187,10 +187,11 @@ test "agreement counts closed items, by their judges' last labels" {
   }
 
   _ = panel.label("two", "ann", "cat")
-  expect panel.agreement() is none
+  while_open = panel.agreement()
   _ = panel.close("one")
   _ = panel.answer("two", "dog")
   expect panel.agreement() == Agreement { items: 2, observed: 1.0, by_chance: 0.5, kappa: 1.0 }
+  expect panel.agreement() == while_open
 }
 
 test "doubts come least certain first, and say who has been asked" {

@@ -1,8 +1,10 @@
-// What the items have taught: each judge's confusions, and how common each class is.
+// What the items have taught: each judge's confusions, how common each class is, and how often
+// the judges agree.
 //
 // This is Dawid and Skene's model, fitted as the items go by. `weigh` is the expectation step for
 // one item, and `credit` and `count_class` are its share of the maximization step.
 
+import ./agreement { Pairs }
 import ./confusion { Change, Class, Prior, Table, in_items }
 import ./options { Options }
 
@@ -18,6 +20,8 @@ pub type Experience {
 
   // The shares of all items that each class has.
   class_counts: List<Int>,
+
+  pub readonly pairs: Pairs,
 }
   claim @newcomer.items == 0
 
@@ -29,6 +33,7 @@ pub fn Experience.new(class_count: Size, options: Options) -> Experience {
     tables: Map(),
     newcomer: Table.new(class_count),
     class_counts: List.filled(class_count, 0),
+    pairs: Pairs.new(class_count),
   }
 }
 
@@ -53,10 +58,11 @@ pub fn Experience.weigh(self, labels: Labels, leaving_out: [Int]? = none) -> Lis
   scores
 }
 
-// Counts an item in the table of each of its judges, or withdraws it from them.
+// Counts an item in the table of each of its judges and toward their agreement, or withdraws it.
 pub fn Experience.credit(edit self, change: Change, labels: Labels, shares: [Int]) {
   claim credits_once(old self, self, change, labels)
 
+  @pairs.count(change, labels)
   for judge, label in labels {
     invariant every other: Text {
       if labels.has(other) and not _rest.has(other) {

@@ -211,7 +211,7 @@ fn Model.check_judge(self, panel: Panel, judge: Judge) {
 }
 
 fn Model.check_agreement(self, panel: Panel) {
-  pairs = @closed
+  pairs = @lessons()
     .filter(item => item.votes.size > 1)
     .map(item => (item.votes[0].label, item.votes[1].label))
 
