@@ -77,6 +77,10 @@ pub type Panel {
   items: Map<Text, Item>,
   experience: Experience,
 }
+  claim every name, class in @positions { @classes.get(class) == name }
+  claim every method {
+    identical(@options, old @options) and @classes == old @classes
+  }
 
 // Makes a panel that sorts items into these classes. Judges join it by labeling.
 pub fn Panel.new(classes: [Str], options: Options = Options {}) -> Panel fails BadSetup {
@@ -86,14 +90,17 @@ pub fn Panel.new(classes: [Str], options: Options = Options {}) -> Panel fails B
   if options.starting_accuracy <= 1.0 / F64(classes.size) { fail :no_better_than_chance }
   if options.max_judges is some(most) and most < options.min_judges { fail :max_below_min }
 
-  var positions = Map<Text, Class>()
-  for class, name in classes {
+  var names = List<Text>(), positions = Map<Text, Class>()
+  for name in classes {
+    invariant every earlier, class in positions { names.get(class) == earlier }
+
     if positions.has(name) { fail :repeated_class(name) }
-    positions[name] = class
+    positions[name] = names.size
+    names.push(name)
   }
 
   Panel {
-    classes: positions.keys(),
+    classes: names,
     options,
     positions,
     items: Map(),
@@ -178,6 +185,7 @@ pub fn Panel.answer(edit self, item: Str, answer: Str) -> Verdict fails Refusal 
   claim if fails { identical(self, old self) }
   claim keeps_other_items(old self, self, item)
   claim if succeeds { concludes(old self, self, item, @positions[answer], result) }
+  claim if succeeds { result.outcome is :known(class) and class == answer }
 
   @conclude(item, @class_named(answer))
 }
