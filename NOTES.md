@@ -14,3 +14,12 @@
 4. Only open items are kept, and an item never leaves without a verdict.
 5. A call that's refused changes nothing.
 6. Confidence means what it says: of the verdicts given at 95%, about 95% or more are right, in whatever order the labels arrive, if the judges err independently and are mostly better than chance.
+
+## Other rules
+- Items, judges and classes are named by text, which is compared exactly.
+- A verdict's estimate comes from the labels alone, so it may differ from a known answer. An unresolved verdict has one too, as a best guess. In a tie, it names one of the tied classes.
+- A test item ignores `max_judges`, is never a doubt, and doesn't count toward how common each class is. `answer` on one replaces the answer that it was opened with.
+- A judge who changes a label keeps their place among the item's first two judges.
+- Reliability, confusions and agreement include open items that have two judges, apart from test items. They leave out the starting assumption, and a judge with no credit has no reliability.
+- There's no measure of agreement until the first two judges of items have named at least two classes among them.
+- Doubts that are equally certain, and judges who are equally accurate, are listed by name.
