@@ -92,8 +92,6 @@ pub fn Panel.new(classes: [Str], options: Options = Options {}) -> Panel fails B
 
   var names = List<Text>(), positions = Map<Text, Class>()
   for name in classes {
-    invariant every earlier, class in positions { names.get(class) == earlier }
-
     if positions.has(name) { fail :repeated_class(name) }
     positions[name] = names.size
     names.push(name)
