@@ -210,6 +210,7 @@ pub fn Panel.doubts(self) -> List<Doubt> {
 pub fn Panel.close_confident(edit self) -> List<Verdict> {
   claim every verdict in result { verdict.outcome is :confident(_) }
   claim @items.size + result.size == old @items.size
+  claim terminates
 
   var verdicts = List<Verdict>()
   loop {
