@@ -77,6 +77,20 @@ test "a lone judge gains nothing, even from items that close as confident" {
   expect panel == Panel.new(animals, options)
 }
 
+test "a lone judge's items don't change what's made of anyone else" {
+  var panel = Panel.new(animals)
+  for _ in 0..1000 {
+    panel.open("photo")
+    _ = panel.label("photo", "ann", "dog")
+    expect panel.close("photo").outcome == :unresolved
+  }
+
+  expect panel.reliability("ann") is none
+  panel.open("photo")
+  :needs_opinion(estimate) = panel.label("photo", "bob", "fox") else panic("it has closed")
+  expect estimate.class == "fox" and estimate.confidence.is_near(0.7, 1e-12)
+}
+
 test "judges who have agreed before need less help" {
   var panel = Panel.new(animals)
   for n in 0..30 {
