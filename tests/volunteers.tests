@@ -7,21 +7,30 @@ import random
 // What a volunteer names when they're wrong.
 type Mistakes =
   | any_class
-  | lookalike  // The classes come in pairs.
+  | lookalike    // The classes come in pairs.
+  | first_class  // They name it whenever they're unsure, even if it's right.
 
 type Turnout =
   | even
-  | long_tail  // The nth volunteer is drawn in proportion to 1/n.
+  | long_tail      // The nth volunteer is drawn in proportion to 1/n.
+  | experts_first  // A few experts label the first half of the items, and then leave.
 
 type Pace = one_item_at_a_time | in_rounds | at_random
 
 data Project {
   classes: Size,
   volunteers: Size,
+
+  // Each volunteer's accuracy is within `spread` of this.
   accuracy: F64,
+  spread: F64 = 0.0,
+
   mistakes: Mistakes = :any_class,
   turnout: Turnout = :even,
   items: Size = 20_000,
+
+  // How many times as common the first class is as each of the others.
+  lopsidedness: F64 = 1.0,
 
   // An item that's still open with this many labels is closed by hand.
   most_labels: Size = 10,
@@ -31,11 +40,12 @@ data Project {
 // many labels an item took on average.
 data Score { confident: F64, right: F64, labels: F64 }
 
-fn Project.label(self, truth: Int, edit rng: random.Rng) -> Int {
-  if rng.chance(@accuracy) { return truth }
+fn Project.label(self, truth: Int, accuracy: F64, edit rng: random.Rng) -> Int {
+  if rng.chance(accuracy) { return truth }
   match @mistakes {
     :any_class => (truth + 1 + rng.below(@classes - 1)) % @classes
     :lookalike => truth ^ 1
+    :first_class => 0
   }
 }
 
@@ -63,7 +73,9 @@ fn Project.run(self, pace: Pace, seed: Int, options: Options = Options {}) -> Sc
   var rng = random.new(seed)
   names = List.filled_by(@classes, class => "{class}")
   var panel = Panel.new(names.map(name => name[..]), options)
-  truths = List.filled_by(@items, _ => rng.below(@classes))
+  mix = List.filled_by(@classes, class => if class == 0 { @lopsidedness } else { 1.0 })
+  truths = List.filled_by(@items, _ => rng.weighted(mix) else panic("no weights"))
+  accuracies = List.filled_by(@volunteers, _ => @accuracy + @spread * (2.0 * rng.float() - 1.0))
   turnouts = @turnouts()
   var turns = List.filled_by(@items * @most_labels, turn => turn % @items)
   match pace {
@@ -77,8 +89,14 @@ fn Project.run(self, pace: Pace, seed: Int, options: Options = Options {}) -> Sc
   for item in turns {
     if not panel.is_open("{item}") { continue }
     volunteer = next_volunteer(turnouts, asked[item], edit rng)
+    (judge, accuracy) = if @turnout is :experts_first and item < @items / 2 {
+      ("expert {(item + asked[item].size) % @most_labels}", 0.98)
+    } else {
+      ("{volunteer}", accuracies[volunteer])
+    }
+
     asked[item].push(volunteer)
-    status = panel.label("{item}", "{volunteer}", names[@label(truths[item], edit rng)])
+    status = panel.label("{item}", judge, names[@label(truths[item], accuracy, edit rng)])
     if status is :closed(verdict) {
       confident += 1
       if verdict.outcome == :confident(names[truths[item]]) { right += 1 }
@@ -119,4 +137,27 @@ test "a large, good crowd needs few labels" {
   set_time_limit(120s)
   score = Project { classes: 5, volunteers: 2000, accuracy: 0.9 }.run(each(Pace.all), each(0..2))
   expect score.right >= 0.95 and score.confident >= 0.99 and score.labels <= 2.6
+}
+
+fn draw_project(seed: Int) -> Project {
+  var rng = random.new(seed)
+  Project {
+    classes: 2 * (2 + rng.below(9)),
+    volunteers: [20, 200, 2000, 20_000][rng.below(4)],
+    accuracy: 0.7 + 0.15 * rng.float(),
+    spread: 0.15 * rng.float(),
+    mistakes: Mistakes.all[rng.below(3)],
+    turnout: Turnout.all[rng.below(3)],
+    items: 8000,
+    lopsidedness: [1.0, 1.0, 5.0, 30.0][rng.below(4)],
+    most_labels: 15,
+  }
+}
+
+// The second bound is there so that a panel can't pass by trusting nobody.
+test "confident verdicts are right, whatever the crowd's size, skill, mistakes and turnout" {
+  set_time_limit(120s)
+  seed = each(0..36)
+  score = draw_project(seed).run(Pace.all[seed % 3], seed)
+  expect score.right >= 0.94 and score.confident >= 0.8
 }
