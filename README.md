@@ -1,5 +1,5 @@
 # credence
-A Stet package that combines labels from unreliable judges as they arrive, such as volunteers sorting photographs or sensors naming a material. It learns each judge's typical confusions, closes an item once it's confident, and says when one needs another opinion. It keeps only the open items and the judges' tables, in memory.
+A Stet package that combines labels from unreliable judges as they arrive, such as volunteers sorting photographs or sensors naming a material. It learns each judge's typical confusions, closes an item once it's confident, and says when one needs another opinion. It keeps only the open items and the tables of the judges and the crowd, in memory.
 
 Add it to your project with `stet add PATH_TO_THIS_FOLDER local/credence`.
 
@@ -69,15 +69,20 @@ A call fails with a `Refusal` if its item isn't open (or for `open`, already is)
 | `confidence` | 0.95 | How likely an item's best class has to be. It's over 0.5 and under 1. |
 | `min_judges` | 2 | No item is confident with fewer judges. With 1, a trusted judge can close items alone and unchecked. |
 | `max_judges` | none | An item that isn't confident with this many judges closes as unresolved. |
-| `starting_accuracy` | 0.7 | How often a new judge is assumed to be right. |
-| `starting_weight` | 4 | How many items of each class that assumption is worth. |
+| `starting_accuracy` | 0.7 | How often a judge is assumed to be right, until labels show what the crowd is like. |
+| `starting_weight` | 4 | How many items of each class that assumption is worth. More also makes each judge slower to stand out from the crowd. |
 
 Pass them as in `Panel.new(classes, Options { confidence: 0.99, max_judges: 5 })`.
 
 ## How it decides
 It fits Dawid and Skene's model as it goes. Each judge has a table of what they say about each class, and Bayes' rule combines those with how common each class is. An item is shared among the classes in its judges' tables by how likely each is. It counts provisionally once it has two judges, and for good when it closes.
 
-The model assumes that judges err independently, and that most are better than chance. Judges who copy each other, or share a mistake, look more reliable than they are until known answers show otherwise. Old items never fade, so a judge with a long record who changes is noticed slowly.
+In a large crowd, most judges label too little for their own tables to say much. So the panel also learns how often the crowd gets each class right, and what it mistakes each for. Each judge's table starts with some made-up items that are labeled as the crowd would label them. Those affect confidence, but aren't part of a judge's reliability or confusions.
+- On a new panel, they're `starting_weight` items of each class, labeled with `starting_accuracy` and no favorite mistake.
+- As judges join, their number grows toward 8 × `starting_weight`, and their accuracy moves toward the crowd's. Both are halfway there at 100 judges, so a handful of judges are known mostly by their own records. The crowd's favorite mistakes count at any size.
+- Only a judge's first 2 × `starting_weight` × classes items count toward the crowd, so a few busy experts don't make strangers seem expert.
+
+The model assumes that judges err independently, and that most are better than chance. Judges who copy each other, or are fooled by the same items, look more reliable than they are until known answers show otherwise. Old items never fade, so a judge with a long record who changes is noticed slowly.
 
 A label takes time in proportion to the classes times the item's judges so far. With five classes that's about a microsecond, and a million open items with 100,000 judges take about 330 MB. A judge's table grows to at most the square of the number of classes.
 

@@ -3,8 +3,6 @@
 // An item's true class is seldom certain, so the item is shared among the classes by how likely
 // each is. The shares are whole numbers, so that an item can be taken back out without a trace.
 
-import ./options { Options }
-
 // A position in the panel's list of classes.
 pub type Class = Size
 
@@ -26,34 +24,15 @@ pub table Change | sign: Int {
   withdraw       | -1
 }
 
-// The made-up items of each class that every judge starts with, so that a few real ones can't make
-// a judge seem perfect or worthless.
-pub type Prior { pub readonly items: F64, right: F64, each_wrong_label: F64 }
-
-pub fn Prior.new(class_count: Size, options: Options) -> Prior {
-  require class_count >= 2
-
-  items = F64(options.starting_weight)
-  Prior {
-    items,
-    right: items * options.starting_accuracy,
-    each_wrong_label: items * (1.0 - options.starting_accuracy) / F64(class_count - 1),
-  }
-}
-
-fn Prior.count(self, truth: Class, label: Class) -> F64 {
-  if truth == label { @right } else { @each_wrong_label }
-}
-
 pub type Table {
   pub readonly items: Int,
 
   // The shares of those items that each class has.
-  seen: List<Int>,
+  pub readonly seen: List<Int>,
 
   // The same, for the items that got each label. Labels that the judge never used are left out, so
   // a passing volunteer takes little memory even if there are many classes.
-  seen_by_label: Map<Class, List<Int>>,
+  pub readonly seen_by_label: Map<Class, List<Int>>,
 }
 
 pub fn Table.new(class_count: Size) -> Table {
@@ -77,14 +56,22 @@ pub fn Table.count(edit self, change: Change, label: Class, shares: [Int]) {
 // Adds to each class's score the logarithm of the chance that the judge would give an item of that
 // class this label. A product of the chances themselves would underflow with many judges.
 //
+// The judge starts with `made_up_items` of each class, and `made_up` says how many got this label.
 // `own` has the shares of the item that's being weighed, if it's in this table with this label.
-pub fn Table.add_evidence(self, label: Class, prior: Prior, own: [Int]?, edit scores: [F64]) {
+pub fn Table.add_evidence(
+  self,
+  label: Class,
+  made_up: [F64],
+  made_up_items: F64,
+  own: [Int]?,
+  edit scores: [F64],
+) {
   counts = @seen_by_label.get(label)
   for truth in 0..scores.size {
     count = if counts is some(known) { known[truth] } else { 0 }
     left_out = if own is some(shares) { shares[truth] } else { 0 }
-    labeled = in_items(count - left_out) + prior.count(truth, label)
-    scores[truth] += (labeled / (in_items(@seen[truth] - left_out) + prior.items)).ln()
+    labeled = in_items(count - left_out) + made_up[truth]
+    scores[truth] += (labeled / (in_items(@seen[truth] - left_out) + made_up_items)).ln()
   }
 }
 

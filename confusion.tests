@@ -1,13 +1,13 @@
-const prior = Prior.new(3, Options { starting_accuracy: 0.8, starting_weight: 10 })
-
-// The chance of this label for an item of each of three classes.
+// The chance of this label for an item of each of three classes, if the judge starts with ten
+// made-up items of each, and has eight of those right.
 fn Table.expects(self, label: Class, chances: [F64]) -> Bool {
   var scores = [0.0; 3]
-  @add_evidence(label, prior, none, edit scores)
+  made_up = List.filled_by(3, truth => if truth == label { 8.0 } else { 1.0 })
+  @add_evidence(label, made_up, 10.0, none, edit scores)
   every truth, chance in chances { scores[truth].exp().is_near(chance, 1e-12) }
 }
 
-test "a new judge has the starting accuracy, and no favorite mistake" {
+test "a new judge is known by the made-up items alone" {
   expect Table.new(3).expects(1, [0.1, 0.8, 0.1])
 }
 

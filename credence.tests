@@ -127,8 +127,9 @@ test "a lone judge gains credit from a known answer" {
   _ = panel.label("photo", "ann", "fox")
   _ = panel.answer("photo", "fox")
 
-  // There have been 5 foxes to 4 of each other class, and Ann has named 3.8 of the 5.
-  expect panel.opinion_of("ann", "fox").confidence.is_near(3.8 / (3.8 + 0.6 + 0.6), 1e-12)
+  // There have been 5 foxes to 4 of each other class, and Ann has named about 3.8 of the 5.
+  // The rest of the number comes from the crowd, which is only Ann, and counts for little.
+  expect panel.opinion_of("ann", "fox").confidence.is_near(0.7594333201575, 1e-12)
 }
 
 test "a test item takes any number of judges, and credits their last labels when it's closed" {
@@ -141,7 +142,7 @@ test "a test item takes any number of judges, and credits their last labels when
 
   expect panel.experience.tables.is_empty()
   expect panel.close("quiz").outcome == :known("cat")
-  expect panel.opinion_of("eve", "cat").confidence.is_near(0.76 / (0.76 + 0.15 + 0.15), 1e-12)
+  expect panel.opinion_of("eve", "cat").confidence.is_near(0.7175655343711, 1e-12)
 }
 
 test "a test item's answer can be corrected, and doesn't make its class seem common" {
@@ -157,6 +158,43 @@ fn Panel.quiz(edit self, judge: Str, truth: Str, label: Str) {
   @open("quiz", answer: truth)
   _ = @label("quiz", judge, label)
   _ = @close("quiz")
+}
+
+test "a stranger is expected to make the crowd's mistakes, but isn't reported to" {
+  var panel = Panel.new(animals)
+  for n in 0..300 {
+    panel.quiz("{n}", "fox", if n % 2 == 0 { "fox" } else { "dog" })
+  }
+
+  expect panel.opinion_of("stranger", "dog").confidence < 0.6
+  expect panel.opinion_of("stranger", "cat").confidence > 0.65
+  expect panel.reliability("stranger") is none and panel.confusions("stranger").is_empty()
+  expect panel.reliability("0") == Reliability { judge: "0", items: 1, accuracy: 1.0 }
+  expect panel.confusions("0").is_empty()
+}
+
+test "an expert's long record doesn't make strangers seem expert" {
+  var panel = Panel.new(animals)
+  for n in 0..300 {
+    panel.quiz("{n}", animals[n % 3], animals[(n + n / 3 % 2) % 3])
+  }
+
+  for n in 0..3000 { panel.quiz("ann", animals[n % 3], animals[n % 3]) }
+  expect panel.opinion_of("ann", "fox").confidence > 0.98
+  expect panel.opinion_of("stranger", "fox").confidence < 0.6
+}
+
+test "extreme starting options still give an estimate" {
+  options = Options {
+    starting_accuracy: each(0.34, 1.0 - F64.epsilon() / 2.0),
+    starting_weight: each(1, Int.max_value()),
+    min_judges: 1000,
+  }
+
+  var panel = panel_with("photo", options)
+  for n in 0..300 { panel.quiz("{n}", "fox", "fox") }
+  for n in 0..300 { _ = panel.label("photo", "{n}", animals[n % 3]) }
+  expect 0.33 < panel.close("photo").estimate.confidence <= 1.0
 }
 
 test "reliability and confusions follow a judge's record" {
@@ -234,8 +272,8 @@ test "a waiting item can be closed once its judge has earned trust" {
 }
 
 test "closing one waiting item can settle one that was opened before it" {
-  // Bob's word is worth 0.7 at first, and 0.738 after the item that he shares with Ann.
-  var panel = panel_with("by bob", Options { confidence: 0.73, min_judges: 1 })
+  // Bob's word is worth 0.68 at first, and 0.729 after the item that he shares with Ann.
+  var panel = panel_with("by bob", Options { confidence: 0.72, min_judges: 1 })
   panel.open("by both")
   _ = panel.label("by bob", "bob", "fox")
 

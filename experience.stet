@@ -1,25 +1,31 @@
-// What the items have taught: each judge's confusions, how common each class is, and how often
-// the judges agree.
+// What the items have taught: each judge's confusions and the crowd's, how common each class is,
+// and how often the judges agree.
 //
 // This is Dawid and Skene's model, fitted as the items go by. `weigh` is the expectation step for
-// one item, and `credit` and `count_class` are its share of the maximization step.
+// one item, and `credit`, `count_crowd` and `count_class` are its share of the maximization step.
 
 import ./agreement { Pairs }
-import ./confusion { Change, Class, Prior, Table, in_items }
+import ./confusion { Change, Class, Table, in_items }
+import ./crowd { Crowd }
 import ./options { Options }
 
 // Each judge's latest label for one item, in the order that the judges first spoke.
 pub type Labels = Map<Text, Class>
 
+// How an item is counted: its share of each class, and how many items each of its judges had
+// before it first credited them.
+pub data Lesson { shares: List<Int>, earlier_items: List<Int> }
+
 pub type Experience {
-  prior: Prior,
+  crowd: Crowd,
   pub readonly tables: Map<Text, Table>,
 
   // The table of every judge who has no credit yet.
   newcomer: Table,
 
-  // The shares of all items that each class has.
+  // The shares of all items that each class has, and the made-up items that each starts with.
   class_counts: List<Int>,
+  starting_items: F64,
 
   pub readonly pairs: Pairs,
 }
@@ -29,25 +35,30 @@ pub fn Experience.new(class_count: Size, options: Options) -> Experience {
   require class_count >= 2
 
   Experience {
-    prior: Prior.new(class_count, options),
+    crowd: Crowd.new(class_count, options),
     tables: Map(),
     newcomer: Table.new(class_count),
     class_counts: List.filled(class_count, 0),
+    starting_items: F64(options.starting_weight),
     pairs: Pairs.new(class_count),
   }
 }
 
 // Returns the chance that an item with these labels is of each class. If the item has been counted,
-// pass its shares, and it's weighed as if it hadn't.
-pub fn Experience.weigh(self, labels: Labels, leaving_out: [Int]? = none) -> List<F64> {
+// pass its lesson, and it's weighed as if it hadn't.
+pub fn Experience.weigh(self, labels: Labels, leaving_out: Lesson? = none) -> List<F64> {
+  own_shares: [Int]? = if leaving_out is some(lesson) { lesson.shares[..] } else { none }
   var scores = List.filled_by(@class_counts.size, class => {
-    left_out = if leaving_out is some(shares) { shares[class] } else { 0 }
-    (in_items(@class_counts[class] - left_out) + @prior.items).ln()
+    left_out = if own_shares is some(shares) { shares[class] } else { 0 }
+    (in_items(@class_counts[class] - left_out) + @starting_items).ln()
   })
 
+  prior = @crowd.prior(labels, leaving_out)
+  var made_up = List.filled(scores.size, 0.0)
   for judge, label in labels {
+    prior.count(label, edit made_up)
     confusions = @tables.get(judge) else @newcomer
-    confusions.add_evidence(label, @prior, leaving_out, edit scores)
+    confusions.add_evidence(label, made_up, prior.items, own_shares, edit scores)
   }
 
   // Scores are taken relative to the best, so that at least one of them doesn't underflow.
@@ -56,6 +67,22 @@ pub fn Experience.weigh(self, labels: Labels, leaving_out: [Int]? = none) -> Lis
   total = scores.sum()
   for edit score in scores { score /= total }
   scores
+}
+
+// Returns how to count an item with these shares. A judge who was a newcomer in its last lesson
+// still is, or else the crowd would keep the items that close early and lose the disputed ones.
+pub fn Experience.lesson(
+  self,
+  labels: Labels,
+  take shares: List<Int>,
+  take last: Lesson?,
+) -> Lesson {
+  var earlier_items = if last is some(lesson) { lesson.earlier_items } else { List<Int>() }
+  for at in earlier_items.size..labels.size {
+    earlier_items.push((@tables.get(labels.key_at(at)) else @newcomer).items)
+  }
+
+  Lesson { shares, earlier_items }
 }
 
 // Counts an item in the table of each of its judges and toward their agreement, or withdraws it.
@@ -74,6 +101,11 @@ pub fn Experience.credit(edit self, change: Change, labels: Labels, shares: [Int
 
     @tables.get_or_insert(judge, @newcomer).count(change, label, shares)
   }
+}
+
+// Counts an item toward what the crowd is like.
+pub fn Experience.count_crowd(edit self, change: Change, labels: Labels, lesson: Lesson) {
+  @crowd.count(change, labels, lesson)
 }
 
 // Counts an item toward how common each class is.

@@ -30,11 +30,12 @@ test "an item can be weighed as if it hadn't been counted" {
   var experience = Experience.new(2, Options {})
   labels = labels_of([("ann", 0), ("bob", 0)])
   chances = experience.weigh(labels)
-  shares = shares_of(chances)
-  experience.credit(:add, labels, shares)
-  experience.count_class(:add, shares)
+  lesson = experience.lesson(labels, shares_of(chances), none)
+  experience.credit(:add, labels, lesson.shares)
+  experience.count_crowd(:add, labels, lesson)
+  experience.count_class(:add, lesson.shares)
   expect experience.weigh(labels)[0] > chances[0]
-  expect experience.weigh(labels, leaving_out: shares) == chances
+  expect experience.weigh(labels, leaving_out: lesson) == chances
 }
 
 test "thousands of judges who cancel out leave the last one to decide" {

@@ -6,7 +6,7 @@
 // coins would come to be trusted.
 
 import ./confusion { Class, shares_of }
-import ./experience { Experience, Labels }
+import ./experience { Experience, Labels, Lesson }
 
 pub type Item {
   pub readonly labels: Labels,
@@ -14,16 +14,16 @@ pub type Item {
   // Only a test item has an answer while it's open. It isn't counted until it closes.
   pub readonly answer: Class?,
 
-  // How the item is shared among the classes in the tables, if it's counted there.
-  shares: List<Int>?,
+  // How the item is counted in the tables, if it is.
+  lesson: Lesson?,
 }
-  claim (@shares is not none) == (@labels.size >= 2 and @answer is none)
+  claim (@lesson is not none) == (@labels.size >= 2 and @answer is none)
 
-pub fn Item.new(answer: Class?) -> Item { Item { labels: Map(), answer, shares: none } }
+pub fn Item.new(answer: Class?) -> Item { Item { labels: Map(), answer, lesson: none } }
 
 // Returns the chance that the item is of each class. It doesn't get to vouch for its own judges.
 pub fn Item.chances(self, experience: Experience) -> List<F64> {
-  experience.weigh(@labels, leaving_out: @shares)
+  experience.weigh(@labels, leaving_out: @lesson)
 }
 
 // Takes a judge's label, in place of any earlier one of theirs. Returns the new chance of each
@@ -38,7 +38,7 @@ pub fn Item.label(edit self, judge: Str, class: Class, edit experience: Experien
   if @answer is not none { return none }
 
   chances = experience.weigh(@labels)
-  @shares = teach(edit experience, @labels, chances)
+  @lesson = teach(edit experience, @labels, chances, @lesson.take())
   chances
 }
 
@@ -58,33 +58,42 @@ pub fn Item.close(take self, known: Class?, edit experience: Experience) -> List
   if known is some(truth) {
     shares =
       shares_of(List.filled_by(chances.size, class => if class == truth { 1.0 } else { 0.0 }))
-    experience.credit(:add, @labels, shares)
+    lesson = experience.lesson(@labels, shares, @lesson)
+    experience.credit(:add, @labels, lesson.shares)
+    experience.count_crowd(:add, @labels, lesson)
 
     // Test items are picked by hand, so they say nothing about how common each class is.
-    if @answer is none { experience.count_class(:add, shares) }
+    if @answer is none { experience.count_class(:add, lesson.shares) }
   } else {
-    _ = teach(edit experience, @labels, chances)
+    _ = teach(edit experience, @labels, chances, @lesson)
   }
 
   chances
 }
 
-// Counts an item whose answer isn't known, and returns the shares that it was counted with.
-fn teach(edit experience: Experience, labels: Labels, chances: [F64]) -> List<Int>? {
+// Counts an item whose answer isn't known, and returns how it was counted.
+fn teach(
+  edit experience: Experience,
+  labels: Labels,
+  chances: [F64],
+  take last: Lesson?,
+) -> Lesson? {
   // A lone judge would only be agreeing with themselves. Doubtful items do count, since learning
   // from the confident ones alone would make every judge look better than they are.
   if labels.size < 2 { return none }
 
-  shares = shares_of(chances)
-  experience.credit(:add, labels, shares)
-  experience.count_class(:add, shares)
-  shares
+  lesson = experience.lesson(labels, shares_of(chances), last)
+  experience.credit(:add, labels, lesson.shares)
+  experience.count_crowd(:add, labels, lesson)
+  experience.count_class(:add, lesson.shares)
+  lesson
 }
 
 fn Item.withdraw(self, edit experience: Experience) {
-  shares = @shares else return
-  experience.credit(:withdraw, @labels, shares)
-  experience.count_class(:withdraw, shares)
+  lesson = @lesson else return
+  experience.credit(:withdraw, @labels, lesson.shares)
+  experience.count_crowd(:withdraw, @labels, lesson)
+  experience.count_class(:withdraw, lesson.shares)
 }
 
 // The claims are written in these terms, which the running code doesn't use.

@@ -18,10 +18,11 @@ pub data Options {
   // An item that still isn't confident with this many judges is closed as unresolved.
   max_judges: Count? = none,
 
-  // How often a new judge is assumed to be right. It has to be better than guessing.
+  // How often a judge is assumed to be right, until labels show more. It has to be better than
+  // guessing.
   starting_accuracy: Accuracy = 0.7,
 
-  // How many items of each class that assumption is worth. More makes opinions of judges steadier,
-  // and slower to change.
+  // How many items of each class that assumption is worth. More makes opinions of judges and
+  // of the crowd steadier, and slower to change.
   starting_weight: Count = 4,
 }

@@ -21,10 +21,24 @@ const starting_weight = 2
 
 data Vote { judge: Judge, label: Animal }
 
-// `chances` are those that the item had after its latest label.
-data Open { photo: Photo, test_answer: Animal?, votes: List<Vote> = [], chances: List<F64> = [] }
+// `chances` are those that the item had after its latest label. `earlier_items` says how many items
+// each judge had before it first credited them.
+data Open {
+  photo: Photo,
+  test_answer: Animal?,
+  votes: List<Vote> = [],
+  earlier_items: Map<Judge, Int> = Map(),
+  chances: List<F64> = [],
+}
 
-data Closed { votes: List<Vote>, chances: List<F64>, is_known: Bool, is_test: Bool }
+data Closed {
+  votes: List<Vote>,
+  earlier_items: Map<Judge, Int>,
+  chances: List<F64>,
+  is_known: Bool,
+  is_test: Bool,
+}
+
 data Model { options: Options, open: List<Open> = [], closed: List<Closed> = [] }
 
 // The tables keep each chance to the nearest 2^-20.
@@ -36,6 +50,7 @@ fn rounded(chances: [F64]) -> List<F64> {
 fn Model.lessons(self) -> List<Closed> {
   waiting = @open.filter(item => item.test_answer is none).map(item => Closed {
     votes: item.votes,
+    earlier_items: item.earlier_items,
     chances: item.chances,
     is_known: false,
     is_test: false,
@@ -59,14 +74,62 @@ fn Model.seen(self, judge: Judge, truth: Animal) -> F64 {
   Animal.all.sum(label => @count(judge, truth, label))
 }
 
-fn Model.chances(self, votes: [Vote]) -> List<F64> {
-  made_up = F64(starting_weight)
-  weights = Animal.all.map(truth => {
-    var weight =
-      made_up + @lessons().filter(item => not item.is_test).sum(item => item.chances[Int(truth)])
+fn Model.items_of(self, judge: Judge) -> Int {
+  @lessons().count(item => item.votes.any(vote => vote.judge == judge))
+}
 
+// Says how many items each judge had before this one first credited them. The model is without it.
+fn Model.earlier_items(self, item: Open) -> Map<Judge, Int> {
+  Map.of(
+    item.votes,
+    vote => (vote.judge, item.earlier_items.get(vote.judge) else @items_of(vote.judge)),
+  )
+}
+
+fn is_newcomer(items: Int) -> Bool { items < 2 * starting_weight * Animal.all.size }
+
+// How far the crowd is believed. Each judge joins it with their first item.
+fn Model.belief(self) -> F64 {
+  judges = F64(@lessons().sum(item => item.earlier_items.count((_, items) => items == 0)))
+  judges / (judges + 100.0)
+}
+
+// Returns the chance that the crowd gives each label to an item of this class.
+fn Model.crowd(self, truth: Animal) -> List<F64> {
+  var counts = [[0.0; 3]; 3]
+  for item in @lessons() {
+    for vote in item.votes.filter(vote => is_newcomer(item.earlier_items[vote.judge])) {
+      for class, chance in item.chances { counts[class][Int(vote.label)] += chance }
+    }
+  }
+
+  weight = F64(starting_weight)
+  labels = counts.sum(row => row.sum())
+  right = Animal.all.sum(class => counts[Int(class)][Int(class)])
+  overall = (right + 3.0 * weight * starting_accuracy) / (labels + 3.0 * weight)
+
+  row = counts[Int(truth)]
+  pull = 16.0 * weight + labels / 3.0 / 4.0
+  learned = (row[Int(truth)] + pull * overall) / (row.sum() + pull)
+  accuracy = @belief() * learned + (1.0 - @belief()) * starting_accuracy
+  mistakes = Animal.all.map(label => {
+    if label == truth { 0.0 } else { row[Int(label)] + 4.0 * weight / 2.0 / 2.0 }
+  })
+
+  Animal.all.map(label => {
+    if label == truth { accuracy } else { (1.0 - accuracy) * mistakes[Int(label)] / mistakes.sum() }
+  })
+}
+
+fn Model.chances(self, votes: [Vote]) -> List<F64> {
+  made_up = F64(starting_weight) * (8.0 * @belief() + 1.0 - @belief())
+  weights = Animal.all.map(truth => {
+    var weight = F64(starting_weight)
+      + @lessons().filter(item => not item.is_test).sum(item => item.chances[Int(truth)])
+
+    crowd = @crowd(truth)
     for vote in votes {
-      share = if vote.label == truth { starting_accuracy } else { (1.0 - starting_accuracy) / 2.0 }
+      share = crowd[Int(vote.label)]
       weight *= (@count(vote.judge, truth, vote.label) + made_up * share)
         / (@seen(vote.judge, truth) + made_up)
     }
@@ -109,7 +172,14 @@ fn Model.close(edit self, at: Size, answer: Animal?, verdict: Verdict) {
   }
 
   is_test = item.test_answer is not none
-  @closed.push(Closed { votes: item.votes, chances, is_known: known is not none, is_test })
+  earlier_items = @earlier_items(item)
+  @closed.push(Closed {
+    votes: item.votes,
+    earlier_items,
+    chances,
+    is_known: known is not none,
+    is_test,
+  })
 }
 
 fn Model.label(edit self, at: Size, vote: Vote, status: Status) {
@@ -122,6 +192,10 @@ fn Model.label(edit self, at: Size, vote: Vote, status: Status) {
 
   others = @without(@open[at].photo)
   @open[at].chances = rounded(others.chances(@open[at].votes))
+  if @open[at].test_answer is none and @open[at].votes.size > 1 {
+    @open[at].earlier_items = others.earlier_items(@open[at])
+  }
+
   item = @open[at]
   is_done = others.is_sure(item.votes) or item.votes.size == @options.max_judges
   expect (status is :test_item) == (item.test_answer is not none)
@@ -190,7 +264,7 @@ fn Model.check_doubts(self, panel: Panel) {
 }
 
 fn Model.check_judge(self, panel: Panel, judge: Judge) {
-  items = @lessons().count(item => item.votes.any(vote => vote.judge == judge))
+  items = @items_of(judge)
   reliability = panel.reliability(judge.name)
   expect (reliability is none) == (items == 0)
   if reliability is some(found) {
@@ -278,4 +352,5 @@ test "it agrees with the model on long runs that are mostly labels" {
 
   model = compare(steps, each(false, true), each(false, true))
   expect model.closed.count(item => not item.is_known and item.votes.size > 1) >= 5
+  expect model.closed.any(item => item.earlier_items.any((_, items) => not is_newcomer(items)))
 }

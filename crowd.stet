@@ -1,0 +1,172 @@
+// What the judges are like as a whole. It stands in for whatever a judge's own table doesn't show
+// yet, which in a large crowd is nearly everything.
+//
+// An item's class is only inferred, so one plain table for everybody could explain the labels in
+// many ways: that a rare class is usually mistaken for a common one, say, or that only one of two
+// lookalikes is ever mistaken. It would settle on whichever the first items suggest. So each
+// class's accuracy is held near that of all classes, and only where the mistakes go is learned
+// freely.
+
+import ./confusion { Change, Class, Table, in_items }
+import ./experience { Labels, Lesson }
+import ./options { Options }
+
+// These were chosen by simulation. Each `_weight` is in items of each class, as a multiple of
+// `starting_weight`.
+
+// What a very large crowd is worth in each judge's table. With less, luck passes for skill.
+const crowd_weight = 8.0
+
+// A crowd of this many judges counts for half of that, and its accuracy is believed halfway. A few
+// judges say little about each other, and their own tables soon say more.
+const halfway_judges = 100.0
+
+// Only this much of a judge's work counts toward the crowd, or else a few busy experts would make
+// every stranger seem expert.
+const newcomer_weight = 2.0
+
+// What the accuracy over all classes is worth in that of one. It's also worth a share of an average
+// class's labels, or else the labels that a common class loses would swamp a rare one.
+const overall_weight = 16.0
+const overall_share = 0.25
+
+// What it's worth to assume that there's no favorite mistake. It's divided by the number of wrong
+// labels, since the more there are, the further out that assumption can be.
+const evenness_weight = 4.0
+
+pub type Crowd {
+  starting_accuracy: F64,
+  starting_weight: F64,
+  judges: Int,
+
+  // The labels that they gave as newcomers.
+  table: Table,
+
+  // The shares of each class that got the right label. The table has them too, but scattered.
+  right: List<Int>,
+}
+
+pub fn Crowd.new(class_count: Size, options: Options) -> Crowd {
+  Crowd {
+    starting_accuracy: options.starting_accuracy,
+    starting_weight: F64(options.starting_weight),
+    judges: 0,
+    table: Table.new(class_count),
+    right: List.filled(class_count, 0),
+  }
+}
+
+// Counts the labels that an item has from newcomers, or withdraws them.
+pub fn Crowd.count(edit self, change: Change, labels: Labels, lesson: Lesson) {
+  for at, earlier_items in lesson.earlier_items {
+    if not @is_newcomer(earlier_items) { continue }
+    label = labels.value_at(at)
+    @table.count(change, label, lesson.shares)
+    @right[label] += change.sign * lesson.shares[label]
+    if earlier_items == 0 { @judges += change.sign }
+  }
+}
+
+fn Crowd.is_newcomer(self, items: Int) -> Bool {
+  F64(items) < newcomer_weight * @starting_weight * F64(@right.size)
+}
+
+// What one item has added to the crowd: some judges, and its shares once for each of some labels.
+data Own { judges: Int = 0, shares: [Int] = [], labels: Int = 0, by_label: List<Int> = [] }
+
+fn Crowd.own(self, labels: Labels, lesson: Lesson) -> Own {
+  from lesson
+
+  var by_label = List.filled(@right.size, 0)
+  for at, earlier_items in lesson.earlier_items {
+    if @is_newcomer(earlier_items) { by_label[labels.value_at(at)] += 1 }
+  }
+
+  judges = lesson.earlier_items.count(items => items == 0)
+  Own { judges, shares: lesson.shares, labels: by_label.sum(), by_label }
+}
+
+fn Own.seen(self, truth: Class) -> Int {
+  if @labels == 0 { 0 } else { @labels * @shares[truth] }
+}
+
+fn Own.count(self, truth: Class, label: Class) -> Int {
+  if @labels == 0 { 0 } else { @by_label[label] * @shares[truth] }
+}
+
+// The made-up items of each class that every judge starts with, so that a few real ones can't make
+// a judge seem perfect or worthless. They're labeled as the crowd would label them.
+pub type Prior {
+  pub readonly items: F64,
+  table: read Table,
+  own: Own,
+  rows: List<Row>,
+
+  // The crowd is taken to have made each mistake this many more times than it has.
+  each_mistake: F64,
+}
+
+// How many of a class's made-up items get the right label, and how many get a wrong one for each
+// time that the crowd has made that mistake.
+data Row { right: F64, per_mistake: F64 }
+
+// Returns the prior for weighing an item with these labels, as if its lesson hadn't been counted.
+pub fn Crowd.prior(self, labels: Labels, leaving_out: Lesson?) -> Prior {
+  own = if leaving_out is some(lesson) { @own(labels, lesson) } else { Own {} }
+  classes = F64(@right.size)
+  var all_right = 0, all_seen = 0
+  for truth, right in @right {
+    all_right += right - own.count(truth, truth)
+    all_seen += @table.seen[truth] - own.seen(truth)
+  }
+
+  start = Split { right: @starting_accuracy, wrong: 1.0 - @starting_accuracy }
+  overall = start.updated(@starting_weight * classes, all_right, all_seen)
+  pull = overall_weight * @starting_weight + overall_share * in_items(all_seen) / classes
+  judges = F64(@judges - own.judges)
+  belief = judges / (judges + halfway_judges)
+  items = @starting_weight * (1.0 + belief * (crowd_weight - 1.0))
+  even_mistakes = evenness_weight * @starting_weight / (classes - 1.0)
+
+  rows = List.filled_by(@right.size, truth => {
+    right = @right[truth] - own.count(truth, truth)
+    seen = @table.seen[truth] - own.seen(truth)
+    split = start.toward(overall.updated(pull, right, seen), belief)
+    Row {
+      right: items * split.right,
+      per_mistake: items * split.wrong / (in_items(seen - right) + even_mistakes),
+    }
+  })
+
+  Prior { items, table: @table, own, rows, each_mistake: even_mistakes / (classes - 1.0) }
+}
+
+// Sets `counts` to how many of the made-up items of each class get this label.
+pub fn Prior.count(self, label: Class, edit counts: [F64]) {
+  given = @table.seen_by_label.get(label)
+  for truth, row in @rows {
+    count = if given is some(known) { known[truth] - @own.count(truth, label) } else { 0 }
+    counts[truth] = row.per_mistake * (in_items(count) + @each_mistake)
+  }
+
+  counts[label] = @rows[label].right
+}
+
+// The chances of a right label and of a wrong one. Both are kept, since 1 - right could round to 0.
+data Split { right: F64, wrong: F64 }
+
+// Takes this split to be worth `weight` items, and adds shares that were really seen.
+fn Split.updated(self, weight: F64, right: Int, seen: Int) -> Split {
+  per_item = 1.0 / (in_items(seen) + weight)
+  Split {
+    right: (in_items(right) + weight * @right) * per_item,
+    wrong: (in_items(seen - right) + weight * @wrong) * per_item,
+  }
+}
+
+fn Split.toward(self, other: Split, share: F64) -> Split {
+  Split {
+    right: @right + share * (other.right - @right),
+    wrong: @wrong + share * (other.wrong - @wrong),
+  }
+}
