@@ -53,25 +53,17 @@ pub fn Table.count(edit self, change: Change, label: Class, shares: [Int]) {
   @items += change.sign
 }
 
-// Adds to each class's score the logarithm of the chance that the judge would give an item of that
-// class this label. A product of the chances themselves would underflow with many judges.
+// Works out the chance that the judge would give an item of each class this label.
 //
-// The judge starts with `made_up_items` of each class, and `made_up` says how many got this label.
-// `own` has the shares of the item that's being weighed, if it's in this table with this label.
-pub fn Table.add_evidence(
-  self,
-  label: Class,
-  made_up: [F64],
-  made_up_items: F64,
-  own: [Int]?,
-  edit scores: [F64],
-) {
+// The judge starts with `made_up_items` of each class. `chances` comes in with how many of those
+// got this label. `own` has the shares of the item that's being weighed, if it's in this table.
+pub fn Table.chances_of(self, label: Class, made_up_items: F64, own: [Int]?, edit chances: [F64]) {
   counts = @seen_by_label.get(label)
-  for truth in 0..scores.size {
+  for truth, edit chance in chances {
     count = if counts is some(known) { known[truth] } else { 0 }
     left_out = if own is some(shares) { shares[truth] } else { 0 }
-    labeled = in_items(count - left_out) + made_up[truth]
-    scores[truth] += (labeled / (in_items(@seen[truth] - left_out) + made_up_items)).ln()
+    chance =
+      (in_items(count - left_out) + chance) / (in_items(@seen[truth] - left_out) + made_up_items)
   }
 }
 

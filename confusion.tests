@@ -1,10 +1,9 @@
 // The chance of this label for an item of each of three classes, if the judge starts with ten
 // made-up items of each, and has eight of those right.
 fn Table.expects(self, label: Class, chances: [F64]) -> Bool {
-  var scores = [0.0; 3]
-  made_up = List.filled_by(3, truth => if truth == label { 8.0 } else { 1.0 })
-  @add_evidence(label, made_up, 10.0, none, edit scores)
-  every truth, chance in chances { scores[truth].exp().is_near(chance, 1e-12) }
+  var found = List.filled_by(3, truth => if truth == label { 8.0 } else { 1.0 })
+  @chances_of(label, 10.0, none, edit found)
+  every truth, chance in chances { found[truth].is_near(chance, 1e-12) }
 }
 
 test "a new judge is known by the made-up items alone" {

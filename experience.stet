@@ -7,6 +7,7 @@
 import ./agreement { Pairs }
 import ./confusion { Change, Class, Table, in_items }
 import ./crowd { Crowd }
+import ./odds { Odds }
 import ./options { Options }
 
 // Each judge's latest label for one item, in the order that the judges first spoke.
@@ -48,25 +49,21 @@ pub fn Experience.new(class_count: Size, options: Options) -> Experience {
 // pass its lesson, and it's weighed as if it hadn't.
 pub fn Experience.weigh(self, labels: Labels, leaving_out: Lesson? = none) -> List<F64> {
   own_shares: [Int]? = if leaving_out is some(lesson) { lesson.shares[..] } else { none }
-  var scores = List.filled_by(@class_counts.size, class => {
+  var odds = Odds.new(List.filled_by(@class_counts.size, class => {
     left_out = if own_shares is some(shares) { shares[class] } else { 0 }
-    (in_items(@class_counts[class] - left_out) + @starting_items).ln()
-  })
+    in_items(@class_counts[class] - left_out) + @starting_items
+  }))
 
   prior = @crowd.prior(labels, leaving_out)
-  var made_up = List.filled(scores.size, 0.0)
+  var evidence = List.filled(@class_counts.size, 0.0)
   for judge, label in labels {
-    prior.count(label, edit made_up)
+    prior.count(label, edit evidence)
     confusions = @tables.get(judge) else @newcomer
-    confusions.add_evidence(label, made_up, prior.items, own_shares, edit scores)
+    confusions.chances_of(label, prior.items, own_shares, edit evidence)
+    odds.multiply(evidence)
   }
 
-  // Scores are taken relative to the best, so that at least one of them doesn't underflow.
-  best = scores.max() else panic("there are at least two classes")
-  for edit score in scores { score = (score - best).exp() }
-  total = scores.sum()
-  for edit score in scores { score /= total }
-  scores
+  odds.chances()
 }
 
 // Returns how to count an item with these shares. A judge who was a newcomer in its last lesson
