@@ -84,11 +84,28 @@ In a large crowd, most judges label too little for their own tables to say much.
 
 The model assumes that judges err independently, and that most are better than chance. Judges who copy each other, or are fooled by the same items, look more reliable than they are until known answers show otherwise. Old items never fade, so a judge with a long record who changes is noticed slowly.
 
-A label takes time in proportion to the classes times the item's judges so far. With five classes that's about a microsecond, and a million open items with 100,000 judges take about 330 MB. A judge's table grows to at most the square of the number of classes.
+A label takes time in proportion to the classes times the item's judges so far. With five classes that's about a microsecond, and a million open items with two labels each from 100,000 judges take about 500 MB. A judge's table, and the crowd's, grows to at most the square of the number of classes.
+
+## How often confident verdicts are right
+These are simulations of 20,000 items on the default options, with no known answers. Each range covers ten seeds in three orders: one item at a time, all open and labeled in rounds, and all open and labeled at random.
+
+| Crowd | Closed by hand after | Confident | Right, of those | Labels an item |
+|-|-|-|-|-|
+| 20 classes in pairs of lookalikes, 2,000 judges who are 75% right | 10 labels | 89–90% | 96–97% | 5.3 |
+| The same, where a few do much of the work | 10 | 89–90% | 96–97% | 5.4 |
+| 5 classes, 20,000 judges who are 55% right | 15 | 93–94% | 97–98% | 7.7 |
+| 5 classes, 2,000 judges who are 90% right | 10 | 100% | 99% | 2.3 |
+
+It falls short of 95% where the labels can't yet show what the crowd is like:
+- **A panel's first items.** With the first crowd above, one item at a time, the verdicts were right on average for 86% of the first 100 items, 90% of the first 300, 94% of the first 1,000 and 96% of the first 3,000. In rounds, projects of those sizes got 93%, 94%, 96% and 96%. So check the first 50 or so of each class before you publish them. In a small project, label in rounds and set `min_judges: 5`, which gave 94% on 100 items and 97% on 300.
+- **A crowd near to chance.** With two classes and 2,000 judges who are 60% right, closing by hand after 25 labels, about half of the items were confident, and 92% to 95% of those were right. A kappa near 0 from `agreement()` is the sign, as that crowd's is 0.04. Ask for `confidence: 0.97`, which gave 95% to 97% on about a third of the items.
+- **Mistakes that go one way, in a backlog.** Two labels that differ don't show which was the mistake. Where the first crowd took each class for the next, and never the reverse, 93% to 94% were right in rounds, and 94% to 98% in the other orders. Set `min_judges: 3`, which gave 97% or more.
+
+These figures are over all verdicts. The panel holds the crowd's accuracy on each class near its accuracy on all of them, so it overrates a class that's much harder than the rest. Old items never fade, so it's also slow to notice that newcomers have become worse.
 
 ## What's proved
 For each call of `open`, `label`, `answer` and `close` that returns:
-- A judge has one label on an item, and a later one replaces it. The item adds at most one to the count of items that each of its judges is credited with, and changes nobody else's table.
+- A judge has one label on an item, and a later one replaces it. The item adds at most one to the count of items that each of its judges is credited with, and changes no other judge's own table.
 - An item with fewer than two judges teaches the panel nothing at all, unless its answer is known.
 - An item that closes with no known answer is marked confident if its estimate meets `confidence` and `min_judges`, and otherwise unresolved. The call that closes it returns its verdict and forgets it, and leaves the other items' labels alone.
 - A call is refused only for the reasons above, and then changes nothing.
@@ -96,4 +113,4 @@ For each call of `open`, `label`, `answer` and `close` that returns:
 `close_confident` is proved to return only confident verdicts, as many as the items that it removes.
 
 ## What's only tested
-The numbers are only tested: the confidence, what goes in each cell of a table, accuracy, confusions and kappa. So are the list of doubts, that `label` closes an item at `max_judges` and no sooner unless it's confident, and that `close_confident` misses nothing. tests/model.tests compares all of those with a plain model. tests/crowds.tests checks on simulated judges, in three orders of arrival, that confident verdicts are right as often as was asked. Indexes and sums that aren't proved safe are checked at run time.
+The numbers are only tested: the confidence, what goes in each cell of a table, what an item adds to the crowd or takes back, accuracy, confusions and kappa. So are the list of doubts, that `label` closes an item at `max_judges` and no sooner unless it's confident, and that `close_confident` misses nothing. tests/model.tests compares all of those with a plain model. tests/crowds.tests checks on simulated judges, in three orders of arrival, that confident verdicts are right as often as was asked, and tests/volunteers.tests does so for large crowds, including those above. Indexes and sums that aren't proved safe are checked at run time.

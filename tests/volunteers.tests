@@ -9,6 +9,7 @@ type Mistakes =
   | any_class
   | lookalike    // The classes come in pairs.
   | first_class  // They name it whenever they're unsure, even if it's right.
+  | next_class   // Each class has a lookalike, but it doesn't go both ways.
 
 type Turnout =
   | even
@@ -46,6 +47,7 @@ fn Project.label(self, truth: Int, accuracy: F64, edit rng: random.Rng) -> Int {
     :any_class => (truth + 1 + rng.below(@classes - 1)) % @classes
     :lookalike => truth ^ 1
     :first_class => 0
+    :next_class => (truth + 1) % @classes
   }
 }
 
@@ -146,7 +148,7 @@ fn draw_project(seed: Int) -> Project {
     volunteers: [20, 200, 2000, 20_000][rng.below(4)],
     accuracy: 0.7 + 0.15 * rng.float(),
     spread: 0.15 * rng.float(),
-    mistakes: Mistakes.all[rng.below(3)],
+    mistakes: [Mistakes.any_class, :lookalike, :first_class][rng.below(3)],
     turnout: Turnout.all[rng.below(3)],
     items: 8000,
     lopsidedness: [1.0, 1.0, 5.0, 30.0][rng.below(4)],
@@ -160,4 +162,30 @@ test "confident verdicts are right, whatever the crowd's size, skill, mistakes a
   seed = each(0..36)
   score = draw_project(seed).run(Pace.all[seed % 3], seed)
   expect score.right >= 0.94 and score.confident >= 0.8
+}
+
+// The rest hold README.md to its limits, and to what it says to do about them.
+
+test "a panel's first items are less sure than they say, unless they get more judges" {
+  pace = each(Pace.all)
+  seed = each(0..3)
+  first = Project { ..photos, items: 1000 }
+  expect first.run(pace, seed).right >= 0.91
+  expect first.run(pace, seed, Options { min_judges: 5 }).right >= 0.94
+}
+
+test "a crowd near to chance falls a little short, unless more confidence is asked for" {
+  set_time_limit(240s)
+  (confidence, least_right) = each((0.95, 0.92), (0.97, 0.95))
+  project = Project { classes: 2, volunteers: 2000, accuracy: 0.6, most_labels: 25 }
+  score = project.run(each(Pace.all), 0, Options { confidence })
+  expect score.right >= least_right and score.confident >= 0.3
+}
+
+test "it can take three judges to show which way a mistake goes" {
+  set_time_limit(120s)
+  (min_judges, least_right) = each((2, 0.93), (3, 0.97))
+  project = Project { ..photos, mistakes: :next_class }
+  score = project.run(each(Pace.all), 0, Options { min_judges })
+  expect score.right >= least_right and score.confident >= 0.95
 }
