@@ -22,7 +22,7 @@ pub type Experience {
   pub readonly tables: Map<Text, Table>,
 
   // The table of every judge who has no credit yet.
-  newcomer: Table,
+  blank: Table,
 
   // The shares of all items that each class has, and the made-up items that each starts with.
   class_counts: List<Int>,
@@ -30,7 +30,7 @@ pub type Experience {
 
   pub readonly pairs: Pairs,
 }
-  claim @newcomer.items == 0
+  claim @blank.items == 0
 
 pub fn Experience.new(class_count: Size, options: Options) -> Experience {
   require class_count >= 2
@@ -38,7 +38,7 @@ pub fn Experience.new(class_count: Size, options: Options) -> Experience {
   Experience {
     crowd: Crowd.new(class_count, options),
     tables: Map(),
-    newcomer: Table.new(class_count),
+    blank: Table.new(class_count),
     class_counts: List.filled(class_count, 0),
     starting_items: F64(options.starting_weight),
     pairs: Pairs.new(class_count),
@@ -58,7 +58,7 @@ pub fn Experience.weigh(self, labels: Labels, leaving_out: Lesson? = none) -> Li
   var evidence = List.filled(@class_counts.size, 0.0)
   for judge, label in labels {
     prior.count(label, edit evidence)
-    confusions = @tables.get(judge) else @newcomer
+    confusions = @tables.get(judge) else @blank
     confusions.chances_of(label, prior.items, own_shares, edit evidence)
     odds.multiply(evidence)
   }
@@ -76,7 +76,7 @@ pub fn Experience.lesson(
 ) -> Lesson {
   var earlier_items = if last is some(lesson) { lesson.earlier_items } else { List<Int>() }
   for at in earlier_items.size..labels.size {
-    earlier_items.push((@tables.get(labels.key_at(at)) else @newcomer).items)
+    earlier_items.push((@tables.get(labels.key_at(at)) else @blank).items)
   }
 
   Lesson { shares, earlier_items }
@@ -96,7 +96,7 @@ pub fn Experience.credit(edit self, change: Change, labels: Labels, shares: [Int
       }
     }
 
-    @tables.get_or_insert(judge, @newcomer).count(change, label, shares)
+    @tables.get_or_insert(judge, @blank).count(change, label, shares)
   }
 }
 
