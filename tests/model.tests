@@ -15,6 +15,7 @@ type Step =
   | label(Photo, Judge, Animal)
   | answer(Photo, Animal)
   | close(Photo)
+  | close_confident
 
 const starting_accuracy = 0.6
 const starting_weight = 2
@@ -39,7 +40,14 @@ data Closed {
   is_test: Bool,
 }
 
-data Model { options: Options, open: List<Open> = [], closed: List<Closed> = [] }
+data Model {
+  options: Options,
+  open: List<Open> = [],
+  closed: List<Closed> = [],
+
+  // How many items `close_confident` has closed, so that a test can tell that it had work to do.
+  swept: Int = 0,
+}
 
 // The tables keep each chance to the nearest 2^-20.
 fn rounded(chances: [F64]) -> List<F64> {
@@ -224,6 +232,18 @@ fn Model.start(edit self, edit panel: Panel, photo: Photo, test_answer: Animal?)
   @open.push(Open { photo, test_answer })
 }
 
+// Each verdict has to be due when it's given, after those before it, and none may be left to give.
+fn Model.close_confident(edit self, verdicts: [Verdict]) {
+  for verdict in verdicts {
+    at = @open.find_where(item => item.photo.name == verdict.item) else panic("it wasn't open")
+    expect verdict.outcome is :confident(_)
+    @close(at, none, verdict)
+    @swept += 1
+  }
+
+  expect @open.all(item => item.test_answer is not none or not @is_ready(item))
+}
+
 // Takes a step in both the model and the panel.
 fn Model.follow(edit self, edit panel: Panel, step: Step) {
   match step {
@@ -244,6 +264,7 @@ fn Model.follow(edit self, edit panel: Panel, step: Step) {
     } else {
       expect panel.close(photo.name) fails :not_open(_)
     }
+    :close_confident => @close_confident(panel.close_confident())
   }
 }
 
@@ -253,7 +274,8 @@ fn Model.check_doubts(self, panel: Panel) {
   doubts = panel.doubts()
   expect doubts.size == doubtful.size
   expect every at in 1..doubts.size {
-    doubts[at - 1].estimate.confidence <= doubts[at].estimate.confidence
+    (doubts[at - 1].estimate.confidence, doubts[at - 1].item)
+      < (doubts[at].estimate.confidence, doubts[at].item)
   }
 
   for item in doubtful {
@@ -273,6 +295,7 @@ fn Model.check_judge(self, panel: Panel, judge: Judge) {
   }
 
   confusions = panel.confusions(judge.name)
+  expect every at in 1..confusions.size { confusions[at - 1].items >= confusions[at].items }
   for truth in Animal.all {
     for label in Animal.all {
       count = if truth == label { 0.0 } else { @count(judge, truth, label) }
@@ -281,6 +304,15 @@ fn Model.check_judge(self, panel: Panel, judge: Judge) {
       expect listed.all(each => each.items.is_near(count, 1e-9))
       expect listed.all(each => each.rate.is_near(count / @seen(judge, truth), 1e-9))
     }
+  }
+}
+
+fn Model.check_ranking(self, panel: Panel) {
+  ranked = panel.reliabilities()
+  expect ranked.size == Judge.all.count(judge => @items_of(judge) > 0)
+  expect ranked.all(each => panel.reliability(each.judge) == each)
+  expect every at in 1..ranked.size {
+    (-ranked[at - 1].accuracy, ranked[at - 1].judge) < (-ranked[at].accuracy, ranked[at].judge)
   }
 }
 
@@ -302,6 +334,14 @@ fn Model.check_agreement(self, panel: Panel) {
   expect found.kappa.is_near((observed - by_chance) / (1.0 - by_chance), 1e-9)
 }
 
+// Checks all that the panel reports.
+fn Model.check(self, panel: Panel) {
+  @check_doubts(panel)
+  for judge in Judge.all { @check_judge(panel, judge) }
+  @check_ranking(panel)
+  @check_agreement(panel)
+}
+
 fn compare(steps: [Step], is_careful: Bool, has_limit: Bool) -> Model {
   // The threshold is an odd number so that no chance lands on it, where rounding would decide.
   options = Options {
@@ -315,19 +355,11 @@ fn compare(steps: [Step], is_careful: Bool, has_limit: Bool) -> Model {
   var panel = Panel.new(["fox", "dog", "cat"], options), model = Model { options }
   for step in steps {
     model.follow(edit panel, step)
-    model.check_doubts(panel)
+    model.check(panel)
   }
 
-  for verdict in panel.close_confident() {
-    at = model.open.find_where(item => item.photo.name == verdict.item) else panic("it wasn't open")
-    expect verdict.outcome is :confident(_)
-    model.close(at, none, verdict)
-  }
-
-  expect model.open.all(item => item.test_answer is not none or not model.is_ready(item))
-  model.check_doubts(panel)
-  for judge in Judge.all { model.check_judge(panel, judge) }
-  model.check_agreement(panel)
+  model.follow(edit panel, :close_confident)
+  model.check(panel)
   model
 }
 
@@ -341,11 +373,12 @@ test "it agrees with the model on long runs that are mostly labels" {
   for _ in 0..300 {
     photo = Photo.all[rng.below(3)]
     animal = Animal.all[if rng.chance(0.7) { Int(photo) } else { rng.below(3) }]
-    steps.push(match rng.below(20) {
+    steps.push(match rng.below(22) {
       0 => :open_test(photo, animal)
       1 => :answer(photo, animal)
       2 => :close(photo)
       3..=7 => :open(photo)
+      8 | 9 => :close_confident
       else => :label(photo, Judge.all[rng.below(4)], animal)
     })
   }
@@ -353,4 +386,25 @@ test "it agrees with the model on long runs that are mostly labels" {
   model = compare(steps, each(false, true), each(false, true))
   expect model.closed.count(item => not item.is_known and item.votes.size > 1) >= 5
   expect model.closed.any(item => item.earlier_items.any((_, items) => not is_newcomer(items)))
+}
+
+// In the runs above, an item seldom waits long enough for its judges to earn trust elsewhere.
+test "it agrees with the model when items wait, and close_confident closes them along the way" {
+  var rng = random.new(each(0..5)), steps = List<Step>()
+  for judge in Judge.all {
+    // The judge is a stranger on two items, and then does well on some test items.
+    for photo in [Photo.first, :second] {
+      animal = Animal.all[rng.below(3)]
+      steps.extend([:open(photo), :label(photo, judge, animal)])
+      if rng.chance(0.5) { steps.push(:label(photo, :dee, Animal.all[rng.below(3)])) }
+    }
+
+    for n in 0..24 {
+      animal = Animal.all[n % 3]
+      steps.extend([:open_test(:third, animal), :label(:third, judge, animal), :close(:third)])
+      if rng.chance(0.3) { steps.push(:close_confident) }
+    }
+  }
+
+  expect compare(steps, false, each(false, true)).swept >= 3
 }
