@@ -4,29 +4,28 @@
 import credence { Estimate, Options, Panel, Status, Verdict }
 import random
 
-// There are few of each, so that steps often meet.
-type Photo = first | second | third
-type Judge = ann | bob | cy | dee
-type Animal = fox | dog | cat
+// Photos, judges and classes are named by their numbers.
+type Photo = Size
+type Judge = Size
+type Class = Size
 
 type Step =
   | open(Photo)
-  | open_test(Photo, Animal)
-  | label(Photo, Judge, Animal)
-  | answer(Photo, Animal)
+  | open_test(Photo, Class)
+  | label(Photo, Judge, Class)
+  | answer(Photo, Class)
   | close(Photo)
   | close_confident
 
-const starting_accuracy = 0.6
-const starting_weight = 2
+data Setup { classes: Size, judges: Size, options: Options }
 
-data Vote { judge: Judge, label: Animal }
+data Vote { judge: Judge, label: Class }
 
 // `chances` are those that the item had after its latest label. `earlier_items` says how many items
 // each judge had before it first credited them.
 data Open {
   photo: Photo,
-  test_answer: Animal?,
+  test_answer: Class?,
   votes: List<Vote> = [],
   earlier_items: Map<Judge, Int> = Map(),
   chances: List<F64> = [],
@@ -41,153 +40,169 @@ data Closed {
 }
 
 data Model {
-  options: Options,
+  setup: Setup,
   open: List<Open> = [],
-  closed: List<Closed> = [],
+  closed: List<Frozen<Closed>> = [],
 
   // How many items `close_confident` has closed, so that a test can tell that it had work to do.
   swept: Int = 0,
 }
+
+// The items that there's something to learn from.
+data History { setup: Setup, lessons: List<Frozen<Closed>> }
+
+fn numbers_below(count: Size) -> List<Size> { List.filled_by(count, n => n) }
+fn number_in(name: Str) -> Size { name.to_int() else panic("every name is a number") }
 
 // The tables keep each chance to the nearest 2^-20.
 fn rounded(chances: [F64]) -> List<F64> {
   chances.map(chance => chance.ldexp(20).round().ldexp(-20))
 }
 
-// An open item teaches what it would have if it had closed at its latest label.
-fn Model.lessons(self) -> List<Closed> {
-  waiting = @open.filter(item => item.test_answer is none).map(item => Closed {
-    votes: item.votes,
-    earlier_items: item.earlier_items,
-    chances: item.chances,
-    is_known: false,
-    is_test: false,
-  })
+// An open item teaches what it would have if it had closed at its latest label. It's weighed by
+// what all the others teach.
+fn Model.history(self, without: Photo? = none) -> History {
+  waiting = @open
+    .filter(item => item.test_answer is none and item.photo != without)
+    .map(item => Frozen.of(Closed {
+      votes: item.votes,
+      earlier_items: item.earlier_items,
+      chances: item.chances,
+      is_known: false,
+      is_test: false,
+    }))
 
-  (@closed + waiting).filter(item => item.is_known or item.votes.size > 1)
+  lessons = (@closed + waiting).filter(item => item.is_known or item.votes.size > 1)
+  History { setup: @setup, lessons }
 }
 
-// An item is weighed by what all the others teach.
-fn Model.without(self, photo: Photo) -> Model {
-  Model { ..self, open: @open.filter(item => item.photo != photo) }
+// Says how many items of each class the judge gave each label, as `[truth][label]`.
+fn History.table_of(self, judge: Judge) -> List<List<F64>> {
+  var counts = List.filled(@setup.classes, List.filled(@setup.classes, 0.0))
+  for item in @lessons {
+    vote = item.votes.first_where(vote => vote.judge == judge) else continue
+    for truth, chance in item.chances { counts[truth][vote.label] += chance }
+  }
+
+  counts
 }
 
-fn Model.count(self, judge: Judge, truth: Animal, label: Animal) -> F64 {
-  @lessons()
-    .filter(item => item.votes.has(Vote { judge, label }))
-    .sum(item => item.chances[Int(truth)])
+fn History.items_of(self, judge: Judge) -> Int {
+  @lessons.count(item => item.votes.any(vote => vote.judge == judge))
 }
 
-fn Model.seen(self, judge: Judge, truth: Animal) -> F64 {
-  Animal.all.sum(label => @count(judge, truth, label))
-}
-
-fn Model.items_of(self, judge: Judge) -> Int {
-  @lessons().count(item => item.votes.any(vote => vote.judge == judge))
-}
-
-// Says how many items each judge had before this one first credited them. The model is without it.
-fn Model.earlier_items(self, item: Open) -> Map<Judge, Int> {
+// Says how many items each judge had before this one first credited them. It isn't in the history.
+fn History.earlier_items(self, item: Open) -> Map<Judge, Int> {
   Map.of(
     item.votes,
     vote => (vote.judge, item.earlier_items.get(vote.judge) else @items_of(vote.judge)),
   )
 }
 
-fn is_newcomer(items: Int) -> Bool { items < 2 * starting_weight * Animal.all.size }
+fn Setup.is_newcomer(self, items: Int) -> Bool { items < 2 * @options.starting_weight * @classes }
 
 // How far the crowd is believed. Each judge joins it with their first item.
-fn Model.belief(self) -> F64 {
-  judges = F64(@lessons().sum(item => item.earlier_items.count((_, items) => items == 0)))
+fn History.belief(self) -> F64 {
+  judges = F64(@lessons.sum(item => item.earlier_items.count((_, items) => items == 0)))
   judges / (judges + 100.0)
 }
 
-// Returns the chance that the crowd gives each label to an item of this class.
-fn Model.crowd(self, truth: Animal) -> List<F64> {
-  var counts = [[0.0; 3]; 3]
-  for item in @lessons() {
-    for vote in item.votes.filter(vote => is_newcomer(item.earlier_items[vote.judge])) {
-      for class, chance in item.chances { counts[class][Int(vote.label)] += chance }
+// Returns the chance that the crowd gives each label to an item of each class.
+fn History.crowd(self) -> List<List<F64>> {
+  var counts = List.filled(@setup.classes, List.filled(@setup.classes, 0.0))
+  for item in @lessons {
+    for vote in item.votes {
+      if not @setup.is_newcomer(item.earlier_items[vote.judge]) { continue }
+      for truth, chance in item.chances { counts[truth][vote.label] += chance }
     }
   }
 
-  weight = F64(starting_weight)
+  all = numbers_below(@setup.classes)
+  classes = F64(@setup.classes)
+  weight = F64(@setup.options.starting_weight)
+  start = @setup.options.starting_accuracy
+  belief = @belief()
   labels = counts.sum(row => row.sum())
-  right = Animal.all.sum(class => counts[Int(class)][Int(class)])
-  overall = (right + 3.0 * weight * starting_accuracy) / (labels + 3.0 * weight)
+  right = all.sum(class => counts[class][class])
+  overall = (right + classes * weight * start) / (labels + classes * weight)
+  pull = 16.0 * weight + labels / classes / 4.0
 
-  row = counts[Int(truth)]
-  pull = 16.0 * weight + labels / 3.0 / 4.0
-  learned = (row[Int(truth)] + pull * overall) / (row.sum() + pull)
-  accuracy = @belief() * learned + (1.0 - @belief()) * starting_accuracy
-  mistakes = Animal.all.map(label => {
-    if label == truth { 0.0 } else { row[Int(label)] + 4.0 * weight / 2.0 / 2.0 }
-  })
+  all.map(truth => {
+    row = counts[truth]
+    learned = (row[truth] + pull * overall) / (row.sum() + pull)
+    accuracy = belief * learned + (1.0 - belief) * start
+    mistakes = all.map(label => {
+      if label == truth { 0.0 } else { row[label] + 4.0 * weight / (classes - 1.0).powi(2) }
+    })
 
-  Animal.all.map(label => {
-    if label == truth { accuracy } else { (1.0 - accuracy) * mistakes[Int(label)] / mistakes.sum() }
+    all.map(label => {
+      if label == truth { accuracy } else { (1.0 - accuracy) * mistakes[label] / mistakes.sum() }
+    })
   })
 }
 
-fn Model.chances(self, votes: [Vote]) -> List<F64> {
-  made_up = F64(starting_weight) * (8.0 * @belief() + 1.0 - @belief())
-  weights = Animal.all.map(truth => {
-    var weight = F64(starting_weight)
-      + @lessons().filter(item => not item.is_test).sum(item => item.chances[Int(truth)])
+fn History.chances(self, votes: [Vote]) -> List<F64> {
+  weight = F64(@setup.options.starting_weight)
+  belief = @belief()
+  made_up = weight * (8.0 * belief + 1.0 - belief)
+  crowd = @crowd()
+  var odds = List.filled_by(@setup.classes, truth => {
+    weight + @lessons.sum(item => if item.is_test { 0.0 } else { item.chances[truth] })
+  })
 
-    crowd = @crowd(truth)
-    for vote in votes {
-      share = crowd[Int(vote.label)]
-      weight *= (@count(vote.judge, truth, vote.label) + made_up * share)
-        / (@seen(vote.judge, truth) + made_up)
+  for vote in votes {
+    for truth, row in @table_of(vote.judge) {
+      odds[truth] *= (row[vote.label] + made_up * crowd[truth][vote.label]) / (row.sum() + made_up)
     }
+  }
 
-    weight
-  })
-
-  weights.map(weight => weight / weights.sum())
+  odds.map(each => each / odds.sum())
 }
 
-fn Model.is_sure(self, votes: [Vote]) -> Bool {
-  votes.size >= @options.min_judges and @chances(votes).any(chance => chance >= @options.confidence)
-}
+// What the other items make of an open one.
+data Weighed { chances: List<F64>, judges: Size, is_sure: Bool }
 
-fn Model.is_ready(self, item: Open) -> Bool { @without(item.photo).is_sure(item.votes) }
+fn Model.weigh(self, item: Open) -> Weighed {
+  chances = @history(without: item.photo).chances(item.votes)
+  is_sure = item.votes.size >= @setup.options.min_judges
+    and chances.any(chance => chance >= @setup.options.confidence)
+
+  Weighed { chances, judges: item.votes.size, is_sure }
+}
 
 // Rounding may break a tie either way, so any class that's as likely as the best will do.
-fn Model.check_estimate(self, votes: [Vote], estimate: Estimate) {
-  chances = @chances(votes)
-  class = Animal.from_name(estimate.class) else panic("it isn't a class")
-  expect estimate.judges == votes.size
-  expect estimate.confidence.is_near(chances[Int(class)], 1e-9)
-  expect chances.all(chance => chance <= estimate.confidence + 1e-9)
+fn Weighed.check(self, estimate: Estimate) {
+  expect estimate.judges == @judges
+  expect estimate.confidence.is_near(@chances[number_in(estimate.class)], 1e-9)
+  expect @chances.all(chance => chance <= estimate.confidence + 1e-9)
 }
 
-fn Model.close(edit self, at: Size, answer: Animal?, verdict: Verdict) {
+fn Model.close(edit self, at: Size, answer: Class?, verdict: Verdict) {
   item = @open.remove(at)
-  expect verdict.item == item.photo.name
-  @check_estimate(item.votes, verdict.estimate)
+  weighed = @weigh(item)
+  expect verdict.item == "{item.photo}"
+  weighed.check(verdict.estimate)
 
   known = answer else item.test_answer
-  var chances = rounded(@chances(item.votes))
+  var chances = rounded(weighed.chances)
   if known is some(truth) {
-    expect verdict.outcome == :known(truth.name)
-    chances = Animal.all.map(class => if class == truth { 1.0 } else { 0.0 })
-  } else if @is_sure(item.votes) {
+    expect verdict.outcome == :known("{truth}")
+    chances = List.filled_by(@setup.classes, class => if class == truth { 1.0 } else { 0.0 })
+  } else if weighed.is_sure {
     expect verdict.outcome == :confident(verdict.estimate.class)
   } else {
     expect verdict.outcome == :unresolved
   }
 
   is_test = item.test_answer is not none
-  earlier_items = @earlier_items(item)
-  @closed.push(Closed {
+  earlier_items = @history().earlier_items(item)
+  @closed.push(Frozen.of(Closed {
     votes: item.votes,
     earlier_items,
     chances,
     is_known: known is not none,
     is_test,
-  })
+  }))
 }
 
 fn Model.label(edit self, at: Size, vote: Vote, status: Status) {
@@ -198,20 +213,19 @@ fn Model.label(edit self, at: Size, vote: Vote, status: Status) {
     votes.push(vote)
   }
 
-  others = @without(@open[at].photo)
-  @open[at].chances = rounded(others.chances(@open[at].votes))
+  weighed = @weigh(@open[at])
+  @open[at].chances = rounded(weighed.chances)
   if @open[at].test_answer is none and @open[at].votes.size > 1 {
-    @open[at].earlier_items = others.earlier_items(@open[at])
+    @open[at].earlier_items = @history(without: @open[at].photo).earlier_items(@open[at])
   }
 
-  item = @open[at]
-  is_done = others.is_sure(item.votes) or item.votes.size == @options.max_judges
-  expect (status is :test_item) == (item.test_answer is not none)
+  is_done = weighed.is_sure or weighed.judges == @setup.options.max_judges
+  expect (status is :test_item) == (@open[at].test_answer is not none)
   match status {
     :test_item => {}
     :needs_opinion(estimate) => {
       expect not is_done
-      others.check_estimate(item.votes, estimate)
+      weighed.check(estimate)
     }
     :closed(verdict) => {
       expect is_done
@@ -222,26 +236,27 @@ fn Model.label(edit self, at: Size, vote: Vote, status: Status) {
 
 fn Model.find(self, photo: Photo) -> Size? { @open.find_where(item => item.photo == photo) }
 
-fn Model.start(edit self, edit panel: Panel, photo: Photo, test_answer: Animal?) {
+fn Model.start(edit self, edit panel: Panel, photo: Photo, test_answer: Class?) {
+  answer = test_answer.map(class => "{class}")
   if @find(photo) is not none {
-    expect panel.open(photo.name, test_answer?.name) fails :already_open(_)
+    expect panel.open("{photo}", answer) fails :already_open(_)
     return
   }
 
-  panel.open(photo.name, test_answer?.name)
+  panel.open("{photo}", answer)
   @open.push(Open { photo, test_answer })
 }
 
 // Each verdict has to be due when it's given, after those before it, and none may be left to give.
 fn Model.close_confident(edit self, verdicts: [Verdict]) {
   for verdict in verdicts {
-    at = @open.find_where(item => item.photo.name == verdict.item) else panic("it wasn't open")
+    at = @find(number_in(verdict.item)) else panic("it wasn't open")
     expect verdict.outcome is :confident(_)
     @close(at, none, verdict)
     @swept += 1
   }
 
-  expect @open.all(item => item.test_answer is not none or not @is_ready(item))
+  expect @open.all(item => item.test_answer is not none or not @weigh(item).is_sure)
 }
 
 // Takes a step in both the model and the panel.
@@ -250,74 +265,81 @@ fn Model.follow(edit self, edit panel: Panel, step: Step) {
     :open(photo) => @start(edit panel, photo, none)
     :open_test(photo, answer) => @start(edit panel, photo, answer)
     :label(photo, judge, label) => if @find(photo) is some(at) {
-      @label(at, Vote { judge, label }, panel.label(photo.name, judge.name, label.name))
+      @label(at, Vote { judge, label }, panel.label("{photo}", "{judge}", "{label}"))
     } else {
-      expect panel.label(photo.name, judge.name, label.name) fails :not_open(_)
+      expect panel.label("{photo}", "{judge}", "{label}") fails :not_open(_)
     }
     :answer(photo, answer) => if @find(photo) is some(at) {
-      @close(at, answer, panel.answer(photo.name, answer.name))
+      @close(at, answer, panel.answer("{photo}", "{answer}"))
     } else {
-      expect panel.answer(photo.name, answer.name) fails :not_open(_)
+      expect panel.answer("{photo}", "{answer}") fails :not_open(_)
     }
     :close(photo) => if @find(photo) is some(at) {
-      @close(at, none, panel.close(photo.name))
+      @close(at, none, panel.close("{photo}"))
     } else {
-      expect panel.close(photo.name) fails :not_open(_)
+      expect panel.close("{photo}") fails :not_open(_)
     }
     :close_confident => @close_confident(panel.close_confident())
   }
 }
 
 fn Model.check_doubts(self, panel: Panel) {
-  expect panel.open_items().sorted() == @open.map(item => "{item.photo.name}").sorted()
-  doubtful = @open.filter(item => item.test_answer is none and not @is_ready(item))
+  expect panel.open_items().sorted() == @open.map(item => "{item.photo}").sorted()
   doubts = panel.doubts()
-  expect doubts.size == doubtful.size
   expect every at in 1..doubts.size {
     (doubts[at - 1].estimate.confidence, doubts[at - 1].item)
       < (doubts[at].estimate.confidence, doubts[at].item)
   }
 
-  for item in doubtful {
-    doubt = doubts.first_where(doubt => doubt.item == item.photo.name) else panic("it's left out")
-    @without(item.photo).check_estimate(item.votes, doubt.estimate)
-    expect doubt.labeled_by == item.votes.map(vote => "{vote.judge.name}")
+  var doubtful = 0
+  for item in @open.filter(item => item.test_answer is none) {
+    weighed = @weigh(item)
+    if weighed.is_sure { continue }
+    doubtful += 1
+    doubt = doubts.first_where(doubt => doubt.item == "{item.photo}") else panic("it's left out")
+    weighed.check(doubt.estimate)
+    expect doubt.labeled_by == item.votes.map(vote => "{vote.judge}")
   }
+
+  expect doubts.size == doubtful
 }
 
-fn Model.check_judge(self, panel: Panel, judge: Judge) {
+fn History.check_judge(self, panel: Panel, judge: Judge) {
   items = @items_of(judge)
-  reliability = panel.reliability(judge.name)
+  counts = @table_of(judge)
+  reliability = panel.reliability("{judge}")
   expect (reliability is none) == (items == 0)
   if reliability is some(found) {
-    right = Animal.all.sum(class => @count(judge, class, class))
-    expect found.items == items and found.accuracy.is_near(right / F64(items), 1e-9)
+    right = numbers_below(@setup.classes).sum(class => counts[class][class])
+    expect found.judge == "{judge}" and found.items == items
+    expect found.accuracy.is_near(right / F64(items), 1e-9)
   }
 
-  confusions = panel.confusions(judge.name)
+  confusions = panel.confusions("{judge}")
   expect every at in 1..confusions.size { confusions[at - 1].items >= confusions[at].items }
-  for truth in Animal.all {
-    for label in Animal.all {
-      count = if truth == label { 0.0 } else { @count(judge, truth, label) }
-      listed = confusions.filter(each => each.truth == truth.name and each.label == label.name)
+  for truth, row in counts {
+    for label, cell in row {
+      count = if truth == label { 0.0 } else { cell }
+      listed =
+        confusions.filter(each => number_in(each.truth) == truth and number_in(each.label) == label)
       expect listed.size == if count > 0.0 { 1 } else { 0 }
       expect listed.all(each => each.items.is_near(count, 1e-9))
-      expect listed.all(each => each.rate.is_near(count / @seen(judge, truth), 1e-9))
+      expect listed.all(each => each.rate.is_near(count / row.sum(), 1e-9))
     }
   }
 }
 
-fn Model.check_ranking(self, panel: Panel) {
+fn History.check_ranking(self, panel: Panel) {
   ranked = panel.reliabilities()
-  expect ranked.size == Judge.all.count(judge => @items_of(judge) > 0)
+  expect ranked.size == numbers_below(@setup.judges).count(judge => @items_of(judge) > 0)
   expect ranked.all(each => panel.reliability(each.judge) == each)
   expect every at in 1..ranked.size {
     (-ranked[at - 1].accuracy, ranked[at - 1].judge) < (-ranked[at].accuracy, ranked[at].judge)
   }
 }
 
-fn Model.check_agreement(self, panel: Panel) {
-  pairs = @lessons()
+fn History.check_agreement(self, panel: Panel) {
+  pairs = @lessons
     .filter(item => item.votes.size > 1)
     .map(item => (item.votes[0].label, item.votes[1].label))
 
@@ -337,22 +359,15 @@ fn Model.check_agreement(self, panel: Panel) {
 // Checks all that the panel reports.
 fn Model.check(self, panel: Panel) {
   @check_doubts(panel)
-  for judge in Judge.all { @check_judge(panel, judge) }
-  @check_ranking(panel)
-  @check_agreement(panel)
+  history = @history()
+  for judge in 0..@setup.judges { history.check_judge(panel, judge) }
+  history.check_ranking(panel)
+  history.check_agreement(panel)
 }
 
-fn compare(steps: [Step], is_careful: Bool, has_limit: Bool) -> Model {
-  // The threshold is an odd number so that no chance lands on it, where rounding would decide.
-  options = Options {
-    confidence: 0.7777713,
-    min_judges: if is_careful { 3 } else { 1 },
-    max_judges: if has_limit { 3 } else { none },
-    starting_accuracy,
-    starting_weight,
-  }
-
-  var panel = Panel.new(["fox", "dog", "cat"], options), model = Model { options }
+fn compare(setup: Setup, steps: [Step]) -> Model {
+  names = List.filled_by(setup.classes, class => "{class}")
+  var panel = Panel.new(names.map(name => name[..]), setup.options), model = Model { setup }
   for step in steps {
     model.follow(edit panel, step)
     model.check(panel)
@@ -363,48 +378,103 @@ fn compare(steps: [Step], is_careful: Bool, has_limit: Bool) -> Model {
   model
 }
 
+// There are few judges and photos, so that steps often meet.
+const few_judges = 4
+const few_photos = 3
+
+// The threshold is an odd number so that no chance lands on it, where rounding would decide.
+const odd_confidence = 0.7777713
+
+fn small_setup(is_careful: Bool, has_limit: Bool) -> Setup {
+  options = Options {
+    confidence: odd_confidence,
+    min_judges: if is_careful { 3 } else { 1 },
+    max_judges: if has_limit { 3 } else { none },
+    starting_accuracy: 0.6,
+    starting_weight: 2,
+  }
+
+  Setup { classes: 3, judges: few_judges, options }
+}
+
+// Brings a generated step's numbers into range.
+fn Step.among(self, classes: Size) -> Step {
+  match self {
+    :open(photo) => :open(photo % few_photos)
+    :open_test(photo, answer) => :open_test(photo % few_photos, answer % classes)
+    :label(photo, judge, label) => :label(photo % few_photos, judge % few_judges, label % classes)
+    :answer(photo, answer) => :answer(photo % few_photos, answer % classes)
+    :close(photo) => :close(photo % few_photos)
+    :close_confident => :close_confident
+  }
+}
+
 test "it agrees with the model" (steps: List<Step>, is_careful: Bool, has_limit: Bool) {
-  _ = compare(steps, is_careful, has_limit)
+  _ = compare(small_setup(is_careful, has_limit), steps.map(step => step.among(3)))
+}
+
+fn mostly_labels(classes: Size, count: Size, edit rng: random.Rng) -> List<Step> {
+  var steps = List<Step>()
+  for _ in 0..count {
+    photo = rng.below(few_photos)
+    class = if rng.chance(0.7) { photo % classes } else { rng.below(classes) }
+    steps.push(match rng.below(22) {
+      0 => :open_test(photo, class)
+      1 => :answer(photo, class)
+      2 => :close(photo)
+      3..=7 => :open(photo)
+      8 | 9 => :close_confident
+      else => :label(photo, rng.below(few_judges), class)
+    })
+  }
+
+  steps
 }
 
 // Generated runs are short, and mostly close items before they have many labels.
 test "it agrees with the model on long runs that are mostly labels" {
-  var rng = random.new(each(0..5)), steps = List<Step>()
-  for _ in 0..300 {
-    photo = Photo.all[rng.below(3)]
-    animal = Animal.all[if rng.chance(0.7) { Int(photo) } else { rng.below(3) }]
-    steps.push(match rng.below(22) {
-      0 => :open_test(photo, animal)
-      1 => :answer(photo, animal)
-      2 => :close(photo)
-      3..=7 => :open(photo)
-      8 | 9 => :close_confident
-      else => :label(photo, Judge.all[rng.below(4)], animal)
-    })
-  }
-
-  model = compare(steps, each(false, true), each(false, true))
+  var rng = random.new(each(0..5))
+  setup = small_setup(each(false, true), each(false, true))
+  model = compare(setup, mostly_labels(setup.classes, 300, edit rng))
   expect model.closed.count(item => not item.is_known and item.votes.size > 1) >= 5
-  expect model.closed.any(item => item.earlier_items.any((_, items) => not is_newcomer(items)))
+  expect model.closed.any(item => {
+    item.earlier_items.any((_, items) => not setup.is_newcomer(items))
+  })
 }
 
 // In the runs above, an item seldom waits long enough for its judges to earn trust elsewhere.
 test "it agrees with the model when items wait, and close_confident closes them along the way" {
   var rng = random.new(each(0..5)), steps = List<Step>()
-  for judge in Judge.all {
+  for judge in 0..few_judges {
     // The judge is a stranger on two items, and then does well on some test items.
-    for photo in [Photo.first, :second] {
-      animal = Animal.all[rng.below(3)]
-      steps.extend([:open(photo), :label(photo, judge, animal)])
-      if rng.chance(0.5) { steps.push(:label(photo, :dee, Animal.all[rng.below(3)])) }
+    for photo in 0..2 {
+      class = rng.below(3)
+      steps.extend([:open(photo), :label(photo, judge, class)])
+      if rng.chance(0.5) { steps.push(:label(photo, few_judges - 1, rng.below(3))) }
     }
 
     for n in 0..24 {
-      animal = Animal.all[n % 3]
-      steps.extend([:open_test(:third, animal), :label(:third, judge, animal), :close(:third)])
+      steps.extend([:open_test(2, n % 3), :label(2, judge, n % 3), :close(2)])
       if rng.chance(0.3) { steps.push(:close_confident) }
     }
   }
 
-  expect compare(steps, false, each(false, true)).swept >= 3
+  expect compare(small_setup(false, each(false, true)), steps).swept >= 3
+}
+
+fn draw_options(edit rng: random.Rng) -> Options {
+  min_judges = 1 + rng.below(3)
+  Options {
+    confidence: 0.6 + 0.39 * rng.float(),
+    min_judges,
+    max_judges: if rng.chance(0.5) { min_judges + rng.below(3) } else { none },
+    starting_accuracy: 0.51 + 0.48 * rng.float(),
+    starting_weight: 1 + rng.below(6),
+  }
+}
+
+test "it agrees with the model for any number of classes and any options" (seed: Int) {
+  var rng = random.new(seed)
+  setup = Setup { classes: 2 + rng.below(7), judges: few_judges, options: draw_options(edit rng) }
+  _ = compare(setup, mostly_labels(setup.classes, 80, edit rng))
 }
