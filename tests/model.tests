@@ -365,12 +365,13 @@ fn Model.check(self, panel: Panel) {
   history.check_agreement(panel)
 }
 
-fn compare(setup: Setup, steps: [Step]) -> Model {
+// Every call's own result is checked, and the reports after each `check_every` steps.
+fn compare(setup: Setup, steps: [Step], check_every: Size = 1) -> Model {
   names = List.filled_by(setup.classes, class => "{class}")
   var panel = Panel.new(names.map(name => name[..]), setup.options), model = Model { setup }
-  for step in steps {
+  for at, step in steps {
     model.follow(edit panel, step)
-    model.check(panel)
+    if at % check_every == 0 { model.check(panel) }
   }
 
   model.follow(edit panel, :close_confident)
@@ -431,15 +432,18 @@ fn mostly_labels(classes: Size, count: Size, edit rng: random.Rng) -> List<Step>
   steps
 }
 
+// Says whether some judge has done too much to count toward the crowd.
+fn Model.has_veteran(self) -> Bool {
+  @closed.any(item => item.earlier_items.any((_, items) => not @setup.is_newcomer(items)))
+}
+
 // Generated runs are short, and mostly close items before they have many labels.
 test "it agrees with the model on long runs that are mostly labels" {
   var rng = random.new(each(0..5))
   setup = small_setup(each(false, true), each(false, true))
   model = compare(setup, mostly_labels(setup.classes, 300, edit rng))
   expect model.closed.count(item => not item.is_known and item.votes.size > 1) >= 5
-  expect model.closed.any(item => {
-    item.earlier_items.any((_, items) => not setup.is_newcomer(items))
-  })
+  expect model.has_veteran()
 }
 
 // In the runs above, an item seldom waits long enough for its judges to earn trust elsewhere.
@@ -477,4 +481,58 @@ test "it agrees with the model for any number of classes and any options" (seed:
   var rng = random.new(seed)
   setup = Setup { classes: 2 + rng.below(7), judges: few_judges, options: draw_options(edit rng) }
   _ = compare(setup, mostly_labels(setup.classes, 80, edit rng))
+}
+
+// A stream of photos, of which the latest twenty take labels. The first few judges do much of the
+// work, and mistakes lean toward the next class.
+fn crowd_at_work(setup: Setup, photos: Size, edit rng: random.Rng) -> List<Step> {
+  accuracy = 0.6 + 0.3 * rng.float()
+  var steps = List<Step>(), truths = List<Class>(), asked = List<List<Judge>>()
+  for newest in 0..photos {
+    truths.push(if rng.chance(0.3) { 0 } else { rng.below(setup.classes) })
+    asked.push([])
+    steps.push(if rng.chance(0.05) { :open_test(newest, truths[newest]) } else { :open(newest) })
+    for _ in 0..5 {
+      photo = newest - rng.below(min(newest + 1, 20))
+      judge = match rng.below(10) {
+        0 => rng.choice(asked[photo]) else 0  // Somebody changes their mind.
+        1 | 2 => rng.below(2)
+        else => rng.below(setup.judges)
+      }
+
+      slip = if rng.chance(0.7) { 1 } else { 1 + rng.below(setup.classes - 1) }
+      label = (truths[photo] + if rng.chance(accuracy) { 0 } else { slip }) % setup.classes
+      asked[photo].push(judge)
+      steps.push(:label(photo, judge, label))
+    }
+
+    if newest % 10 == 0 { steps.push(:close_confident) }
+    if newest < 30 { continue }
+    oldest = newest - 30
+    steps.push(if rng.chance(0.2) { :answer(oldest, truths[oldest]) } else { :close(oldest) })
+  }
+
+  steps
+}
+
+// Four judges make too small a crowd for its accuracy to count for much.
+test "it agrees with the model when the crowd is large enough to be believed" {
+  set_time_limit(120s)
+  setup = each(
+    Setup { classes: 2, judges: 300, options: Options { confidence: 0.8777713 } },
+    Setup { classes: 3, judges: 200, options: Options { starting_weight: 1, max_judges: 4 } },
+    Setup { classes: 4, judges: 5000, options: Options { starting_accuracy: 0.4, min_judges: 3 } },
+    Setup { classes: 5, judges: 300, options: Options {} },
+    Setup { classes: 8, judges: 1000, options: Options { starting_weight: 3, min_judges: 1 } },
+  )
+
+  var swept = 0
+  for seed in 0..3 {
+    var rng = random.new(seed)
+    model = compare(setup, crowd_at_work(setup, 250, edit rng), check_every: 300)
+    expect model.history().belief() > 0.6 and model.has_veteran()
+    swept += model.swept
+  }
+
+  expect swept > 0
 }
