@@ -210,15 +210,32 @@ pub fn Panel.doubts(self) -> List<Doubt> {
 pub fn Panel.close_confident(edit self) -> List<Verdict> {
   claim every verdict in result { verdict.outcome is :confident(_) }
   claim @items.size + result.size == old @items.size
+  claim closes_just(old self, self, result)
+  claim keeps_credit(old self, self)
+  claim if result.is_empty() { identical(self, old self) }
+
+  // It misses nothing.
+  claim every item, _ in @items { has_to_wait(self, item) }
   claim terminates
 
   var verdicts = List<Verdict>()
   loop {
+    invariant closes_just(old self, self, verdicts) and keeps_credit(old self, self)
+    invariant if verdicts.is_empty() { identical(self, old self) }
     decreases @items.size
 
     // Each item that closes changes the tables, and may make one that was passed over confident.
     open_before = @items.size
-    for item in @open_items() {
+    spec at_start = self
+    names = @open_items()
+    for at, item in names {
+      invariant closes_just(old self, self, verdicts) and keeps_credit(old self, self)
+      invariant if verdicts.is_empty() { identical(self, old self) }
+      invariant @items.size <= open_before
+      invariant if @items.size == open_before {
+        identical(self, at_start) and every passed in names[..at] { has_to_wait(at_start, passed) }
+      }
+
       if @is_ready(item) {
         verdicts.push(@close(item) catch _ { panic("a ready item is open") })
       }
@@ -291,6 +308,8 @@ fn Panel.estimate_from(self, chances: [F64], judges: Size) -> Estimate {
 }
 
 fn Panel.is_ready(self, item: Str) -> Bool {
+  claim if @is_open(item) { result == not has_to_wait(self, item) }
+
   @items.get(item) is some(entry) and entry.answer is none and @is_confident(@estimate_of(entry))
 }
 
@@ -308,6 +327,15 @@ spec fn keeps_other_items(before: Panel, after: Panel, item: Str) -> Bool {
 
 spec fn has_enough_confidence(estimate: Estimate, options: Options) -> Bool {
   estimate.confidence >= options.confidence and estimate.judges >= options.min_judges
+}
+
+// The item is a test item, or its labels don't give enough confidence as things stand.
+spec fn has_to_wait(panel: Panel, item: Str) -> Bool {
+  entry = panel.items.get(item) else return false
+  if entry.answer is not none { return true }
+  if panel.estimate_of(entry) returns estimate {
+    not has_enough_confidence(estimate, panel.options)
+  }
 }
 
 // The item is forgotten, and its verdict is marked honestly, whichever call closed it.
@@ -332,4 +360,38 @@ spec fn concludes(before: Panel, after: Panel, item: Str, known: Class?, verdict
   closes(after, item, was.labels.size, known, verdict)
     and identical(verdict.estimate, before.estimate_of(was))
     and revises(before.experience, after.experience, was, was.labels, counts)
+}
+
+// Each verdict closes a different open item, none of them a test item, and the rest are untouched.
+spec fn closes_just(before: Panel, after: Panel, verdicts: [Verdict]) -> Bool {
+  spec are_honest = every verdict in verdicts {
+    before.items.get(verdict.item) is some(was)
+      and was.answer is none
+      and closes(after, verdict.item, was.labels.size, none, verdict)
+  }
+
+  spec are_distinct = every at, verdict in verdicts {
+    every earlier in 0..at { verdicts[earlier].item != verdict.item }
+  }
+
+  spec keeps_the_rest = every item: Text {
+    verdicts.any(verdict => verdict.item == item)
+      or identical(after.items.get(item), before.items.get(item))
+  }
+
+  are_honest and are_distinct and keeps_the_rest
+}
+
+// Nobody gains or loses an item of credit, and a judge's table only changes if they shared an item
+// that has closed with another judge.
+spec fn keeps_credit(before: Panel, after: Panel) -> Bool {
+  every judge: Text {
+    spec is_involved = any item, was in before.items {
+      not after.items.has(item) and was.labels.has(judge) and was.labels.size >= 2
+    }
+
+    after.experience.items_of(judge) == before.experience.items_of(judge)
+      and (is_involved
+        or identical(after.experience.tables.get(judge), before.experience.tables.get(judge)))
+  }
 }
