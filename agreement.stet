@@ -3,7 +3,7 @@
 // Later judges are left out on purpose. They're mostly asked because the first two disagreed, and
 // that would skew the result, so that even judges who toss coins would seem to agree.
 
-import ./confusion { Change, Class }
+import ./confusion { Change, Class, share_of }
 import ./experience { Labels }
 
 pub data Agreement {
@@ -22,12 +22,18 @@ pub data Agreement {
 pub type Pairs { items: Int, agreed: Int, first: List<Int>, second: List<Int> }
 
 pub fn Pairs.new(class_count: Size) -> Pairs {
+  claim every cell: PairCell { result.value(cell) == 0 }
+
   zeros = List.filled(class_count, 0)
   Pairs { items: 0, agreed: 0, first: zeros, second: zeros }
 }
 
 // Counts an item's first two labels, or withdraws them.
 pub fn Pairs.count(edit self, change: Change, labels: Labels) {
+  claim every cell: PairCell {
+    @value(cell) == (old self).value(cell) + change.sign * cell.gain(labels)
+  }
+
   if labels.size < 2 { return }
   first: Class = labels.value_at(0)
   second: Class = labels.value_at(1)
@@ -52,4 +58,31 @@ pub fn Pairs.agreement(self) -> Agreement? {
     by_chance: F64(matching) / F64(possible),
     kappa: F64(i128(@agreed) * @items - matching) / F64(possible - matching),
   }
+}
+
+// The claims are written in these terms, which the running code doesn't use.
+
+// Names one of the counts that the agreement is worked out from.
+pub spec type PairCell = items | agreed | first(Class) | second(Class)
+
+pub spec fn Pairs.value(self, cell: PairCell) -> Int {
+  match cell {
+    :items => @items
+    :agreed => @agreed
+    :first(class) => share_of(@first, class)
+    :second(class) => share_of(@second, class)
+  }
+}
+
+// What an item with these labels adds to this count.
+pub spec fn PairCell.gain(self, labels: Labels) -> Int {
+  if labels.size < 2 { return 0 }
+  is_counted = match self {
+    :items => true
+    :agreed => labels.value_at(0) == labels.value_at(1)
+    :first(class) => labels.value_at(0) == class
+    :second(class) => labels.value_at(1) == class
+  }
+
+  if is_counted { 1 } else { 0 }
 }

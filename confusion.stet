@@ -42,6 +42,9 @@ pub fn Table.new(class_count: Size) -> Table {
 // Counts one item that the judge gave this label, or withdraws one that was counted that way.
 pub fn Table.count(edit self, change: Change, label: Class, shares: [Int]) {
   claim @items == old @items + change.sign
+  claim every cell: Cell {
+    @value(cell) == (old self).value(cell) + change.sign * cell.gain(label, shares)
+  }
 
   edit counts = @seen_by_label.get_or_insert_by(label, () => List.filled(shares.size, 0))
   for truth, share in shares {
@@ -91,3 +94,31 @@ pub fn Table.mistakes(self) -> List<Mistake> {
   found.sort_by(mistake => (-mistake.items, mistake.truth, mistake.label))
   found
 }
+
+// The claims are written in these terms, which the running code doesn't use.
+
+// Names one of a table's counts. `labeled` holds the true class, and then the label.
+pub spec type Cell = items | seen(Class) | labeled(Class, Class)
+
+pub spec fn Table.value(self, cell: Cell) -> Int {
+  match cell {
+    :items => @items
+    :seen(truth) => share_of(@seen, truth)
+    :labeled(truth, label) => if @seen_by_label.get(label) is some(counts) {
+      share_of(counts, truth)
+    } else {
+      0
+    }
+  }
+}
+
+// What an item with these shares adds to this cell, if it got this label.
+pub spec fn Cell.gain(self, given: Class, shares: [Int]) -> Int {
+  match self {
+    :items => 1
+    :seen(truth) => share_of(shares, truth)
+    :labeled(truth, label) => if label == given { share_of(shares, truth) } else { 0 }
+  }
+}
+
+pub spec fn share_of(shares: [Int], class: Class) -> Int { shares.get(class) else 0 }

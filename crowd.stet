@@ -7,7 +7,7 @@
 // class's accuracy is held near that of all classes, and only where the mistakes go is learned
 // freely.
 
-import ./confusion { Change, Class, Table, in_items }
+import ./confusion { Cell, Change, Class, Table, in_items, share_of }
 import ./experience { Labels, Lesson }
 import ./options { Options }
 
@@ -37,6 +37,10 @@ const evenness_weight = 4.0
 pub type Crowd {
   starting_accuracy: F64,
   starting_weight: F64,
+
+  // A judge is a newcomer until they have this many items.
+  pub readonly newcomer_limit: F64,
+
   judges: Int,
 
   // The labels that they gave as newcomers.
@@ -47,9 +51,12 @@ pub type Crowd {
 }
 
 pub fn Crowd.new(class_count: Size, options: Options) -> Crowd {
+  claim every cell: CrowdCell { result.value(cell) == 0 }
+
   Crowd {
     starting_accuracy: options.starting_accuracy,
     starting_weight: F64(options.starting_weight),
+    newcomer_limit: newcomer_weight * F64(options.starting_weight) * F64(class_count),
     judges: 0,
     table: Table.new(class_count),
     right: List.filled(class_count, 0),
@@ -58,6 +65,11 @@ pub fn Crowd.new(class_count: Size, options: Options) -> Crowd {
 
 // Counts the labels that an item has from newcomers, or withdraws them.
 pub fn Crowd.count(edit self, change: Change, labels: Labels, lesson: Lesson) {
+  claim every cell: CrowdCell {
+    @value(cell)
+      == (old self).value(cell) + change.sign * cell.gain(labels, lesson, @newcomer_limit)
+  }
+
   for at, earlier_items in lesson.earlier_items {
     if not @is_newcomer(earlier_items) { continue }
     label = labels.value_at(at)
@@ -67,9 +79,7 @@ pub fn Crowd.count(edit self, change: Change, labels: Labels, lesson: Lesson) {
   }
 }
 
-fn Crowd.is_newcomer(self, items: Int) -> Bool {
-  F64(items) < newcomer_weight * @starting_weight * F64(@right.size)
-}
+fn Crowd.is_newcomer(self, items: Int) -> Bool { F64(items) < @newcomer_limit }
 
 // What one item has added to the crowd: some judges, and its shares once for each of some labels.
 data Own { judges: Int = 0, shares: [Int] = [], labels: Int = 0, by_label: List<Int> = [] }
@@ -168,5 +178,34 @@ fn Split.toward(self, other: Split, share: F64) -> Split {
   Split {
     right: @right + share * (other.right - @right),
     wrong: @wrong + share * (other.wrong - @wrong),
+  }
+}
+
+// The claims are written in these terms, which the running code doesn't use.
+
+// Names one of the crowd's counts.
+pub spec type CrowdCell = judges | in_table(Cell) | right(Class)
+
+pub spec fn Crowd.value(self, cell: CrowdCell) -> Int {
+  match cell {
+    :judges => @judges
+    :in_table(inner) => @table.value(inner)
+    :right(class) => share_of(@right, class)
+  }
+}
+
+// What an item adds to this count, through those of its judges who had fewer than `limit` items.
+pub spec fn CrowdCell.gain(self, labels: Labels, lesson: Lesson, limit: F64) -> Int {
+  range_list(0, lesson.earlier_items.size).sum(at => @gain_from(at, labels, lesson, limit))
+}
+
+spec fn CrowdCell.gain_from(self, at: Int, labels: Labels, lesson: Lesson, limit: F64) -> Int {
+  earlier_items = lesson.earlier_items.get(at) else return 0
+  if at >= labels.size or not (F64(earlier_items) < limit) { return 0 }
+  label = labels.value_at(at)
+  match self {
+    :judges => if earlier_items == 0 { 1 } else { 0 }
+    :in_table(cell) => cell.gain(label, lesson.shares)
+    :right(class) => if class == label { share_of(lesson.shares, class) } else { 0 }
   }
 }
