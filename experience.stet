@@ -2,11 +2,11 @@
 // and how often the judges agree.
 //
 // This is Dawid and Skene's model, fitted as the items go by. `weigh` is the expectation step for
-// one item, and `credit`, `count_crowd` and `count_class` are its share of the maximization step.
+// one item, and `count` is its share of the maximization step.
 
-import ./agreement { Pairs }
-import ./confusion { Change, Class, Table, in_items }
-import ./crowd { Crowd }
+import ./agreement { PairCell, Pairs }
+import ./confusion { Cell, Change, Class, Table, in_items, share_of }
+import ./crowd { Crowd, CrowdCell }
 import ./odds { Odds }
 import ./options { Options }
 
@@ -31,9 +31,12 @@ pub type Experience {
   pub readonly pairs: Pairs,
 }
   claim @blank.items == 0
+  claim every cell: Cell { @blank.value(cell) == 0 }
 
 pub fn Experience.new(class_count: Size, options: Options) -> Experience {
   require class_count >= 2
+
+  claim every tally: Tally { result.value(tally) == 0 }
 
   Experience {
     crowd: Crowd.new(class_count, options),
@@ -82,9 +85,35 @@ pub fn Experience.lesson(
   Lesson { shares, earlier_items }
 }
 
-// Counts an item in the table of each of its judges and toward their agreement, or withdraws it.
-pub fn Experience.credit(edit self, change: Change, labels: Labels, shares: [Int]) {
+// Counts an item everywhere that it belongs, or withdraws one that was counted that way.
+pub fn Experience.count(edit self, change: Change, labels: Labels, lesson: Lesson, is_test: Bool) {
   claim credits_once(old self, self, change, labels)
+  claim identical(@newcomer_limit(), (old self).newcomer_limit())
+  claim every tally: Tally {
+    @value(tally)
+      == (old self).value(tally)
+        + change.sign * tally.gain(labels, lesson, is_test, @newcomer_limit())
+  }
+
+  @credit(change, labels, lesson.shares)
+  @crowd.count(change, labels, lesson)
+
+  // Test items are picked by hand, so they say nothing about how common each class is.
+  if not is_test { @count_class(change, lesson.shares) }
+}
+
+// Counts an item in the table of each of its judges and toward their agreement.
+fn Experience.credit(edit self, change: Change, labels: Labels, shares: [Int]) {
+  claim credits_once(old self, self, change, labels)
+  claim every judge: Text, cell: Cell {
+    @value(:judge(judge, cell))
+      == (old self).value(:judge(judge, cell))
+        + change.sign * judge_gain(judge, cell, labels, shares)
+  }
+
+  claim every cell: PairCell {
+    @pairs.value(cell) == (old @pairs).value(cell) + change.sign * cell.gain(labels)
+  }
 
   @pairs.count(change, labels)
   for judge, label in labels {
@@ -96,19 +125,59 @@ pub fn Experience.credit(edit self, change: Change, labels: Labels, shares: [Int
       }
     }
 
+    invariant every other: Text, cell: Cell {
+      @value(:judge(other, cell))
+        == (old self).value(:judge(other, cell))
+          + if _rest.has(other) { 0 } else { change.sign * judge_gain(other, cell, labels, shares) }
+    }
+
     @tables.get_or_insert(judge, @blank).count(change, label, shares)
   }
 }
 
-// Counts an item toward what the crowd is like.
-pub fn Experience.count_crowd(edit self, change: Change, labels: Labels, lesson: Lesson) {
-  @crowd.count(change, labels, lesson)
-}
-
 // Counts an item toward how common each class is.
-pub fn Experience.count_class(edit self, change: Change, shares: [Int]) {
+fn Experience.count_class(edit self, change: Change, shares: [Int]) {
+  claim every class: Class {
+    share_of(@class_counts, class)
+      == share_of(old @class_counts, class) + change.sign * share_of(shares, class)
+  }
+
   for class, share in shares { @class_counts[class] += change.sign * share }
 }
+
+// The claims are written in these terms, which the running code doesn't use.
+
+// Names one count. Between them, the counts are all that an Experience has learned.
+pub spec type Tally = judge(Text, Cell) | crowd(CrowdCell) | class(Class) | pairs(PairCell)
+
+pub spec fn Experience.value(self, tally: Tally) -> Int {
+  match tally {
+    :judge(judge, cell) => if @tables.get(judge) is some(confusions) {
+      confusions.value(cell)
+    } else {
+      0
+    }
+    :crowd(cell) => @crowd.value(cell)
+    :class(class) => share_of(@class_counts, class)
+    :pairs(cell) => @pairs.value(cell)
+  }
+}
+
+// What an item adds to this count.
+pub spec fn Tally.gain(self, labels: Labels, lesson: Lesson, is_test: Bool, limit: F64) -> Int {
+  match self {
+    :judge(judge, cell) => judge_gain(judge, cell, labels, lesson.shares)
+    :crowd(cell) => cell.gain(labels, lesson, limit)
+    :class(class) => if is_test { 0 } else { share_of(lesson.shares, class) }
+    :pairs(cell) => cell.gain(labels)
+  }
+}
+
+spec fn judge_gain(judge: Text, cell: Cell, labels: Labels, shares: [Int]) -> Int {
+  if labels.get(judge) is some(label) { cell.gain(label, shares) } else { 0 }
+}
+
+pub spec fn Experience.newcomer_limit(self) -> F64 { @crowd.newcomer_limit }
 
 // Each of these judges has one item more or less in their table, and nobody else's table has
 // changed.

@@ -31,9 +31,7 @@ test "an item can be weighed as if it hadn't been counted" {
   labels = labels_of([("ann", 0), ("bob", 0)])
   chances = experience.weigh(labels)
   lesson = experience.lesson(labels, shares_of(chances), none)
-  experience.credit(:add, labels, lesson.shares)
-  experience.count_crowd(:add, labels, lesson)
-  experience.count_class(:add, lesson.shares)
+  experience.count(:add, labels, lesson, is_test: false)
   expect experience.weigh(labels)[0] > chances[0]
   expect experience.weigh(labels, leaving_out: lesson) == chances
 }

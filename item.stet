@@ -59,11 +59,7 @@ pub fn Item.close(take self, known: Class?, edit experience: Experience) -> List
     shares =
       shares_of(List.filled_by(chances.size, class => if class == truth { 1.0 } else { 0.0 }))
     lesson = experience.lesson(@labels, shares, @lesson)
-    experience.credit(:add, @labels, lesson.shares)
-    experience.count_crowd(:add, @labels, lesson)
-
-    // Test items are picked by hand, so they say nothing about how common each class is.
-    if @answer is none { experience.count_class(:add, lesson.shares) }
+    experience.count(:add, @labels, lesson, is_test: @answer is not none)
   } else {
     _ = teach(edit experience, @labels, chances, @lesson)
   }
@@ -83,17 +79,13 @@ fn teach(
   if labels.size < 2 { return none }
 
   lesson = experience.lesson(labels, shares_of(chances), last)
-  experience.credit(:add, labels, lesson.shares)
-  experience.count_crowd(:add, labels, lesson)
-  experience.count_class(:add, lesson.shares)
+  experience.count(:add, labels, lesson, is_test: false)
   lesson
 }
 
 fn Item.withdraw(self, edit experience: Experience) {
   lesson = @lesson else return
-  experience.credit(:withdraw, @labels, lesson.shares)
-  experience.count_crowd(:withdraw, @labels, lesson)
-  experience.count_class(:withdraw, lesson.shares)
+  experience.count(:withdraw, @labels, lesson, is_test: false)
 }
 
 // The claims are written in these terms, which the running code doesn't use.
