@@ -9,8 +9,8 @@ pub module
 
 import ./agreement as kappa
 import ./confusion { Class }
-import ./experience { Experience }
-import ./item { Item, revises, with_label }
+import ./experience { Experience, Labels, Tally }
+import ./item { Entry, Item, revises, with_label }
 import ./options as choices
 
 pub type Agreement = kappa.Agreement
@@ -76,8 +76,21 @@ pub type Panel {
   positions: Map<Text, Class>,
   items: Map<Text, Item>,
   experience: Experience,
+
+  // Every item that has closed. Only the claims see this, and it takes no memory.
+  closed: ProofOnly<List<Entry>> = proof_only([]),
 }
   claim every name, class in @positions { @classes.get(class) == name }
+
+  // Every count is just what the items add to it, each once and by its judges' latest labels.
+  claim every tally: Tally {
+    spec limit = @experience.newcomer_limit()
+    @experience.value(tally)
+      == @closed.sum(entry => entry.gain(tally, limit))
+        + @items.values().sum(item => item.entry().gain(tally, limit))
+  }
+
+  claim every entry in @closed { entry.is_fair() }
   claim every method {
     identical(@options, old @options) and @classes == old @classes
   }
@@ -115,6 +128,7 @@ pub fn Panel.open(edit self, item: Str, answer: Str? = none) fails Refusal {
   claim fails == ((old self).is_open(item) or (answer is some(name) and not @positions.has(name)))
   claim if fails { identical(self, old self) }
   claim keeps_other_items(old self, self, item) and identical(@experience, old @experience)
+  claim identical(@closed, old @closed)
   claim if succeeds {
     @items.get(item) is some(opened)
       and opened.labels.is_empty()
@@ -140,13 +154,16 @@ pub fn Panel.label(edit self, item: Str, judge: Str, label: Str) -> Status fails
   claim if succeeds {
     spec was = (old @items)[item]
     spec labels = with_label(was.labels, judge, @positions[label])
-    spec stays_open =
-      @items.get(item) is some(now) and identical(now.labels, labels) and now.answer == was.answer
+    spec stays_open = @items.get(item) is some(now)
+      and identical(now.labels, labels)
+      and now.answer == was.answer
+      and identical(@closed, old @closed)
 
     revises(old @experience, @experience, was, labels, labels.size >= 2 and was.answer is none)
       and (result is :test_item) == (was.answer is not none)
       and match result {
         :closed(verdict) => closes(self, item, labels.size, none, verdict)
+          and files(old self, self, labels, none, false)
         :test_item => stays_open
         :needs_opinion(estimate) => stays_open and not has_enough_confidence(estimate, @options)
       }
@@ -160,6 +177,7 @@ pub fn Panel.label(edit self, item: Str, judge: Str, label: Str) -> Status fails
   if not (@is_confident(estimate) or is_full) { return :needs_opinion(estimate) }
 
   // What the item teaches is up to date, so it only has to be forgotten.
+  @closed = proof_only(@closed + [@items[item].entry()])
   @items.swap_remove(item)
   :closed(@verdict(item, estimate, none))
 }
@@ -222,6 +240,7 @@ pub fn Panel.close_confident(edit self) -> List<Verdict> {
   loop {
     invariant closes_just(old self, self, verdicts) and keeps_credit(old self, self)
     invariant if verdicts.is_empty() { identical(self, old self) }
+    invariant @items.size + verdicts.size == old @items.size
     decreases @items.size
 
     // Each item that closes changes the tables, and may make one that was passed over confident.
@@ -231,7 +250,7 @@ pub fn Panel.close_confident(edit self) -> List<Verdict> {
     for at, item in names {
       invariant closes_just(old self, self, verdicts) and keeps_credit(old self, self)
       invariant if verdicts.is_empty() { identical(self, old self) }
-      invariant @items.size <= open_before
+      invariant @items.size <= open_before and @items.size + verdicts.size == old @items.size
       invariant if @items.size == open_before {
         identical(self, at_start) and every passed in names[..at] { has_to_wait(at_start, passed) }
       }
@@ -278,7 +297,7 @@ fn Panel.conclude(edit self, item: Str, answer: Class?) -> Verdict fails Refusal
   entry = @items.swap_remove(item) else fail :not_open(item)
   known = answer else entry.answer
   judges = entry.labels.size
-  chances = entry.close(known, edit @experience)
+  chances = entry.close(known, edit @experience, edit @closed)
   @verdict(item, @estimate_from(chances, judges), known)
 }
 
@@ -360,6 +379,16 @@ spec fn concludes(before: Panel, after: Panel, item: Str, known: Class?, verdict
   closes(after, item, was.labels.size, known, verdict)
     and identical(verdict.estimate, before.estimate_of(was))
     and revises(before.experience, after.experience, was, was.labels, counts)
+    and files(before, after, was.labels, known, was.answer is not none)
+}
+
+// The closed items gain just this one.
+spec fn files(before: Panel, after: Panel, labels: Labels, known: Class?, is_test: Bool) -> Bool {
+  entry = after.closed.last() else return false
+  identical(after.closed, before.closed + [entry])
+    and identical(entry.labels, labels)
+    and entry.is_known == (known is not none)
+    and entry.is_test == is_test
 }
 
 // Each verdict closes a different open item, none of them a test item, and the rest are untouched.
@@ -379,7 +408,17 @@ spec fn closes_just(before: Panel, after: Panel, verdicts: [Verdict]) -> Bool {
       or identical(after.items.get(item), before.items.get(item))
   }
 
-  are_honest and are_distinct and keeps_the_rest
+  spec are_filed = after.closed.size == before.closed.size + verdicts.size
+    and (every at, entry in before.closed { identical(after.closed[at], entry) })
+    and every at, verdict in verdicts {
+      spec entry = after.closed[before.closed.size + at]
+      before.items.get(verdict.item) is some(was)
+        and identical(entry.labels, was.labels)
+        and not entry.is_known
+        and not entry.is_test
+    }
+
+  are_honest and are_distinct and keeps_the_rest and are_filed
 }
 
 // Nobody gains or loses an item of credit, and a judge's table only changes if they shared an item

@@ -6,6 +6,12 @@ fn panel_with(item: Str, options: Options = Options {}) -> Panel {
   panel
 }
 
+// All that a running panel holds. A Panel has no `==`, since it has a field that's only for claims.
+fn Panel.state(self) -> (List<Text>, Options, Map<Text, Class>, Map<Text, Item>, Experience) {
+  Panel { classes, options, positions, items, experience, closed: _ } = self
+  (classes, options, positions, items, experience)
+}
+
 test "an item stays open until enough judges agree, and is then forgotten" {
   var panel = panel_with("photo")
   expect panel.label("photo", "ann", "fox") is :needs_opinion(Estimate { class: "fox", .. })
@@ -30,7 +36,7 @@ test "a later label replaces the earlier one" {
   _ = direct.label("photo", "ann", "fox")
   expect changed.label("photo", "ann", "fox") == direct.label("photo", "bob", "fox")
   expect changed.close("photo") == direct.close("photo")
-  expect changed == direct
+  expect changed.state() == direct.state()
 }
 
 test "a label that comes after the verdict is refused, so its judge can't count twice" {
@@ -74,7 +80,7 @@ test "a lone judge gains nothing, even from items that close as confident" {
     if panel.label("photo", "ann", "fox") is :needs_opinion(_) { _ = panel.close("photo") }
   }
 
-  expect panel == Panel.new(animals, options)
+  expect panel.state() == Panel.new(animals, options).state()
 }
 
 test "a lone judge's items don't change what's made of anyone else" {
@@ -151,7 +157,7 @@ test "a test item's answer can be corrected, and doesn't make its class seem com
   expect panel.answer("quiz", "dog").outcome == :known("dog")
   panel.open("quiz", answer: "cat")
   expect panel.close("quiz").outcome == :known("cat")
-  expect panel == Panel.new(animals)
+  expect panel.state() == Panel.new(animals).state()
 }
 
 fn Panel.quiz(edit self, judge: Str, truth: Str, label: Str) {
@@ -299,7 +305,7 @@ test "a refused call changes nothing" {
   expect panel.open("other", answer: "owl") fails :unknown_class("owl")
   expect panel.answer("photo", "owl") fails :unknown_class("owl")
   expect panel.answer("other", "fox") fails :not_open("other")
-  expect panel == before
+  expect panel.state() == before.state()
 }
 
 expect Panel.new([]) fails :too_few_classes

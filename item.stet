@@ -6,7 +6,7 @@
 // coins would come to be trusted.
 
 import ./confusion { Class, shares_of }
-import ./experience { Experience, Labels, Lesson }
+import ./experience { Experience, Labels, Lesson, Tally }
 
 pub type Item {
   pub readonly labels: Labels,
@@ -32,6 +32,7 @@ pub fn Item.label(edit self, judge: Str, class: Class, edit experience: Experien
   claim identical(@labels, with_label(old @labels, judge, class)) and @answer == old @answer
   claim (result is none) == (@answer is not none)
   claim revises(old experience, experience, old self, @labels, @is_counted())
+  claim recounts(old experience, experience, (old self).entry(), @entry())
 
   @withdraw(edit experience)
   @labels[judge] = class
@@ -43,7 +44,21 @@ pub fn Item.label(edit self, judge: Str, class: Class, edit experience: Experien
 }
 
 // Makes what the item teaches final, and returns the chances that its labels alone give.
-pub fn Item.close(take self, known: Class?, edit experience: Experience) -> List<F64> {
+pub fn Item.close(
+  take self,
+  known: Class?,
+  edit experience: Experience,
+  edit closed: ProofOnly<List<Entry>>,
+) -> List<F64> {
+  proved require known is not none or @answer is none
+
+  claim closed.last() is some(entry)
+    and identical(closed, old closed + [entry])
+    and identical(entry.labels, old @labels)
+    and entry.is_known == (known is not none)
+    and entry.is_test == (old @answer is not none)
+    and entry.is_fair()
+    and recounts(old experience, experience, (old self).entry(), entry)
   claim identical(result, (old self).chances(old experience))
   claim revises(
     old experience,
@@ -55,15 +70,20 @@ pub fn Item.close(take self, known: Class?, edit experience: Experience) -> List
 
   chances = @chances(experience)
   @withdraw(edit experience)
-  if known is some(truth) {
+  is_test = @answer is not none
+  lesson: Lesson? = if known is some(truth) {
     shares =
       shares_of(List.filled_by(chances.size, class => if class == truth { 1.0 } else { 0.0 }))
-    lesson = experience.lesson(@labels, shares, @lesson)
-    experience.count(:add, @labels, lesson, is_test: @answer is not none)
+    certain = experience.lesson(@labels, shares, @lesson)
+    experience.count(:add, @labels, certain, is_test)
+    certain
   } else {
-    _ = teach(edit experience, @labels, chances, @lesson)
+    teach(edit experience, @labels, chances, @lesson)
   }
 
+  closed = proof_only(
+    closed + [Entry { labels: old @labels, lesson, is_known: known is not none, is_test }]
+  )
   chances
 }
 
@@ -91,6 +111,30 @@ fn Item.withdraw(self, edit experience: Experience) {
 // The claims are written in these terms, which the running code doesn't use.
 
 pub spec fn Item.is_counted(self) -> Bool { @labels.size >= 2 and @answer is none }
+
+// An item as the counts see it, whether it's open or closed. It has each judge's latest label.
+pub spec data Entry { labels: Labels, lesson: Lesson?, is_known: Bool, is_test: Bool }
+
+pub spec fn Item.entry(self) -> Entry {
+  Entry { labels: @labels, lesson: @lesson, is_known: false, is_test: @answer is not none }
+}
+
+pub spec fn Entry.gain(self, tally: Tally, newcomer_limit: F64) -> Int {
+  if @lesson is some(lesson) { tally.gain(@labels, lesson, @is_test, newcomer_limit) } else { 0 }
+}
+
+// It's counted just if its answer is known, or it has two judges and isn't a test item.
+pub spec fn Entry.is_fair(self) -> Bool {
+  (@lesson is not none) == (@is_known or (@labels.size >= 2 and not @is_test))
+}
+
+// Every count gives back all that it got from the item as it was, and gets what the item adds now.
+spec fn recounts(before: Experience, after: Experience, was: Entry, now: Entry) -> Bool {
+  limit = before.newcomer_limit()
+  identical(after.newcomer_limit(), limit) and every tally: Tally {
+    after.value(tally) == before.value(tally) - was.gain(tally, limit) + now.gain(tally, limit)
+  }
+}
 
 // Says what a call does to the judges' credit. The item was `was`, and now has these labels. It
 // gives one item of credit to each of its judges if it counts, in place of any that it gave before.
