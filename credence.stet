@@ -91,6 +91,7 @@ pub type Panel {
   }
 
   claim every entry in @closed { entry.is_fair() }
+
   claim every method {
     identical(@options, old @options) and @classes == old @classes
   }
@@ -167,6 +168,31 @@ pub fn Panel.label(edit self, item: Str, judge: Str, label: Str) -> Status fails
         :test_item => stays_open
         :needs_opinion(estimate) => stays_open and not has_enough_confidence(estimate, @options)
       }
+  }
+
+  // The estimate comes from the item's latest labels and the other items, and it's counted by that.
+  claim if succeeds and result is not :test_item {
+    spec was = (old @items)[item]
+    spec labels = with_label(was.labels, judge, @positions[label])
+    spec chances = was.chances_with(labels, old @experience)
+    match result {
+      :closed(verdict) => identical(verdict.estimate, @estimate_from(chances, labels.size))
+        and @closed.last() is some(entry)
+        and entry.is_shared_by(chances)
+      :needs_opinion(estimate) => identical(estimate, @estimate_from(chances, labels.size))
+        and @items[item].entry().is_shared_by(chances)
+      :test_item => true
+    }
+  }
+
+  // It closes at `max_judges`, and no sooner unless it's confident.
+  claim if succeeds {
+    match result {
+      :closed(verdict) =>
+        verdict.outcome is :confident(_) or reaches_limit(verdict.estimate.judges, @options)
+      :needs_opinion(estimate) => not reaches_limit(estimate.judges, @options)
+      :test_item => true
+    }
   }
 
   class = @class_named(label)
@@ -322,6 +348,13 @@ fn Panel.estimate_of(self, entry: Item) -> Estimate {
 }
 
 fn Panel.estimate_from(self, chances: [F64], judges: Size) -> Estimate {
+  claim result.judges == judges
+  claim any class, chance in chances {
+    @classes.get(class) == result.class and identical(chance, result.confidence)
+  }
+
+  claim every chance in chances { not (chance > result.confidence) }
+
   best = chances.find_max_by(chance => chance) else panic("there are at least two classes")
   Estimate { class: @classes[best], confidence: chances[best], judges }
 }
@@ -346,6 +379,10 @@ spec fn keeps_other_items(before: Panel, after: Panel, item: Str) -> Bool {
 
 spec fn has_enough_confidence(estimate: Estimate, options: Options) -> Bool {
   estimate.confidence >= options.confidence and estimate.judges >= options.min_judges
+}
+
+spec fn reaches_limit(judges: Int, options: Options) -> Bool {
+  options.max_judges is some(most) and judges >= most
 }
 
 // The item is a test item, or its labels don't give enough confidence as things stand.

@@ -1,3 +1,5 @@
+import random
+
 const animals: [Str] = ["fox", "dog", "cat"]
 
 fn panel_with(item: Str, options: Options = Options {}) -> Panel {
@@ -39,6 +41,41 @@ test "a later label replaces the earlier one" {
   expect changed.state() == direct.state()
 }
 
+// Thirty judges have been at work, and "photo" is open with labels from the first few. It takes so
+// many judges to close an item that none has closed by itself.
+fn busy_panel(judges_on_photo: Size, edit rng: random.Rng) -> Panel {
+  var panel = panel_with("photo", Options { min_judges: 10, starting_weight: 1 })
+  for n in 0..40 {
+    panel.open("{n}")
+    for _ in 0..3 {
+      _ = panel.label("{n}", "{rng.below(30)}", animals[rng.below(3)])
+    }
+
+    if rng.chance(0.3) { _ = panel.answer("{n}", animals[rng.below(3)]) }
+    if n < judges_on_photo { _ = panel.label("photo", "{n}", animals[rng.below(3)]) }
+  }
+
+  panel
+}
+
+test "a replaced label leaves no trace on a busy panel" (seed: Int) {
+  var rng = random.new(seed)
+  var changed = busy_panel(rng.below(5), edit rng), direct = copy changed
+  judge = "{rng.below(6)}"
+  for _ in 0..=rng.below(3) { _ = changed.label("photo", judge, animals[rng.below(3)]) }
+  expect changed.label("photo", judge, "fox") == direct.label("photo", judge, "fox")
+  expect changed.state() == direct.state()
+}
+
+// `label` takes the item out of the counts to weigh it, where the others subtract as they go.
+test "label, doubts and close give exactly the same estimate" (seed: Int) {
+  var rng = random.new(seed)
+  var panel = busy_panel(rng.below(5), edit rng)
+  :needs_opinion(estimate) = panel.label("photo", "{rng.below(6)}", "fox") else panic("it closed")
+  expect panel.doubts().first_where(doubt => doubt.item == "photo")?.estimate == estimate
+  expect panel.close("photo").estimate == estimate
+}
+
 test "a label that comes after the verdict is refused, so its judge can't count twice" {
   var panel = panel_with("photo")
   for judge in ["ann", "bob", "cy"] { _ = panel.label("photo", judge, "fox") }
@@ -60,6 +97,15 @@ test "a dispute closes as unresolved at max_judges, and a change of mind isn't a
   _ = panel.label("photo", "ann", "cat")
   expect panel.label("photo", "ann", "fox") is :needs_opinion(_)
   expect panel.label("photo", "bob", "dog") is :closed(Verdict { outcome: :unresolved, .. })
+}
+
+test "an item closes when its confidence is exactly what was asked, and not just under it" {
+  reached = Panel.new(animals).opinion_of("ann", "fox").confidence
+  var exact = panel_with("photo", Options { confidence: reached, min_judges: 1 })
+  expect exact.label("photo", "ann", "fox") is :closed(Verdict { outcome: :confident("fox"), .. })
+
+  var short = panel_with("photo", Options { confidence: reached + F64.epsilon(), min_judges: 1 })
+  expect short.label("photo", "ann", "fox") is :needs_opinion(_)
 }
 
 test "a trusted judge closes an item alone only if min_judges allows it" {

@@ -33,6 +33,10 @@ pub fn Item.label(edit self, judge: Str, class: Class, edit experience: Experien
   claim (result is none) == (@answer is not none)
   claim revises(old experience, experience, old self, @labels, @is_counted())
   claim recounts(old experience, experience, (old self).entry(), @entry())
+  claim if result is some(chances) {
+    identical(chances, (old self).chances_with(@labels, old experience))
+      and @entry().is_shared_by(chances)
+  }
 
   @withdraw(edit experience)
   @labels[judge] = class
@@ -128,6 +132,11 @@ pub spec fn Entry.is_fair(self) -> Bool {
   (@lesson is not none) == (@is_known or (@labels.size >= 2 and not @is_test))
 }
 
+// If it's counted, it's shared among the classes by these chances.
+pub spec fn Entry.is_shared_by(self, chances: [F64]) -> Bool {
+  if @lesson is some(lesson) { lesson.shares == shares_of(chances) }
+}
+
 // Every count gives back all that it got from the item as it was, and gets what the item adds now.
 spec fn recounts(before: Experience, after: Experience, was: Entry, now: Entry) -> Bool {
   limit = before.newcomer_limit()
@@ -161,4 +170,21 @@ pub fn with_label(labels: Labels, judge: Str, class: Class) -> Labels {
   var changed = copy labels
   changed[judge] = class
   changed
+}
+
+// The chances that these labels give in place of the item's own, going by what the other items have
+// taught.
+pub fn Item.chances_with(self, labels: Labels, experience: Experience) -> List<F64> {
+  @left_out_of(experience).weigh(labels)
+}
+
+fn Item.left_out_of(self, experience: Experience) -> Experience {
+  claim every tally: Tally {
+    result.value(tally)
+      == experience.value(tally) - @entry().gain(tally, experience.newcomer_limit())
+  }
+
+  var others = copy experience
+  @withdraw(edit others)
+  others
 }
