@@ -16,6 +16,13 @@ pub fn shares_of(chances: [F64]) -> List<Int> {
   })
 }
 
+// Gives all of an item to the class that it's known to be.
+pub fn certain_shares(truth: Class, class_count: Size) -> List<Int> {
+  claim result.size == class_count and is_wholly(result, truth)
+
+  List.filled_by(class_count, class => if class == truth { whole_item } else { 0 })
+}
+
 pub fn in_items(shares: Int) -> F64 { F64(shares) / F64(whole_item) }
 
 // Whether an item is being counted, or taken back out.
@@ -122,3 +129,9 @@ pub spec fn Cell.gain(self, given: Class, shares: [Int]) -> Int {
 }
 
 pub spec fn share_of(shares: [Int], class: Class) -> Int { shares.get(class) else 0 }
+
+pub spec fn is_wholly(shares: [Int], truth: Class) -> Bool {
+  every class, share in shares {
+    share == if class == truth { whole_item } else { 0 }
+  }
+}

@@ -417,6 +417,8 @@ spec fn concludes(before: Panel, after: Panel, item: Str, known: Class?, verdict
     and identical(verdict.estimate, before.estimate_of(was))
     and revises(before.experience, after.experience, was, was.labels, counts)
     and files(before, after, was.labels, known, was.answer is not none)
+    and after.closed.last() is some(entry)
+    and entry.is_settled_by(known, was.chances(before.experience))
 }
 
 // The closed items gain just this one.

@@ -77,6 +77,14 @@ pub fn Experience.lesson(
   take shares: List<Int>,
   take last: Lesson?,
 ) -> Lesson {
+  spec kept = if (old last) is some(lesson) { lesson.earlier_items } else { List<Int>() }
+
+  claim result.shares == old shares
+  claim result.earlier_items.size == max(kept.size, labels.size)
+  claim every at, items in result.earlier_items {
+    items == if at < kept.size { kept[at] } else { @items_of(labels.key_at(at)) }
+  }
+
   var earlier_items = if last is some(lesson) { lesson.earlier_items } else { List<Int>() }
   for at in earlier_items.size..labels.size {
     earlier_items.push((@tables.get(labels.key_at(at)) else @blank).items)

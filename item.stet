@@ -5,7 +5,7 @@
 // judges agree close first, so the tables would see little but agreement, and even judges who toss
 // coins would come to be trusted.
 
-import ./confusion { Class, shares_of }
+import ./confusion { Class, certain_shares, is_wholly, shares_of }
 import ./experience { Experience, Labels, Lesson, Tally }
 
 pub type Item {
@@ -18,6 +18,7 @@ pub type Item {
   lesson: Lesson?,
 }
   claim (@lesson is not none) == (@labels.size >= 2 and @answer is none)
+  claim if @lesson is some(lesson) { lesson.earlier_items.size == @labels.size }
 
 pub fn Item.new(answer: Class?) -> Item { Item { labels: Map(), answer, lesson: none } }
 
@@ -62,6 +63,7 @@ pub fn Item.close(
     and entry.is_known == (known is not none)
     and entry.is_test == (old @answer is not none)
     and entry.is_fair()
+    and entry.is_settled_by(known, result)
     and recounts(old experience, experience, (old self).entry(), entry)
   claim identical(result, (old self).chances(old experience))
   claim revises(
@@ -76,9 +78,7 @@ pub fn Item.close(
   @withdraw(edit experience)
   is_test = @answer is not none
   lesson: Lesson? = if known is some(truth) {
-    shares =
-      shares_of(List.filled_by(chances.size, class => if class == truth { 1.0 } else { 0.0 }))
-    certain = experience.lesson(@labels, shares, @lesson)
+    certain = experience.lesson(@labels, certain_shares(truth, chances.size), @lesson)
     experience.count(:add, @labels, certain, is_test)
     certain
   } else {
@@ -127,14 +127,22 @@ pub spec fn Entry.gain(self, tally: Tally, newcomer_limit: F64) -> Int {
   if @lesson is some(lesson) { tally.gain(@labels, lesson, @is_test, newcomer_limit) } else { 0 }
 }
 
-// It's counted just if its answer is known, or it has two judges and isn't a test item.
+// It's counted just if its answer is known, or it has two judges and isn't a test item. Each judge
+// then has one chance to count toward the crowd.
 pub spec fn Entry.is_fair(self) -> Bool {
   (@lesson is not none) == (@is_known or (@labels.size >= 2 and not @is_test))
+    and if @lesson is some(lesson) { lesson.earlier_items.size == @labels.size }
 }
 
 // If it's counted, it's shared among the classes by these chances.
 pub spec fn Entry.is_shared_by(self, chances: [F64]) -> Bool {
   if @lesson is some(lesson) { lesson.shares == shares_of(chances) }
+}
+
+// A known answer gets all of the item, whatever its labels say.
+pub spec fn Entry.is_settled_by(self, known: Class?, chances: [F64]) -> Bool {
+  truth = known else return @is_shared_by(chances)
+  @lesson is some(lesson) and lesson.shares.size == chances.size and is_wholly(lesson.shares, truth)
 }
 
 // Every count gives back all that it got from the item as it was, and gets what the item adds now.
