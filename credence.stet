@@ -81,6 +81,7 @@ pub type Panel {
   closed: ProofOnly<List<Entry>> = proof_only([]),
 }
   claim every name, class in @positions { @classes.get(class) == name }
+  claim every class, name in @classes { @positions.get(name) == class }
 
   // Every count is just what the items add to it, each once and by its judges' latest labels.
   claim every tally: Tally {
@@ -98,6 +99,22 @@ pub type Panel {
 
 // Makes a panel that sorts items into these classes. Judges join it by labeling.
 pub fn Panel.new(classes: [Str], options: Options = Options {}) -> Panel fails BadSetup {
+  spec has_repeat = any at, name in classes { classes[..at].has(name) }
+
+  claim fails
+    == (classes.size < 2
+      or has_repeat
+      or options.starting_accuracy <= 1.0 / F64(classes.size)
+      or (options.max_judges is some(most) and most < options.min_judges))
+
+  claim if succeeds {
+    result.classes.size == classes.size
+      and (every at, name in classes { result.classes[at] == name })
+      and identical(result.options, options)
+      and result.items.is_empty()
+      and result.closed.is_empty()
+  }
+
   if classes.size < 2 { fail :too_few_classes }
 
   // The panel would otherwise start by ignoring every label, or by believing its opposite.
@@ -238,6 +255,21 @@ pub fn Panel.open_items(self) -> List<Text> { @items.keys() }
 // Returns the open items that need another opinion, the least certain first. It weighs every open
 // item afresh.
 pub fn Panel.doubts(self) -> List<Doubt> {
+  claim every doubt in result {
+    @items.get(doubt.item) is some(entry)
+      and entry.answer is none
+      and identical(doubt.estimate, @estimate_of(entry))
+      and not has_enough_confidence(doubt.estimate, @options)
+      and doubt.labeled_by == entry.labels.keys()
+  }
+
+  // No item that needs an opinion is left out.
+  claim every item, entry in @items {
+    entry.answer is not none
+      or has_enough_confidence(@estimate_of(entry), @options)
+      or result.any(doubt => doubt.item == item)
+  }
+
   doubts = @items.filter_map((item, entry) => {
     if entry.answer is not none { return none }
     estimate = @estimate_of(entry)
@@ -292,8 +324,16 @@ pub fn Panel.close_confident(edit self) -> List<Verdict> {
 
 // Returns none for a judge who has no credit yet.
 pub fn Panel.reliability(self, judge: Str) -> Reliability? {
-  claim (if result is some(found) { found.items } else { 0 }) == @experience.items_of(judge)
+  spec items = if result is some(found) { found.items } else { 0 }
 
+  claim items == @experience.items_of(judge)
+
+  // Whatever calls came before, it's the number of items that may credit this judge.
+  claim items
+    == @closed.count(entry => may_credit(entry, judge))
+      + @items.values().count(item => may_credit(item.entry(), judge))
+
+  proof counts_credits(self, judge)
   record = try @experience.tables.get(judge)
   Reliability { judge, items: record.items, accuracy: try record.accuracy() }
 }
@@ -379,6 +419,12 @@ spec fn keeps_other_items(before: Panel, after: Panel, item: Str) -> Bool {
 
 spec fn has_enough_confidence(estimate: Estimate, options: Options) -> Bool {
   estimate.confidence >= options.confidence and estimate.judges >= options.min_judges
+}
+
+// The judge labeled it, and either its answer is known or somebody else labeled it too. A test item
+// waits until it closes, when its answer counts as known.
+spec fn may_credit(entry: Entry, judge: Text) -> Bool {
+  entry.labels.has(judge) and (entry.is_known or (entry.labels.size >= 2 and not entry.is_test))
 }
 
 spec fn reaches_limit(judges: Int, options: Options) -> Bool {
@@ -472,4 +518,28 @@ spec fn keeps_credit(before: Panel, after: Panel) -> Bool {
       and (is_involved
         or identical(after.experience.tables.get(judge), before.experience.tables.get(judge)))
   }
+}
+
+// Nothing but a judge's own table goes into what's reported about them.
+pub proof fn reports_ignore_others(one: Panel, other: Panel, judge: Str) {
+  require one.classes == other.classes
+  require identical(one.experience.tables.get(judge), other.experience.tables.get(judge))
+
+  claim identical(one.reliability(judge), other.reliability(judge))
+  claim identical(one.confusions(judge), other.confusions(judge))
+}
+
+// This is the Panel's claim about every count, for a judge's count of items.
+proof fn counts_credits(panel: Panel, judge: Str) {
+  claim panel.experience.items_of(judge)
+    == panel.closed.count(entry => may_credit(entry, judge))
+      + panel.items.values().count(item => may_credit(item.entry(), judge))
+
+  spec tally = Tally.judge(judge, :items)
+  spec limit = panel.experience.newcomer_limit()
+  prove panel.experience.value(tally) == panel.experience.items_of(judge)
+  prove panel.closed.sum(entry => entry.gain(tally, limit))
+    == panel.closed.count(entry => may_credit(entry, judge))
+  prove panel.items.values().sum(item => item.entry().gain(tally, limit))
+    == panel.items.values().count(item => may_credit(item.entry(), judge))
 }
