@@ -268,6 +268,16 @@ test "reliability and confusions follow a judge's record" {
   expect panel.confusions("bob").is_empty()
 }
 
+test "confusions that are equally common are in the order of the panel's classes" {
+  var panel = Panel.new(animals)
+  for (truth, label) in [("cat", "fox"), ("fox", "cat"), ("dog", "fox"), ("fox", "dog")] {
+    panel.quiz("ann", truth, label)
+  }
+
+  expect panel.confusions("ann").map(each => "{each.truth} as {each.label}")
+    == ["fox as dog", "fox as cat", "dog as fox", "cat as fox"]
+}
+
 test "an item credits a judge once somebody else labels it, and not again when it closes" {
   var panel = panel_with("photo")
   _ = panel.label("photo", "ann", "fox")
@@ -359,3 +369,13 @@ expect Panel.new(["fox"]) fails :too_few_classes
 expect Panel.new(["fox", "dog", "fox"]) fails :repeated_class("fox")
 expect Panel.new(["fox", "dog"], Options { starting_accuracy: 0.5 }) fails :no_better_than_chance
 expect Panel.new(animals, Options { min_judges: 3, max_judges: 2 }) fails :max_below_min
+
+test "a failure says what was wrong" {
+  expect "{Refusal.already_open("a")}" == `the item "a" is already open`
+  expect "{Refusal.not_open("a")}" == `the item "a" has closed, or was never opened`
+  expect "{Refusal.unknown_class("owl")}" == `"owl" isn't one of the panel's classes`
+  expect "{BadSetup.too_few_classes}" == "a panel needs at least two classes"
+  expect "{BadSetup.repeated_class("fox")}" == `the class "fox" is listed twice`
+  expect "{BadSetup.no_better_than_chance}" == "starting_accuracy has to be better than guessing"
+  expect "{BadSetup.max_below_min}" == "max_judges is less than min_judges"
+}
