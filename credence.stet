@@ -91,6 +91,7 @@ pub type Panel {
         + @items.values().sum(item => item.entry().gain(tally, limit))
   }
 
+  // A lone judge's item adds nothing, unless its answer is known.
   claim every entry in @closed { entry.is_fair() }
 
   claim every method {
@@ -181,7 +182,7 @@ pub fn Panel.label(edit self, item: Str, judge: Str, label: Str) -> Status fails
       and (result is :test_item) == (was.answer is not none)
       and match result {
         :closed(verdict) => closes(self, item, labels.size, none, verdict)
-          and files(old self, self, labels, none, false)
+          and records_closed(old self, self, labels, none, false)
         :test_item => stays_open
         :needs_opinion(estimate) => stays_open and not has_enough_confidence(estimate, @options)
       }
@@ -462,13 +463,19 @@ spec fn concludes(before: Panel, after: Panel, item: Str, known: Class?, verdict
   closes(after, item, was.labels.size, known, verdict)
     and identical(verdict.estimate, before.estimate_of(was))
     and revises(before.experience, after.experience, was, was.labels, counts)
-    and files(before, after, was.labels, known, was.answer is not none)
+    and records_closed(before, after, was.labels, known, was.answer is not none)
     and after.closed.last() is some(entry)
     and entry.is_settled_by(known, was.chances(before.experience))
 }
 
 // The closed items gain just this one.
-spec fn files(before: Panel, after: Panel, labels: Labels, known: Class?, is_test: Bool) -> Bool {
+spec fn records_closed(
+  before: Panel,
+  after: Panel,
+  labels: Labels,
+  known: Class?,
+  is_test: Bool,
+) -> Bool {
   entry = after.closed.last() else return false
   identical(after.closed, before.closed + [entry])
     and identical(entry.labels, labels)
@@ -493,7 +500,7 @@ spec fn closes_just(before: Panel, after: Panel, verdicts: [Verdict]) -> Bool {
       or identical(after.items.get(item), before.items.get(item))
   }
 
-  spec are_filed = after.closed.size == before.closed.size + verdicts.size
+  spec are_recorded = after.closed.size == before.closed.size + verdicts.size
     and (every at, entry in before.closed { identical(after.closed[at], entry) })
     and every at, verdict in verdicts {
       spec entry = after.closed[before.closed.size + at]
@@ -503,7 +510,7 @@ spec fn closes_just(before: Panel, after: Panel, verdicts: [Verdict]) -> Bool {
         and not entry.is_test
     }
 
-  are_honest and are_distinct and keeps_the_rest and are_filed
+  are_honest and are_distinct and keeps_the_rest and are_recorded
 }
 
 // Nobody gains or loses an item of credit, and a judge's table only changes if they shared an item
