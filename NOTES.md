@@ -22,7 +22,8 @@ None.
 - Items, judges and classes are named by text, which is compared exactly.
 - A verdict's estimate comes from the labels alone, so it may differ from a known answer. An unresolved verdict has one too, as a best guess. In a tie, it names one of the tied classes.
 - A test item ignores `max_judges`, is never a doubt, and doesn't count toward how common each class is. `answer` on one replaces the answer that it was opened with.
+- Replacing a label doesn't weigh other items again. One that was weighed while the old label stood keeps those shares until its own next label or its closing, and a verdict that was given stands.
 - A judge who changes a label keeps their place among the item's first two judges.
 - Reliability, confusions and agreement include open items that have two judges, apart from test items. They leave out the starting assumption and the crowd, and a judge with no credit has no reliability.
 - There's no measure of agreement until the first two judges of items have named at least two classes among them.
-- Doubts that are equally certain, and judges who are equally accurate, are listed by name.
+- Doubts that are equally certain, and judges who are equally accurate, are listed by name. Confusions that are equally common are in the order of the panel's classes, by true class and then by label.

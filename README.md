@@ -104,13 +104,30 @@ It falls short of 95% where the labels can't yet show what the crowd is like:
 These figures are over all verdicts. The panel holds the crowd's accuracy on each class near its accuracy on all of them, so it overrates a class that's much harder than the rest. Old items never fade, so it's also slow to notice that newcomers have become worse.
 
 ## What's proved
-For each call of `open`, `label`, `answer` and `close` that returns:
-- A judge has one label on an item, and a later one replaces it. The item adds at most one to the count of items that each of its judges is credited with, and changes no other judge's own table.
-- An item with fewer than two judges teaches the panel nothing at all, unless its answer is known.
-- An item that closes with no known answer is marked confident if its estimate meets `confidence` and `min_judges`, and otherwise unresolved. The call that closes it returns its verdict and forgets it, and leaves the other items' labels alone.
-- A call is refused only for the reasons above, and then changes nothing.
+The proofs are about calls that return, so they don't rule out a panic.
 
-`close_confident` is proved to return only confident verdicts, as many as the items that it removes.
+After any series of calls:
+- Every count that the panel keeps is exactly the sum of what its items add, each once and by its judges' latest labels. That covers each cell of the judges' tables and the crowd's, how common each class is, and the counts behind the agreement. So a replaced label is left in none of them.
+- An item with fewer than two judges adds nothing, unless its answer is known.
+- A judge is credited with just the items that they labeled and that have a second judge or a known answer, where a test item waits until it closes. Their reliability and confusions come from their own table alone.
+
+For each call:
+- `Panel.new` accepts just the setups that have two or more classes, all different, a `starting_accuracy` better than guessing, and no `max_judges` under `min_judges`. Other calls are refused only for the reasons above, and then change nothing.
+- A judge has one label on an item, and a later one replaces it. `label`, `answer` and `close` change no table of a judge who didn't label the item.
+- An item that closes with no known answer is marked confident if its estimate meets `confidence` and `min_judges`, and otherwise unresolved. The call that closes it returns its verdict and forgets it, and leaves the items that stay open as they were.
+- `label` closes an item once it's confident or has `max_judges` judges, and no sooner. It never closes a test item.
+- `label`, `answer` and `close` get their estimate by weighing the item's latest labels, and it names a class with the highest chance. If the item counts, it's shared among the classes by those same chances, or goes wholly to its known answer. `label` takes all that the item had added out of the counts before it weighs.
+- `close_confident` ends. Each of its verdicts is confident, meets the options, and names a different item that was open, wasn't a test item, and is now forgotten. No item that's left is confident, apart from test items. Nobody gains or loses an item of credit, and a judge's table changes only if they shared one of those items with another judge.
+- `doubts` lists just the open items that aren't confident and aren't test items, with their estimates and who has labeled them.
 
 ## What's only tested
-The numbers are only tested: the confidence, what goes in each cell of a table, what an item adds to the crowd or takes back, accuracy, confusions and kappa. So are the list of doubts, that `label` closes an item at `max_judges` and no sooner unless it's confident, and that `close_confident` misses nothing. tests/model.tests compares all of those with a plain model. tests/crowds.tests checks on simulated judges, in three orders of arrival, that confident verdicts are right as often as was asked, and tests/volunteers.tests does so for large crowds, including those above. Indexes and sums that aren't proved safe are checked at run time.
+The proofs stop at the arithmetic on floats. They say which labels are weighed and what's counted, but not that these come out right:
+- The chances that weighing gives, and their rounding to shares.
+- That `close`, `answer`, `doubts` and `close_confident` leave an item's own share out as they weigh it, and so agree exactly with `label`.
+- Accuracy, confusions and kappa, as worked out from the counts.
+
+These are only tested too: which judges are newcomers, the estimate in each verdict of `close_confident` and the shares that it leaves, which reason a refusal gives, and that the lists are in order and have no repeats.
+
+tests/model.tests compares the panel with a plain model that keeps its whole history. It uses 2 to 8 classes, drawn options, and from four judges to crowds whose accuracy is believed by over 60%. The model has the same formulas, so it catches slips and not a poor formula. For that, tests/crowds.tests checks on simulated judges, in three orders of arrival, that confident verdicts are right as often as was asked, and tests/volunteers.tests does so for large crowds, including those above.
+
+The options' ranges, and indexes and sums that aren't proved safe, are checked at run time.
