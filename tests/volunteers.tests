@@ -141,6 +141,13 @@ test "a large, good crowd needs few labels" {
   expect score.right >= 0.95 and score.confident >= 0.99 and score.labels <= 2.6
 }
 
+test "a crowd that sorts photos into hundreds of species" {
+  set_time_limit(120s)
+  project = Project { classes: 200, volunteers: 2000, accuracy: 0.6, items: 8000 }
+  score = project.run(each(Pace.all), 0)
+  expect score.right >= 0.95 and score.confident >= 0.9
+}
+
 fn draw_project(seed: Int) -> Project {
   var rng = random.new(seed)
   Project {
