@@ -171,6 +171,21 @@ test "confident verdicts are right, whatever the crowd's size, skill, mistakes a
   expect score.right >= 0.94 and score.confident >= 0.8
 }
 
+// With many classes, most of the mistakes that a judge could make haven't been seen yet.
+test "confident verdicts are right, however many classes there are" {
+  set_time_limit(120s)
+  seed = each(0..24)
+  project = Project {
+    ..draw_project(seed),
+    classes: [50, 100, 200, 400][seed % 4],
+    accuracy: [0.55, 0.7][seed / 12],
+    mistakes: :any_class,
+  }
+
+  score = project.run(Pace.all[seed % 3], seed)
+  expect score.right >= 0.95 and score.confident >= 0.9
+}
+
 // The rest hold README.md to its limits, and to what it says to do about them.
 
 test "a panel's first items are less sure than they say, unless they get more judges" {
