@@ -25,6 +25,15 @@ pub fn certain_shares(truth: Class, class_count: Size) -> List<Int> {
 
 pub fn in_items(shares: Int) -> F64 { F64(shares) / F64(whole_item) }
 
+// The least share of a class's mistakes that's expected for any one wrong label, once this many
+// have been seen. It's an even share at first, and tends to that of a mistake that was made once.
+//
+// With many classes, most of the mistakes that could be made haven't been yet. If those seemed all
+// but impossible, two labels that differ would point to any class that was once mistaken for both.
+pub fn unseen_share(mistakes: F64, class_count: Size) -> F64 {
+  1.0 / (mistakes + F64(class_count - 1))
+}
+
 // Whether an item is being counted, or taken back out.
 pub table Change | sign: Int {
   add            | 1
@@ -61,6 +70,18 @@ pub fn Table.count(edit self, change: Change, label: Class, shares: [Int]) {
 
   if counts.all(count => count == 0) { @seen_by_label.swap_remove(label) }
   @items += change.sign
+}
+
+// `made_up` has how many of the judge's made-up items of each class get this label. This raises it
+// wherever the judge's own record suggests that the mistake is likelier. `own` is as below.
+pub fn Table.allow_for_mistakes(self, label: Class, own: [Int]?, edit made_up: [F64]) {
+  for truth, edit count in made_up {
+    if truth == label { continue }
+    right = if @seen_by_label.get(truth) is some(counts) { counts[truth] } else { 0 }
+    left_out = if own is some(shares) { shares[truth] } else { 0 }
+    mistakes = in_items(@seen[truth] - left_out - right)
+    count = max(count, mistakes * unseen_share(mistakes, @seen.size))
+  }
 }
 
 // Works out the chance that the judge would give an item of each class this label.

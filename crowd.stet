@@ -7,7 +7,7 @@
 // class's accuracy is held near that of all classes, and only where the mistakes go is learned
 // freely.
 
-import ./confusion { Cell, Change, Class, Table, in_items, share_of }
+import ./confusion { Cell, Change, Class, Table, in_items, share_of, unseen_share }
 import ./experience { Labels, Lesson }
 import ./options { Options }
 
@@ -117,8 +117,8 @@ pub type Prior {
 }
 
 // How many of a class's made-up items get the right label, and how many get a wrong one for each
-// time that the crowd has made that mistake.
-data Row { right: F64, per_mistake: F64 }
+// time that the crowd has made that mistake. No wrong label gets fewer than `least`.
+data Row { right: F64, per_mistake: F64, least: F64 }
 
 // Returns the prior for weighing an item with these labels, as if its lesson hadn't been counted.
 pub fn Crowd.prior(self, labels: Labels, leaving_out: Lesson?) -> Prior {
@@ -142,9 +142,11 @@ pub fn Crowd.prior(self, labels: Labels, leaving_out: Lesson?) -> Prior {
     right = @right[truth] - own.count(truth, truth)
     seen = @table.seen[truth] - own.seen(truth)
     split = start.toward(overall.updated(pull, right, seen), belief)
+    mistakes = in_items(seen - right)
     Row {
       right: items * split.right,
-      per_mistake: items * split.wrong / (in_items(seen - right) + even_mistakes),
+      per_mistake: items * split.wrong / (mistakes + even_mistakes),
+      least: items * split.wrong * unseen_share(mistakes, @right.size),
     }
   })
 
@@ -156,7 +158,7 @@ pub fn Prior.count(self, label: Class, edit counts: [F64]) {
   given = @table.seen_by_label.get(label)
   for truth, row in @rows {
     count = if given is some(known) { known[truth] - @own.count(truth, label) } else { 0 }
-    counts[truth] = row.per_mistake * (in_items(count) + @each_mistake)
+    counts[truth] = max(row.per_mistake * (in_items(count) + @each_mistake), row.least)
   }
 
   counts[label] = @rows[label].right

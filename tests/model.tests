@@ -135,8 +135,10 @@ fn History.crowd(self) -> List<List<F64>> {
       if label == truth { 0.0 } else { row[label] + 4.0 * weight / (classes - 1.0).powi(2) }
     })
 
+    least = 1.0 / (row.sum() - row[truth] + classes - 1.0)
     all.map(label => {
-      if label == truth { accuracy } else { (1.0 - accuracy) * mistakes[label] / mistakes.sum() }
+      if label == truth { return accuracy }
+      (1.0 - accuracy) * max(mistakes[label] / mistakes.sum(), least)
     })
   })
 }
@@ -152,7 +154,13 @@ fn History.chances(self, votes: [Vote]) -> List<F64> {
 
   for vote in votes {
     for truth, row in @table_of(vote.judge) {
-      odds[truth] *= (row[vote.label] + made_up * crowd[truth][vote.label]) / (row.sum() + made_up)
+      var assumed = made_up * crowd[truth][vote.label]
+      if truth != vote.label {
+        mistakes = row.sum() - row[truth]
+        assumed = max(assumed, mistakes / (mistakes + F64(@setup.classes - 1)))
+      }
+
+      odds[truth] *= (row[vote.label] + assumed) / (row.sum() + made_up)
     }
   }
 
