@@ -318,6 +318,17 @@ test "doubts come least certain first, and say who has been asked" {
   expect panel.open_items().sorted() == ["labeled", "quiz", "untouched"]
 }
 
+test "doubts that are equally certain are listed by name, whichever class they were given" {
+  classes: [Str] = ["a", "b", "c", "d"]
+  var panel = Panel.new(classes)
+  for n in 0..8 {
+    panel.open("{n}")
+    _ = panel.label("{n}", "ann", classes[n % 4])
+  }
+
+  expect panel.doubts().map(doubt => doubt.item) == ["0", "1", "2", "3", "4", "5", "6", "7"]
+}
+
 test "a waiting item can be closed once its judge has earned trust" {
   var panel = panel_with("by ann", Options { min_judges: 1 })
   panel.open("by bob")
