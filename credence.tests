@@ -329,6 +329,28 @@ test "doubts that are equally certain are listed by name, whichever class they w
   expect panel.doubts().map(doubt => doubt.item) == ["0", "1", "2", "3", "4", "5", "6", "7"]
 }
 
+test "the order in which the classes are listed doesn't change any ranking" (seed: Int) {
+  var rng = random.new(seed)
+  classes = List.filled_by(2 + rng.below(9), class => "{class}")
+  shuffled = rng.sample(classes, classes.size)
+  options = Options { min_judges: 10, starting_accuracy: 0.51 + 0.48 * rng.float() }
+  var one = Panel.new(classes.map(name => name[..]), options)
+  var other = Panel.new(shuffled.map(name => name[..]), options)
+  for n in 0..20 {
+    one.open("{n}")
+    other.open("{n}")
+  }
+
+  for _ in 0..30 {
+    (item, judge) = ("{rng.below(20)}", "{rng.below(5)}")
+    label = classes[rng.below(classes.size)]
+    _ = one.label(item, judge, label)
+    _ = other.label(item, judge, label)
+    expect one.doubts().map(doubt => doubt.item) == other.doubts().map(doubt => doubt.item)
+    expect one.reliabilities() == other.reliabilities()
+  }
+}
+
 test "a waiting item can be closed once its judge has earned trust" {
   var panel = panel_with("by ann", Options { min_judges: 1 })
   panel.open("by bob")

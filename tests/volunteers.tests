@@ -16,7 +16,11 @@ type Turnout =
   | long_tail      // The nth volunteer is drawn in proportion to 1/n.
   | experts_first  // A few experts label the first half of the items, and then leave.
 
-type Pace = one_item_at_a_time | in_rounds | at_random
+type Pace =
+  | one_item_at_a_time
+  | in_rounds
+  | at_random
+  | by_doubts  // In rounds, each of which starts with what `doubts` lists.
 
 data Project {
   classes: Size,
@@ -82,28 +86,37 @@ fn Project.run(self, pace: Pace, seed: Int, options: Options = Options {}) -> Sc
   var turns = List.filled_by(@items * @most_labels, turn => turn % @items)
   match pace {
     :one_item_at_a_time => turns.sort()
-    :in_rounds => {}
+    :in_rounds | :by_doubts => {}
     :at_random => rng.shuffle(edit turns)
   }
 
   var asked = List.filled(@items, List<Int>()), confident = 0, right = 0
   for item in 0..@items { panel.open("{item}") }
-  for item in turns {
-    if not panel.is_open("{item}") { continue }
-    volunteer = next_volunteer(turnouts, asked[item], edit rng)
-    (judge, accuracy) = if @turnout is :experts_first and item < @items / 2 {
-      ("expert {(item + asked[item].size) % @most_labels}", 0.98)
-    } else {
-      ("{volunteer}", accuracies[volunteer])
+  for round in turns.chunks(@items) {
+    var items = copy round
+    if pace is :by_doubts {
+      items = panel.doubts().map(doubt => doubt.item.to_int() else panic("it's a position"))
+      listed = Set.of(items)
+      items.extend(round.filter(item => not listed.has(item)))
     }
 
-    asked[item].push(volunteer)
-    status = panel.label("{item}", judge, names[@label(truths[item], accuracy, edit rng)])
-    if status is :closed(verdict) {
-      confident += 1
-      if verdict.outcome == :confident(names[truths[item]]) { right += 1 }
-    } else if asked[item].size == @most_labels {
-      expect panel.close("{item}").outcome == :unresolved
+    for item in items {
+      if not panel.is_open("{item}") { continue }
+      volunteer = next_volunteer(turnouts, asked[item], edit rng)
+      (judge, accuracy) = if @turnout is :experts_first and item < @items / 2 {
+        ("expert {(item + asked[item].size) % @most_labels}", 0.98)
+      } else {
+        ("{volunteer}", accuracies[volunteer])
+      }
+
+      asked[item].push(volunteer)
+      status = panel.label("{item}", judge, names[@label(truths[item], accuracy, edit rng)])
+      if status is :closed(verdict) {
+        confident += 1
+        if verdict.outcome == :confident(names[truths[item]]) { right += 1 }
+      } else if asked[item].size == @most_labels {
+        expect panel.close("{item}").outcome == :unresolved
+      }
     }
   }
 
@@ -139,6 +152,13 @@ test "a large, good crowd needs few labels" {
   set_time_limit(120s)
   score = Project { classes: 5, volunteers: 2000, accuracy: 0.9 }.run(each(Pace.all), each(0..2))
   expect score.right >= 0.95 and score.confident >= 0.99 and score.labels <= 2.6
+}
+
+test "a few lookalikes, with the work handed out in the order of the doubts" {
+  set_time_limit(120s)
+  project = Project { ..photos, classes: each(4, 6, 8), volunteers: each(20, 2000), items: 8000 }
+  score = project.run(:by_doubts, 0)
+  expect score.right >= 0.94 and score.confident >= 0.8
 }
 
 test "a crowd that sorts photos into hundreds of species" {
