@@ -26,4 +26,4 @@ None.
 - A judge who changes a label keeps their place among the item's first two judges.
 - Reliability, confusions and agreement include open items that have two judges, apart from test items. They leave out the starting assumption and the crowd, and a judge with no credit has no reliability.
 - There's no measure of agreement until the first two judges of items have named at least two classes among them.
-- Doubts that are equally certain, and judges who are equally accurate, are listed by name. Confusions that are equally common are in the order of the panel's classes, by true class and then by label.
+- Doubts that are equally certain to nine decimal places, and judges who are equally accurate, are listed by name. Confusions that are equally common are in the order of the panel's classes, by true class and then by label.

@@ -278,7 +278,9 @@ pub fn Panel.doubts(self) -> List<Doubt> {
     Doubt { item, estimate, labeled_by: entry.labels.keys() }
   })
 
-  doubts.sorted_by(doubt => (doubt.estimate.confidence, doubt.item[..]))
+  // The same confidence can differ in its last bits from class to class. Sorting by those would
+  // group the items by their labels, and the panel would then be shown one class at a time.
+  doubts.sorted_by(doubt => ((doubt.estimate.confidence * 1e9).round(), doubt.item[..]))
 }
 
 // An item can become confident with no new label, as its judges earn trust elsewhere. This closes

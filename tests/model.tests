@@ -294,10 +294,8 @@ fn Model.follow(edit self, edit panel: Panel, step: Step) {
 fn Model.check_doubts(self, panel: Panel) {
   expect panel.open_items().sorted() == @open.map(item => "{item.photo}").sorted()
   doubts = panel.doubts()
-  expect every at in 1..doubts.size {
-    (doubts[at - 1].estimate.confidence, doubts[at - 1].item)
-      < (doubts[at].estimate.confidence, doubts[at].item)
-  }
+  ranks = doubts.map(doubt => ((doubt.estimate.confidence * 1e9).round(), doubt.item))
+  expect every at in 1..ranks.size { ranks[at - 1] < ranks[at] }
 
   var doubtful = 0
   for item in @open.filter(item => item.test_answer is none) {

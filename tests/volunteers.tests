@@ -220,7 +220,8 @@ test "a crowd near to chance falls a little short, unless more confidence is ask
   set_time_limit(240s)
   (confidence, least_right) = each((0.95, 0.92), (0.97, 0.95))
   project = Project { classes: 2, volunteers: 2000, accuracy: 0.6, most_labels: 25 }
-  score = project.run(each(Pace.all), 0, Options { confidence })
+  pace = each(Pace.one_item_at_a_time, Pace.in_rounds, Pace.at_random)
+  score = project.run(pace, 0, Options { confidence })
   expect score.right >= least_right and score.confident >= 0.3
 }
 
