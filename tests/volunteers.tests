@@ -37,6 +37,9 @@ data Project {
   // How many times as common the first class is as each of the others.
   lopsidedness: F64 = 1.0,
 
+  // The items come in batches of this many, each of which is sorted by class.
+  batch: Size = 1,
+
   // An item that's still open with this many labels is closed by hand.
   most_labels: Size = 10,
 }
@@ -80,7 +83,8 @@ fn Project.run(self, pace: Pace, seed: Int, options: Options = Options {}) -> Sc
   names = List.filled_by(@classes, class => "{class}")
   var panel = Panel.new(names.map(name => name[..]), options)
   mix = List.filled_by(@classes, class => if class == 0 { @lopsidedness } else { 1.0 })
-  truths = List.filled_by(@items, _ => rng.weighted(mix) else panic("no weights"))
+  var truths = List.filled_by(@items, _ => rng.weighted(mix) else panic("no weights"))
+  for start in 0..@items by @batch { truths[start..min(start + @batch, @items)].sort() }
   accuracies = List.filled_by(@volunteers, _ => @accuracy + @spread * (2.0 * rng.float() - 1.0))
   turnouts = @turnouts()
   var turns = List.filled_by(@items * @most_labels, turn => turn % @items)
@@ -159,6 +163,18 @@ test "a few lookalikes, with the work handed out in the order of the doubts" {
   project = Project { ..photos, classes: each(4, 6, 8), volunteers: each(20, 2000), items: 8000 }
   score = project.run(:by_doubts, 0)
   expect score.right >= 0.94 and score.confident >= 0.8
+}
+
+test "photos that come one species after another" {
+  set_time_limit(120s)
+  project = each(
+    photos,
+    Project { ..photos, volunteers: 20 },
+    Project { classes: 2, volunteers: 2000, accuracy: 0.75 },
+  )
+
+  score = Project { ..project, batch: project.items }.run(:one_item_at_a_time, 0)
+  expect score.right >= 0.95 and score.confident >= 0.7
 }
 
 test "a crowd that sorts photos into hundreds of species" {
