@@ -222,6 +222,14 @@ test "confident verdicts are right, however many classes there are" {
   expect score.right >= 0.95 and score.confident >= 0.9
 }
 
+test "confident verdicts are right, however the items are grouped by class" {
+  set_time_limit(120s)
+  seed = each(0..36)
+  project = Project { ..draw_project(seed), batch: [500, 2000, 8000][seed % 3] }
+  score = project.run(Pace.all[seed % 4], seed)
+  expect score.right >= 0.94 and score.confident >= 0.8
+}
+
 // The rest hold README.md to its limits, and to what it says to do about them.
 
 test "a panel's first items are less sure than they say, unless they get more judges" {
