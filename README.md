@@ -81,6 +81,7 @@ In a large crowd, most judges label too little for their own tables to say much.
 - On a new panel, they're `starting_weight` items of each class, labeled with `starting_accuracy` and no favorite mistake.
 - As judges join, their number grows toward 8 × `starting_weight`, and their accuracy moves toward the crowd's. Both are halfway there at 100 judges, so a handful of judges are known mostly by their own records. The crowd's favorite mistakes count at any size.
 - A mistake that hasn't been seen is never ruled out. Each wrong label starts with an even share of a class's mistakes, and loses it only as enough of them go elsewhere.
+- A judge who calls foxes dogs is expected to call dogs foxes too, until their dogs show otherwise.
 - Only a judge's first 2 × `starting_weight` × classes items count toward the crowd, so a few busy experts don't make strangers seem expert.
 
 The model assumes that judges err independently, and that most are better than chance. Judges who copy each other, or are fooled by the same items, look more reliable than they are until known answers show otherwise. Old items never fade, so a judge with a long record who changes is noticed slowly.

@@ -72,15 +72,34 @@ pub fn Table.count(edit self, change: Change, label: Class, shares: [Int]) {
   @items += change.sign
 }
 
-// `made_up` has how many of the judge's made-up items of each class get this label. This raises it
-// wherever the judge's own record suggests that the mistake is likelier. `own` is as below.
-pub fn Table.allow_for_mistakes(self, label: Class, own: [Int]?, edit made_up: [F64]) {
+// Raises how many of the judge's made-up items of each class get this label, wherever their own
+// record suggests that the mistake is likelier. The parameters are as for `chances_of`.
+//
+// A judge who calls foxes dogs is expected to call dogs foxes, until their dogs show otherwise. Or
+// else, where the foxes come first, every disputed dog would be taken for one more fox. That's only
+// a guess, so it goes no further than `made_up_mistakes`, which is how many made-up foxes are
+// wrong.
+pub fn Table.allow_for_mistakes(
+  self,
+  label: Class,
+  made_up_items: F64,
+  made_up_mistakes: F64,
+  own: [Int]?,
+  edit made_up: [F64],
+) {
+  per_mirrored = made_up_items / (in_items(@seen[label] - own_share(own, label)) + made_up_items)
   for truth, edit count in made_up {
     if truth == label { continue }
-    right = if @seen_by_label.get(truth) is some(counts) { counts[truth] } else { 0 }
-    left_out = if own is some(shares) { shares[truth] } else { 0 }
-    mistakes = in_items(@seen[truth] - left_out - right)
-    count = max(count, mistakes * unseen_share(mistakes, @seen.size))
+    (right, mirrored) = if @seen_by_label.get(truth) is some(counts) {
+      (counts[truth], counts[label])
+    } else {
+      (0, 0)
+    }
+
+    mistakes = in_items(@seen[truth] - own_share(own, truth) - right)
+    unseen = mistakes * unseen_share(mistakes, @seen.size)
+    other_way = min(per_mirrored * in_items(mirrored), made_up_mistakes)
+    count = max(count, max(unseen, other_way))
   }
 }
 
@@ -92,10 +111,14 @@ pub fn Table.chances_of(self, label: Class, made_up_items: F64, own: [Int]?, edi
   counts = @seen_by_label.get(label)
   for truth, edit chance in chances {
     count = if counts is some(known) { known[truth] } else { 0 }
-    left_out = if own is some(shares) { shares[truth] } else { 0 }
+    left_out = own_share(own, truth)
     chance =
       (in_items(count - left_out) + chance) / (in_items(@seen[truth] - left_out) + made_up_items)
   }
+}
+
+fn own_share(own: [Int]?, class: Class) -> Int {
+  if own is some(shares) { shares[class] } else { 0 }
 }
 
 // The share of the judge's items that they got right, leaving out the made-up ones.

@@ -19,6 +19,18 @@ test "a mistake that keeps happening comes to be expected" {
   expect judge.expects(2, [1.0 / 20.0, 0.1, 0.8])
 }
 
+test "a judge's mistake is expected the other way too, but no more than the made-up mistakes" {
+  (mistakes, expected) = each((0, 1.0), (3, 1.5), (10, 2.0))
+  var judge = Table.new(3)
+  for n in 0..10 {
+    judge.count(:add, if n < mistakes { 1 } else { 0 }, certain_shares(0, 3))
+  }
+
+  var made_up = [8.0, 1.0, 1.0]
+  judge.allow_for_mistakes(0, 10.0, 2.0, none, edit made_up)
+  expect made_up == [8.0, expected, 1.0]
+}
+
 test "an uncertain item is shared among the classes" {
   var judge = Table.new(3)
   judge.count(:add, 0, shares_of([0.75, 0.25, 0.0]))

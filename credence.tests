@@ -367,8 +367,8 @@ test "a waiting item can be closed once its judge has earned trust" {
 }
 
 test "closing one waiting item can settle one that was opened before it" {
-  // Bob's word is worth 0.68 at first, and 0.729 after the item that he shares with Ann.
-  var panel = panel_with("by bob", Options { confidence: 0.72, min_judges: 1 })
+  // Bob's word is worth 0.66 at first, and 0.7195 after the item that he shares with Ann.
+  var panel = panel_with("by bob", Options { confidence: 0.71, min_judges: 1 })
   panel.open("by both")
   _ = panel.label("by bob", "bob", "fox")
 

@@ -153,6 +153,9 @@ pub fn Crowd.prior(self, labels: Labels, leaving_out: Lesson?) -> Prior {
   Prior { items, table: @table, own, rows, each_mistake: even_mistakes / (classes - 1.0) }
 }
 
+// Returns how many of the made-up items of this class get a wrong label.
+pub fn Prior.mistakes(self, truth: Class) -> F64 { @items - @rows[truth].right }
+
 // Sets `counts` to how many of the made-up items of each class get this label.
 pub fn Prior.count(self, label: Class, edit counts: [F64]) {
   given = @table.seen_by_label.get(label)

@@ -62,7 +62,13 @@ pub fn Experience.weigh(self, labels: Labels, leaving_out: Lesson? = none) -> Li
   for judge, label in labels {
     prior.count(label, edit evidence)
     confusions = @tables.get(judge) else @blank
-    confusions.allow_for_mistakes(label, own_shares, edit evidence)
+    confusions.allow_for_mistakes(
+      label,
+      prior.items,
+      prior.mistakes(label),
+      own_shares,
+      edit evidence,
+    )
     confusions.chances_of(label, prior.items, own_shares, edit evidence)
     odds.multiply(evidence)
   }

@@ -153,11 +153,14 @@ fn History.chances(self, votes: [Vote]) -> List<F64> {
   })
 
   for vote in votes {
-    for truth, row in @table_of(vote.judge) {
+    counts = @table_of(vote.judge)
+    for truth, row in counts {
       var assumed = made_up * crowd[truth][vote.label]
       if truth != vote.label {
         mistakes = row.sum() - row[truth]
         assumed = max(assumed, mistakes / (mistakes + F64(@setup.classes - 1)))
+        other_way = counts[vote.label][truth] / (counts[vote.label].sum() + made_up)
+        assumed = max(assumed, made_up * min(other_way, 1.0 - crowd[vote.label][vote.label]))
       }
 
       odds[truth] *= (row[vote.label] + assumed) / (row.sum() + made_up)
