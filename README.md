@@ -84,6 +84,8 @@ In a large crowd, most judges label too little for their own tables to say much.
 - A judge who calls foxes dogs is expected to call dogs foxes too, until their dogs show otherwise.
 - Only a judge's first 2 × `starting_weight` × classes items count toward the crowd, so a few busy experts don't make strangers seem expert.
 
+Items often come grouped by class, and then how common each class has been says little about the next. So the panel watches the first two labels of the latest 40 items for a class that's named well beyond its usual share. An item that gets its second judge during such a run has its confidence in any other class lowered, to what it would be if the run's class were four times as common as the commonest. The run's class itself counts as at least a tenth as common, so that a new class can be learned.
+
 The model assumes that judges err independently, and that most are better than chance. Judges who copy each other, or are fooled by the same items, look more reliable than they are until known answers show otherwise. Old items never fade, so a judge with a long record who changes is noticed slowly.
 
 A label takes time in proportion to the classes times the item's judges so far. With five classes that's about a microsecond, and a million open items with two labels each from 100,000 judges take about 500 MB. A judge's table, and the crowd's, grows to at most the square of the number of classes.

@@ -43,6 +43,11 @@ pub fn Pairs.count(edit self, change: Change, labels: Labels) {
   @second[second] += change.sign
 }
 
+// Returns the share of the items' first two labels that name this class. There has to be an item.
+pub fn Pairs.share_naming(self, class: Class) -> F64 {
+  F64(@first[class] + @second[class]) / F64(2 * @items)
+}
+
 // Returns none if there are no pairs, or if all of their labels are the same, since chance then
 // explains everything and kappa would be 0 / 0.
 pub fn Pairs.agreement(self) -> Agreement? {

@@ -188,16 +188,17 @@ pub fn Panel.label(edit self, item: Str, judge: Str, label: Str) -> Status fails
       }
   }
 
-  // The estimate comes from the item's latest labels and the other items, and it's counted by that.
+  // The estimate comes from the item's latest labels and the other items, and so do its shares.
   claim if succeeds and result is not :test_item {
     spec was = (old @items)[item]
     spec labels = with_label(was.labels, judge, @positions[label])
     spec chances = was.chances_with(labels, old @experience)
+    spec confidences = was.confidences_with(labels, old @experience)
     match result {
-      :closed(verdict) => identical(verdict.estimate, @estimate_from(chances, labels.size))
+      :closed(verdict) => identical(verdict.estimate, @estimate_from(confidences, labels.size))
         and @closed.last() is some(entry)
         and entry.is_shared_by(chances)
-      :needs_opinion(estimate) => identical(estimate, @estimate_from(chances, labels.size))
+      :needs_opinion(estimate) => identical(estimate, @estimate_from(confidences, labels.size))
         and @items[item].entry().is_shared_by(chances)
       :test_item => true
     }
@@ -215,8 +216,8 @@ pub fn Panel.label(edit self, item: Str, judge: Str, label: Str) -> Status fails
 
   class = @class_named(label)
   edit entry = @items.get(item) else fail :not_open(item)
-  chances = entry.label(judge, class, edit @experience) else return :test_item
-  estimate = @estimate_from(chances, @items[item].labels.size)
+  confidences = entry.label(judge, class, edit @experience) else return :test_item
+  estimate = @estimate_from(confidences, @items[item].labels.size)
   is_full = @options.max_judges is some(most) and estimate.judges >= most
   if not (@is_confident(estimate) or is_full) { return :needs_opinion(estimate) }
 
@@ -366,8 +367,8 @@ fn Panel.conclude(edit self, item: Str, answer: Class?) -> Verdict fails Refusal
   entry = @items.swap_remove(item) else fail :not_open(item)
   known = answer else entry.answer
   judges = entry.labels.size
-  chances = entry.close(known, edit @experience, edit @closed)
-  @verdict(item, @estimate_from(chances, judges), known)
+  confidences = entry.close(known, edit @experience, edit @closed)
+  @verdict(item, @estimate_from(confidences, judges), known)
 }
 
 fn Panel.verdict(self, item: Str, take estimate: Estimate, known: Class?) -> Verdict {
@@ -387,7 +388,7 @@ fn Panel.class_named(self, name: Str) -> Class fails Refusal {
 }
 
 fn Panel.estimate_of(self, entry: Item) -> Estimate {
-  @estimate_from(entry.chances(@experience), entry.labels.size)
+  @estimate_from(entry.confidences(@experience), entry.labels.size)
 }
 
 fn Panel.estimate_from(self, chances: [F64], judges: Size) -> Estimate {

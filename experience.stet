@@ -9,6 +9,7 @@ import ./confusion { Cell, Change, Class, Table, in_items, share_of }
 import ./crowd { Crowd, CrowdCell }
 import ./odds { Odds }
 import ./options { Options }
+import ./runs { Runs, hedge, lift }
 
 // Each judge's latest label for one item, in the order that the judges first spoke.
 pub type Labels = Map<Text, Class>
@@ -29,6 +30,7 @@ pub type Experience {
   starting_items: F64,
 
   pub readonly pairs: Pairs,
+  runs: Runs,
 }
   claim @blank.items == 0
   claim every cell: Cell { @blank.value(cell) == 0 }
@@ -45,18 +47,20 @@ pub fn Experience.new(class_count: Size, options: Options) -> Experience {
     class_counts: List.filled(class_count, 0),
     starting_items: F64(options.starting_weight),
     pairs: Pairs.new(class_count),
+    runs: Runs.new(),
   }
 }
 
-// Returns the chance that an item with these labels is of each class. If the item has been counted,
-// pass its lesson, and it's weighed as if it hadn't.
-pub fn Experience.weigh(self, labels: Labels, leaving_out: Lesson? = none) -> List<F64> {
+// Returns the chance that an item with these labels, which arrived in this run, is of each class.
+// If the item has been counted, pass its lesson, and it's weighed as if it hadn't.
+pub fn Experience.weigh(
+  self,
+  labels: Labels,
+  run: Class? = none,
+  leaving_out: Lesson? = none,
+) -> List<F64> {
   own_shares: [Int]? = if leaving_out is some(lesson) { lesson.shares[..] } else { none }
-  var odds = Odds.new(List.filled_by(@class_counts.size, class => {
-    left_out = if own_shares is some(shares) { shares[class] } else { 0 }
-    in_items(@class_counts[class] - left_out) + @starting_items
-  }))
-
+  var odds = Odds.new(@class_weights(run, leaving_out))
   prior = @crowd.prior(labels, leaving_out)
   var evidence = List.filled(@class_counts.size, 0.0)
   for judge, label in labels {
@@ -74,6 +78,42 @@ pub fn Experience.weigh(self, labels: Labels, leaving_out: Lesson? = none) -> Li
   }
 
   odds.chances()
+}
+
+// Returns how sure the panel can be of each class, for an item that was weighed that way. It's just
+// the chances, unless the item arrived in a run.
+pub fn Experience.confidences(
+  self,
+  chances: [F64],
+  run: Class?,
+  leaving_out: Lesson? = none,
+) -> List<F64> {
+  claim if run is none { identical(result[..], chances) }
+
+  if run is some(class) {
+    hedge(chances, class, @class_weights(run, leaving_out))
+  } else {
+    copy chances
+  }
+}
+
+// Returns how common each class is taken to be, in items.
+fn Experience.class_weights(self, run: Class?, leaving_out: Lesson?) -> List<F64> {
+  var weights = List.filled_by(@class_counts.size, class => {
+    left_out = if leaving_out is some(lesson) { lesson.shares[class] } else { 0 }
+    in_items(@class_counts[class] - left_out) + @starting_items
+  })
+
+  if run is some(class) { lift(edit weights, class) }
+  weights
+}
+
+// Returns the class that items are arriving in a run of, if they are.
+pub fn Experience.run(self) -> Class? { @runs.current(@pairs, @class_counts.size) }
+
+// Keeps an item among the latest, as `Runs.note` does.
+pub fn Experience.note(edit self, known_as: Int?, labels: Labels) -> Int {
+  @runs.note(known_as, labels)
 }
 
 // Returns how to count an item with these shares. A judge who was a newcomer in its last lesson
@@ -162,7 +202,7 @@ fn Experience.count_class(edit self, change: Change, shares: [Int]) {
 
 // The claims are written in these terms, which the running code doesn't use.
 
-// Names one count. Between them, the counts are all that an Experience has learned.
+// Names one count. Between them, they're all that an Experience has learned, apart from its runs.
 pub spec type Tally = judge(Text, Cell) | crowd(CrowdCell) | class(Class) | pairs(PairCell)
 
 pub spec fn Experience.value(self, tally: Tally) -> Int {

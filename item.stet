@@ -16,6 +16,10 @@ pub type Item {
 
   // How the item is counted in the tables, if it is.
   lesson: Lesson?,
+
+  // Its place among the items that have had two judges, and the run that it arrived in, if any.
+  number: Int? = none,
+  run: Class? = none,
 }
   claim (@lesson is not none) == (@labels.size >= 2 and @answer is none)
   claim if @lesson is some(lesson) { lesson.earlier_items.size == @labels.size }
@@ -24,31 +28,44 @@ pub fn Item.new(answer: Class?) -> Item { Item { labels: Map(), answer, lesson: 
 
 // Returns the chance that the item is of each class. It doesn't get to vouch for its own judges.
 pub fn Item.chances(self, experience: Experience) -> List<F64> {
-  experience.weigh(@labels, leaving_out: @lesson)
+  experience.weigh(@labels, @run, leaving_out: @lesson)
 }
 
-// Takes a judge's label, in place of any earlier one of theirs. Returns the new chance of each
+// Returns how sure the panel can be that the item is of each class.
+pub fn Item.confidences(self, experience: Experience) -> List<F64> {
+  experience.confidences(@chances(experience), @run, leaving_out: @lesson)
+}
+
+// Takes a judge's label, in place of any earlier one of theirs. Returns the new confidence in each
 // class, or none for a test item, whose labels needn't be weighed yet.
 pub fn Item.label(edit self, judge: Str, class: Class, edit experience: Experience) -> List<F64>? {
   claim identical(@labels, with_label(old @labels, judge, class)) and @answer == old @answer
   claim (result is none) == (@answer is not none)
   claim revises(old experience, experience, old self, @labels, @is_counted())
   claim recounts(old experience, experience, (old self).entry(), @entry())
-  claim if result is some(chances) {
-    identical(chances, (old self).chances_with(@labels, old experience))
-      and @entry().is_shared_by(chances)
+  claim if result is some(confidences) {
+    identical(confidences, (old self).confidences_with(@labels, old experience))
+      and @entry().is_shared_by((old self).chances_with(@labels, old experience))
   }
 
   @withdraw(edit experience)
+  if @answer is none { @run = @next_run(experience) }
   @labels[judge] = class
   if @answer is not none { return none }
 
-  chances = experience.weigh(@labels)
+  chances = experience.weigh(@labels, @run)
+  confidences = experience.confidences(chances, @run)
   @lesson = teach(edit experience, @labels, chances, @lesson.take())
-  chances
+  if @labels.size >= 2 { @number = experience.note(@number, @labels) }
+  confidences
 }
 
-// Makes what the item teaches final, and returns the chances that its labels alone give.
+// An item keeps the run in which it got its second judge, since later items say nothing about it.
+fn Item.next_run(self, experience: Experience) -> Class? {
+  if @lesson is none { experience.run() } else { @run }
+}
+
+// Makes what the item teaches final, and returns the confidences that its labels alone give.
 pub fn Item.close(
   take self,
   known: Class?,
@@ -63,9 +80,9 @@ pub fn Item.close(
     and entry.is_known == (known is not none)
     and entry.is_test == (old @answer is not none)
     and entry.is_fair()
-    and entry.is_settled_by(known, result)
+    and entry.is_settled_by(known, (old self).chances(old experience))
     and recounts(old experience, experience, (old self).entry(), entry)
-  claim identical(result, (old self).chances(old experience))
+  claim identical(result, (old self).confidences(old experience))
   claim revises(
     old experience,
     experience,
@@ -75,6 +92,7 @@ pub fn Item.close(
   )
 
   chances = @chances(experience)
+  confidences = experience.confidences(chances, @run, leaving_out: @lesson)
   @withdraw(edit experience)
   is_test = @answer is not none
   lesson: Lesson? = if known is some(truth) {
@@ -88,7 +106,7 @@ pub fn Item.close(
   closed = proof_only(
     closed + [Entry { labels: old @labels, lesson, is_known: known is not none, is_test }]
   )
-  chances
+  confidences
 }
 
 // Counts an item whose answer isn't known, and returns how it was counted.
@@ -183,7 +201,13 @@ pub fn with_label(labels: Labels, judge: Str, class: Class) -> Labels {
 // The chances that these labels give in place of the item's own, going by what the other items have
 // taught.
 pub fn Item.chances_with(self, labels: Labels, experience: Experience) -> List<F64> {
-  @left_out_of(experience).weigh(labels)
+  others = @left_out_of(experience)
+  others.weigh(labels, @next_run(others))
+}
+
+pub fn Item.confidences_with(self, labels: Labels, experience: Experience) -> List<F64> {
+  others = @left_out_of(experience)
+  others.confidences(@chances_with(labels, experience), @next_run(others))
 }
 
 fn Item.left_out_of(self, experience: Experience) -> Experience {

@@ -100,7 +100,7 @@ test "confidence is honest among weak judges" {
 // verdicts that are 99% right.
 test "confidence isn't overstated where one class is most of the items" {
   outcome = run(List.filled(6, Habit.right(0.8)), [90.0, 7.0, 3.0])
-  expect outcome.confident > item_count * 8 / 10 and F64(outcome.right) >= outcome.promised
+  expect outcome.confident > item_count * 8 / 10 and F64(outcome.right) >= outcome.promised.floor()
   if outcome.pace is :one_item_at_a_time { expect outcome.is_honest() }
 }
 

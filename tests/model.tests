@@ -22,13 +22,15 @@ data Setup { classes: Size, judges: Size, options: Options }
 data Vote { judge: Judge, label: Class }
 
 // `chances` are those that the item had after its latest label. `earlier_items` says how many items
-// each judge had before it first credited them.
+// each judge had before it first credited them. `arrival` is its place in the model's `arrivals`.
 data Open {
   photo: Photo,
   test_answer: Class?,
   votes: List<Vote> = [],
   earlier_items: Map<Judge, Int> = Map(),
   chances: List<F64> = [],
+  arrival: Size? = none,
+  run: Class? = none,
 }
 
 data Closed {
@@ -43,6 +45,9 @@ data Model {
   setup: Setup,
   open: List<Open> = [],
   closed: List<Frozen<Closed>> = [],
+
+  // The votes on each item, other than a test item, in the order that they got a second judge.
+  arrivals: List<List<Vote>> = [],
 
   // How many items `close_confident` has closed, so that a test can tell that it had work to do.
   swept: Int = 0,
@@ -143,7 +148,8 @@ fn History.crowd(self) -> List<List<F64>> {
   })
 }
 
-fn History.chances(self, votes: [Vote]) -> List<F64> {
+// A run's class starts with at least this multiple of the commonest one's odds.
+fn History.chances(self, votes: [Vote], run: Class?, multiple: F64) -> List<F64> {
   weight = F64(@setup.options.starting_weight)
   belief = @belief()
   made_up = weight * (8.0 * belief + 1.0 - belief)
@@ -151,6 +157,9 @@ fn History.chances(self, votes: [Vote]) -> List<F64> {
   var odds = List.filled_by(@setup.classes, truth => {
     weight + @lessons.sum(item => if item.is_test { 0.0 } else { item.chances[truth] })
   })
+
+  most = odds.max() else panic("there are classes")
+  if run is some(class) { odds[class] = max(odds[class], multiple * most) }
 
   for vote in votes {
     counts = @table_of(vote.judge)
@@ -171,21 +180,24 @@ fn History.chances(self, votes: [Vote]) -> List<F64> {
 }
 
 // What the other items make of an open one.
-data Weighed { chances: List<F64>, judges: Size, is_sure: Bool }
+data Weighed { chances: List<F64>, confidences: List<F64>, judges: Size, is_sure: Bool }
 
 fn Model.weigh(self, item: Open) -> Weighed {
-  chances = @history(without: item.photo).chances(item.votes)
+  history = @history(without: item.photo)
+  chances = history.chances(item.votes, item.run, 0.1)
+  in_run = if item.run is none { copy chances } else { history.chances(item.votes, item.run, 4.0) }
+  confidences = numbers_below(@setup.classes).map(class => min(chances[class], in_run[class]))
   is_sure = item.votes.size >= @setup.options.min_judges
-    and chances.any(chance => chance >= @setup.options.confidence)
+    and confidences.any(chance => chance >= @setup.options.confidence)
 
-  Weighed { chances, judges: item.votes.size, is_sure }
+  Weighed { chances, confidences, judges: item.votes.size, is_sure }
 }
 
 // Rounding may break a tie either way, so any class that's as likely as the best will do.
 fn Weighed.check(self, estimate: Estimate) {
   expect estimate.judges == @judges
-  expect estimate.confidence.is_near(@chances[number_in(estimate.class)], 1e-9)
-  expect @chances.all(chance => chance <= estimate.confidence + 1e-9)
+  expect estimate.confidence.is_near(@confidences[number_in(estimate.class)], 1e-9)
+  expect @confidences.all(chance => chance <= estimate.confidence + 1e-9)
 }
 
 fn Model.close(edit self, at: Size, answer: Class?, verdict: Verdict) {
@@ -216,7 +228,24 @@ fn Model.close(edit self, at: Size, answer: Class?, verdict: Verdict) {
   }))
 }
 
+// The class that's furthest over its usual share of the first two votes on the latest 40 arrivals.
+fn Model.run(self) -> Class? {
+  latest = @arrivals.last_items(40).flat_map(votes => [votes[0].label, votes[1].label])
+  usual = @history().lessons
+    .filter(item => item.votes.size > 1)
+    .flat_map(item => [item.votes[0].label, item.votes[1].label])
+
+  excesses = numbers_below(@setup.classes).map(class => {
+    share = F64(usual.count(label => label == class)) / F64(usual.size)
+    expected = share * F64(latest.size / 2)
+    F64(latest.count(label => label == class)) / 2.0 - expected - 2.0 * (expected + 1.0).sqrt()
+  })
+
+  if excesses.any(excess => excess > 0.0) { excesses.find_max_by(excess => excess) } else { none }
+}
+
 fn Model.label(edit self, at: Size, vote: Vote, status: Status) {
+  if @open[at].test_answer is none and @open[at].votes.size < 2 { @open[at].run = @run() }
   edit votes = @open[at].votes
   if votes.find_where(earlier => earlier.judge == vote.judge) is some(place) {
     votes[place] = vote
@@ -228,6 +257,10 @@ fn Model.label(edit self, at: Size, vote: Vote, status: Status) {
   @open[at].chances = rounded(weighed.chances)
   if @open[at].test_answer is none and @open[at].votes.size > 1 {
     @open[at].earlier_items = @history(without: @open[at].photo).earlier_items(@open[at])
+    arrival = @open[at].arrival else @arrivals.size
+    if arrival == @arrivals.size { @arrivals.push([]) }
+    @arrivals[arrival] = @open[at].votes
+    @open[at].arrival = arrival
   }
 
   is_done = weighed.is_sure or weighed.judges == @setup.options.max_judges
@@ -544,4 +577,26 @@ test "it agrees with the model when the crowd is large enough to be believed" {
   }
 
   expect swept > 0
+}
+
+// In the runs above, the classes are mixed, so few items arrive in a run of one.
+test "it agrees with the model when the items come in runs of one class" {
+  set_time_limit(120s)
+  var rng = random.new(each(0..4)), steps = List<Step>()
+  for newest in 0..240 {
+    steps.push(if rng.chance(0.05) { :open_test(newest, rng.below(3)) } else { :open(newest) })
+    for _ in 0..4 {
+      // Some labels go to items that are too old to be among the latest.
+      photo = newest - rng.below(min(newest + 1, if rng.chance(0.8) { 3 } else { 70 }))
+      label = if rng.chance(0.7) { photo / 60 % 3 } else { rng.below(3) }
+      steps.push(:label(photo, rng.below(6), label))
+    }
+
+    if rng.chance(0.05) { steps.push(:close(rng.below(newest + 1))) }
+    if rng.chance(0.02) { steps.push(:close_confident) }
+  }
+
+  options = Options { min_judges: each(1, 3) }
+  model = compare(Setup { classes: 3, judges: 6, options }, steps, check_every: 100)
+  expect model.open.count(item => item.run is not none) >= 10
 }
