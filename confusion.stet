@@ -88,18 +88,18 @@ pub fn Table.allow_for_mistakes(
   edit made_up: [F64],
 ) {
   per_mirrored = made_up_items / (in_items(@seen[label] - own_share(own, label)) + made_up_items)
+  var wrong = copy @seen
+  for truth, counts in @seen_by_label {
+    if truth == label { continue }
+    wrong[truth] -= counts[truth]
+    other_way = min(per_mirrored * in_items(counts[label]), made_up_mistakes)
+    made_up[truth] = max(made_up[truth], other_way)
+  }
+
   for truth, edit count in made_up {
     if truth == label { continue }
-    (right, mirrored) = if @seen_by_label.get(truth) is some(counts) {
-      (counts[truth], counts[label])
-    } else {
-      (0, 0)
-    }
-
-    mistakes = in_items(@seen[truth] - own_share(own, truth) - right)
-    unseen = mistakes * unseen_share(mistakes, @seen.size)
-    other_way = min(per_mirrored * in_items(mirrored), made_up_mistakes)
-    count = max(count, max(unseen, other_way))
+    mistakes = in_items(wrong[truth] - own_share(own, truth))
+    count = max(count, mistakes * unseen_share(mistakes, @seen.size))
   }
 }
 
