@@ -91,27 +91,37 @@ The model assumes that judges err independently, and that most are better than c
 A label takes time in proportion to the classes times the item's judges so far. With five classes that's about a microsecond, and a million open items with two labels each from 100,000 judges take about 500 MB. A judge's table, and the crowd's, grows to at most the square of the number of classes.
 
 ## How often confident verdicts are right
-These are simulations of 20,000 items on the default options, with no known answers. Each range covers ten seeds in three orders: one item at a time, all open and labeled in rounds, and all open and labeled at random.
+These are simulations of 20,000 items on the default options, with no known answers. Each range covers ten seeds in four orders: one item at a time, and all open and labeled in rounds, at random, or as `doubts()` lists them.
 
 | Crowd | Closed by hand after | Confident | Right, of those | Labels an item |
 |-|-|-|-|-|
-| 20 classes in pairs of lookalikes, 2,000 judges who are 75% right | 10 labels | 89–90% | 96–97% | 5.3 |
-| The same, where a few do much of the work | 10 | 89–90% | 96–97% | 5.4 |
+| 20 classes in pairs of lookalikes, 2,000 judges who are 75% right | 10 labels | 88–90% | 96–97% | 5.3 |
+| The same, where a few do much of the work | 10 | 88–90% | 96–97% | 5.4 |
+| The first crowd, with the items sorted by class | 10 | 77–90% | 96–99% | 5.6 |
 | 5 classes, 20,000 judges who are 55% right | 15 | 93–94% | 97–98% | 7.7 |
 | 5 classes, 2,000 judges who are 90% right | 10 | 100% | 99% | 2.3 |
+| 200 classes, 2,000 judges who are 60% right | 10 | 99% | 99% | 3.6 |
 
 It falls short of 95% where the labels can't yet show what the crowd is like:
-- **A panel's first items.** With the first crowd above, one item at a time, the verdicts were right on average for 86% of the first 100 items, 90% of the first 300, 94% of the first 1,000 and 96% of the first 3,000. In rounds, projects of those sizes got 93%, 94%, 96% and 96%. So check the first 50 or so of each class before you publish them. In a small project, label in rounds and set `min_judges: 5`, which gave 94% on 100 items and 97% on 300.
+- **A panel's first items.** With the first crowd above, one item at a time, the verdicts were right on average for 85% of the first 100 items, 90% of the first 300, 94% of the first 1,000 and 96% of the first 3,000. In rounds, projects of those sizes got 91%, 94%, 96% and 96%. So check the first 50 or so of each class before you publish them. In a small project, label in rounds and set `min_judges: 5`, which gave 95% on 100 items and 97% on 300.
 - **A crowd near to chance.** With two classes and 2,000 judges who are 60% right, closing by hand after 25 labels, about half of the items were confident, and 92% to 95% of those were right. A kappa near 0 from `agreement()` is the sign, as that crowd's is 0.04. Ask for `confidence: 0.97`, which gave 95% to 97% on about a third of the items.
-- **Mistakes that go one way, in a backlog.** Two labels that differ don't show which was the mistake. Where the first crowd took each class for the next, and never the reverse, 93% to 94% were right in rounds, and 94% to 98% in the other orders. Set `min_judges: 3`, which gave 97% or more.
+- **Mistakes that go one way, in a backlog.** Two labels that differ don't show which was the mistake. Where the first crowd took each class for the next, and never the reverse, 94% to 95% were right in rounds or by the doubts, and 95% to 98% in the other orders. Set `min_judges: 3`, which gave 97% or more.
 
-These figures are over all verdicts. The panel holds the crowd's accuracy on each class near its accuracy on all of them, so it overrates a class that's much harder than the rest. Old items never fade, so it's also slow to notice that newcomers have become worse.
+It can fall far short, with no sign, where the order of the work misleads it:
+- **Labels sorted by what they say.** An item closes on its first labels, so those have to be a fair sample. Replaying a file that was sorted by label, 75% were right. Where eight judges each handed in all their work in turn, sorted by label, and the classes had lookalikes, it was 52% to 63%. Shuffle stored labels before you pass them in.
+- **Judges who take turns.** If the first two to label everything always name the same class, every item closes as that class. Mixed in among six good judges, they did no harm, so interleave the judges' work.
+- **Judges who see different classes.** Where experts labeled two classes and volunteers the other two, with all the items open, as few as 50% were right. Give every judge a mix of the items.
+- **Mistakes that go one way, on sorted items.** With the crowd that takes each class for the next, and one sorted item at a time, under half were right. Open them all and label in rounds, which gave 99%.
+
+These figures are over all verdicts, and some verdicts are worse than the rest:
+- **A class that's much harder than the others.** The panel holds the crowd's accuracy on each class near its accuracy on all of them. With a large crowd that's 95% right on one of two classes and 55% on the other, 90% to 92% were right. Ask for `confidence: 0.99`, which gave 98%.
+- **Judges who get worse.** Old items never fade. When a crowd that was 95% right gave way halfway to one that was 70% right, 92% to 93% of all verdicts were right. When the best of five judges began to guess after 20,000 items, 84% of the verdicts on the next 2,000 were. Start a new panel when the judges change.
 
 ## What's proved
 The proofs are about calls that return, so they don't rule out a panic.
 
 After any series of calls:
-- Every count that the panel keeps is exactly the sum of what its items add, each once and by its judges' latest labels. That covers each cell of the judges' tables and the crowd's, how common each class is, and the counts behind the agreement. So a replaced label is left in none of them.
+- The judges' tables, the crowd's, how common each class is and the counts behind the agreement are exactly the sum of what the items add, each once and by its judges' latest labels. So a replaced label is left in none of them, though other items that were weighed while it stood aren't weighed again.
 - An item with fewer than two judges adds nothing, unless its answer is known.
 - A judge is credited with just the items that they labeled and that have a second judge or a known answer, where a test item waits until it closes. Their reliability and confusions come from their own table alone.
 
@@ -120,7 +130,7 @@ For each call:
 - A judge has one label on an item, and a later one replaces it. `label`, `answer` and `close` change no table of a judge who didn't label the item.
 - An item that closes with no known answer is marked confident if its estimate meets `confidence` and `min_judges`, and otherwise unresolved. The call that closes it returns its verdict and forgets it, and leaves the items that stay open as they were.
 - `label` closes an item once it's confident or has `max_judges` judges, and no sooner. It never closes a test item.
-- `label`, `answer` and `close` get their estimate by weighing the item's latest labels, and it names a class with the highest chance. If the item counts, it's shared among the classes by those same chances, or goes wholly to its known answer. `label` takes all that the item had added out of the counts before it weighs.
+- `label`, `answer` and `close` get their estimate by weighing the item's latest labels, and it names a class with the highest confidence. If the item counts, it's shared among the classes by the chances from that weighing, or goes wholly to its known answer. Outside a run of one class, the confidences are those chances. `label` takes all that the item had added out of the counts before it weighs.
 - `close_confident` ends. Each of its verdicts is confident, meets the options, and names a different item that was open, wasn't a test item, and is now forgotten. No item that's left is confident, apart from test items. Nobody gains or loses an item of credit, and a judge's table changes only if they shared one of those items with another judge.
 - `doubts` lists just the open items that aren't confident and aren't test items, with their estimates and who has labeled them.
 
@@ -130,8 +140,8 @@ The proofs stop at the arithmetic on floats. They say which labels are weighed a
 - That `close`, `answer`, `doubts` and `close_confident` leave an item's own share out as they weigh it, and so agree exactly with `label`.
 - Accuracy, confusions and kappa, as worked out from the counts.
 
-These are only tested too: which judges are newcomers, the estimate in each verdict of `close_confident` and the shares that it leaves, which reason a refusal gives, and that the lists are in order and have no repeats.
+These are only tested too: all that's to do with runs of one class, including that a replaced label leaves the latest 40 items, which judges are newcomers, the estimate in each verdict of `close_confident` and the shares that it leaves, which reason a refusal gives, and that the lists are in order and have no repeats.
 
-tests/model.tests compares the panel with a plain model that keeps its whole history. It uses 2 to 8 classes, drawn options, and from four judges to crowds whose accuracy is believed by over 60%. The model has the same formulas, so it catches slips and not a poor formula. For that, tests/crowds.tests checks on simulated judges, in three orders of arrival, that confident verdicts are right as often as was asked, and tests/volunteers.tests does so for large crowds, including those above.
+tests/model.tests compares the panel with a plain model that keeps its whole history. It uses 2 to 8 classes, drawn options, and from four judges to crowds whose accuracy is believed by over 60%. The model has the same formulas, so it catches slips and not a poor formula. For that, tests/crowds.tests checks on simulated judges, in three orders of arrival, that confident verdicts are right as often as was asked, and tests/volunteers.tests does so for large crowds, many classes and sorted items. Of the limits above, only the first three are tested, and the rest were measured once.
 
 The options' ranges, and indexes and sums that aren't proved safe, are checked at run time.
