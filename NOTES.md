@@ -3,7 +3,7 @@
 ## Open questions about the spec
 README.md gives the figures for each of these, and what a user can do today.
 1. Should the panel defend itself against work that's dealt out unfairly? Labels sorted by what they say, or two stuck judges who go first, look like a good crowd until the items have closed. Today the user has to shuffle. A call that takes a whole batch and shuffles it would spare them that.
-2. Do sorted items need more than they get? Verdicts still go badly wrong if each judge sees only some of the classes, or if each class is mistaken for the next and the items come one at a time. Giving a run's class more weight cured neither, and made the order of `doubts` unsafe.
+2. Do sorted items need more than they get? Verdicts still go badly wrong if each judge sees only some of the classes, or if each class is mistaken for the next and the items come one at a time. Giving a run's class much more weight didn't cure the second, and made the order of `doubts` unsafe.
 3. Should old items fade? Today they don't, so a trusted judge who goes bad, or a crowd that gets worse, gives wrong confident verdicts for a long time. With fading, reliability would describe recent work and not a whole record.
 4. Should a large crowd's accuracy on one class be free to differ more from the rest? Today a much harder class is overrated, and loses items to the others. Learning it freely did worse where one class is most of the items.
 
