@@ -1,0 +1,82 @@
+// Runs a few simulated sensors with long records, one of which changes, and checks that it's soon
+// weighed as it now is.
+
+import credence { Panel }
+import random
+
+type Habit =
+  | right(F64)  // Is right this often, and otherwise names any other class.
+  | guesses
+  | stuck  // Always names the first class.
+
+fn Habit.label(self, truth: Int, classes: Size, edit rng: random.Rng) -> Int {
+  match self {
+    :right(share) => if rng.chance(share) {
+      truth
+    } else {
+      (truth + 1 + rng.below(classes - 1)) % classes
+    }
+    :guesses => rng.below(classes)
+    :stuck => 0
+  }
+}
+
+// Sensors and classes are named by their positions.
+data Line { panel: Panel, sensors: List<Habit>, rng: random.Rng }
+
+fn Line.new(take sensors: List<Habit>, seed: Int, classes: Size = 4) -> Line {
+  names = List.filled_by(classes, class => "{class}")
+  Line { panel: Panel.new(names.map(name => name[..])), sensors, rng: random.new(seed) }
+}
+
+// The share of the items that closed as confident, and the share of those that were right.
+data Score { confident: F64, right: F64 }
+
+// The items come one at a time, and the sensors are asked in a drawn order until each closes.
+fn Line.run(edit self, items: Size) -> Score {
+  classes = copy @panel.classes
+  everyone = List.filled_by(@sensors.size, sensor => sensor)
+  var confident = 0, right = 0
+  for _ in 0..items {
+    truth = @rng.below(classes.size)
+    @panel.open("item")
+    for sensor in @rng.sample(everyone, everyone.size) {
+      label = classes[@sensors[sensor].label(truth, classes.size, edit @rng)]
+      :closed(verdict) = @panel.label("item", "{sensor}", label) else continue
+      confident += 1
+      if verdict.outcome == :confident(classes[truth]) { right += 1 }
+      break
+    }
+
+    if @panel.is_open("item") { expect @panel.close("item").outcome == :unresolved }
+  }
+
+  Score { confident: F64(confident) / F64(items), right: F64(right) / F64(confident) }
+}
+
+test "the best sensor soon loses its trust when it begins to guess, however long its record" {
+  set_time_limit(120s)
+  var line = Line.new([Habit.right(0.97)] + List.filled(4, Habit.right(0.7)), each(0..4))
+  _ = line.run(each(20_000, 200_000))
+  line.sensors[0] = :guesses
+  expect line.run(2000).right >= 0.9
+  expect line.run(2000).right >= 0.94
+}
+
+test "a stuck sensor soon stops holding up the other two" {
+  var line = Line.new([:right(0.99), :right(0.9), :right(0.9)], each(0..4))
+  _ = line.run(20_000)
+  line.sensors[0] = :stuck
+  _ = line.run(2000)
+  score = line.run(2000)
+  expect score.confident >= 0.7 and score.right >= 0.94
+}
+
+test "a repaired sensor is soon trusted" {
+  var line = Line.new([Habit.guesses] + List.filled(4, Habit.right(0.7)), each(0..4))
+  _ = line.run(20_000)
+  line.sensors[0] = :right(0.97)
+  _ = line.run(2000)
+  score = line.run(2000)
+  expect score.confident >= 0.8 and score.right >= 0.94
+}
