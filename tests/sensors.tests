@@ -80,3 +80,28 @@ test "a repaired sensor is soon trusted" {
   score = line.run(2000)
   expect score.confident >= 0.8 and score.right >= 0.94
 }
+
+fn draw_habit(edit rng: random.Rng) -> Habit {
+  [Habit.right(0.98), :guesses, :stuck, :right(0.6)][rng.below(4)]
+}
+
+// The second line's first sensor has always been as the first line's now is.
+test "a sensor that changes is soon weighed as if it had always been that way" {
+  set_time_limit(120s)
+  seed = each(0..48)
+  var rng = random.new(seed)
+  classes = [2, 3, 5, 8, 20, 50][seed % 6]
+  others = List.filled_by(4 + rng.below(3), _ => Habit.right(0.7 + 0.15 * rng.float()))
+  (before, after) = (draw_habit(edit rng), draw_habit(edit rng))
+  var changed = Line.new([before] + others, seed, classes)
+  var steady = Line.new([after] + others, seed, classes)
+  record = classes * [100, 1000, 2000][rng.below(3)] + rng.below(1000)
+  _ = changed.run(record)
+  changed.sensors[0] = after
+  _ = changed.run(500 * classes)
+  _ = steady.run(record + 500 * classes)
+
+  (found, expected) = (changed.run(4000), steady.run(4000))
+  expect found.right >= 0.95 and found.right.is_near(expected.right, 0.015)
+  expect found.confident.is_near(expected.confident, 0.06)
+}
