@@ -1,20 +1,18 @@
 # Notes
 
 ## Open questions about the spec
-README.md gives the figures for each of these, and what a user can do today.
-1. Should the panel defend itself against work that's dealt out unfairly? Labels sorted by what they say, or two stuck judges who go first, look like a good crowd until the items have closed. Today the user has to shuffle. A call that takes a whole batch and shuffles it would spare them that.
-2. Do sorted items need more than they get? Verdicts still go badly wrong if each judge sees only some of the classes, or if each class is mistaken for the next and the items come one at a time. Giving a run's class much more weight didn't cure the second, and made the order of `doubts` unsafe.
-3. Should old items fade? Today they don't, so a trusted judge who goes bad, or a crowd that gets worse, gives wrong confident verdicts for a long time. With fading, reliability would describe recent work and not a whole record.
-4. Should a large crowd's accuracy on one class be free to differ more from the rest? Today a much harder class is overrated, and loses items to the others. Learning it freely did worse where one class is most of the items.
+1. Should recent work outweigh the rest even where it shows no change? Today it takes over only as far as it differs from the record, and less readily for sorted items and backlogs. Going by recent work alone broke rule 6 there: ten steady judges with a backlog of lookalikes fell from 96% right to 90%, and sorted backlogs to 75% or less. The price is that a small change can go unnoticed in such work.
+2. Should a large crowd's accuracy on one class be free to differ more from the rest? Today a much harder class is overrated, and loses items to the others. Learning it freely did worse where one class is most of the items.
 
 ## Rules that must always hold
-1. A judge counts once per item, and a later label replaces the earlier one, which no longer counts anywhere.
+1. A judge counts once per item, and a later label replaces the earlier one, which no longer counts anywhere, however long the item has been open.
 2. An item that only one judge labeled teaches the panel nothing, about that judge or the crowd, unless its answer is known.
 3. An item that's closed without enough confidence is always marked as unresolved.
 4. Only open items are kept, and an item never leaves without a verdict.
 5. A call that's refused changes nothing.
 6. Confidence means what it says: of the verdicts given at 95%, about 95% or more are right, however many classes there are, whether the items come mixed or grouped by class, one at a time or all at once, and whether a few judges label much or many label little. That needs judges who err independently and are mostly better than chance, work that's dealt out fairly, and labels enough to show what the crowd is like. README.md gives the limits.
 7. A judge's reliability and confusions describe that judge's own items alone.
+8. A judge who changes is soon weighed as they now are, however long their record is. Only their own credited items make their old work fade, and nothing does while they have 100 or fewer. The crowd doesn't fade.
 
 ## Other rules
 - The user opens each item, and a label or an answer for one that isn't open is refused, since its judge could otherwise count twice. Opening a name again starts a new item.
@@ -29,6 +27,7 @@ README.md gives the figures for each of these, and what a user can do today.
 - Replacing a label doesn't weigh other items again. One that was weighed while the old label stood keeps those shares until its own next label or its closing, and a verdict that was given stands. An item that arrived in a run of one class stays in it.
 - An item is in a run if there was one at the label that gave it a second judge, or until then at its latest label. Test items make no run, but their first two labels count toward each class's usual share.
 - A judge who changes a label keeps their place among the item's first two judges.
+- An item is as old, in a judge's record, as when it first credited them. Replacing its label, closing it or learning its answer doesn't make it recent again. Items with known answers fade like any others.
 - Reliability, confusions and agreement include open items that have two judges, apart from test items. They leave out the starting assumption and the crowd, and a judge with no credit has no reliability.
 - There's no measure of agreement until the first two judges of items have named at least two classes among them.
 - Doubts that are equally certain to nine decimal places, and judges who are equally accurate, are listed by name. Confusions that are equally common are in the order of the panel's classes, by true class and then by label.

@@ -58,7 +58,7 @@ demo/main.stet is a longer program, in which a panel works out the habits of fiv
 | `close_confident()` | Closes the items that have become confident with no new label, as their judges earned trust elsewhere. Call it now and then if items wait long. |
 | `doubts()` | Lists the items that need another opinion, the least certain first, and who has labeled each. |
 | `is_open(item)`, `open_items()` | Say what's still open. |
-| `reliability(judge)`, `reliabilities()` | Say how many items a judge has been credited with, and the share that they got right. |
+| `reliability(judge)`, `reliabilities()` | Say how many items a judge has been credited with, and the share that they got right. `accuracy` covers their whole record, and `recent_accuracy` shows a failure or a repair. The list is ranked by `accuracy`. |
 | `confusions(judge)` | Lists what a judge mistakes for what, the commonest first. |
 | `agreement()` | Gives Cohen's kappa between the first two judges of each item: 1 is perfect, and 0 is chance. |
 
@@ -86,9 +86,19 @@ In a large crowd, most judges label too little for their own tables to say much.
 
 Items often come grouped by class, and then how common each class has been says little about the next. So the panel watches the first two labels of the latest 40 items for a class that's named well beyond its usual share. An item that gets its second judge during such a run has its confidence in any other class lowered, to what it would be if the run's class were four times as common as the commonest. The run's class itself counts as at least a tenth as common, so that a new class can be learned.
 
-The model assumes that judges err independently, and that most are better than chance. Judges who copy each other, or are fooled by the same items, look more reliable than they are until known answers show otherwise. Old items never fade, so a judge with a long record who changes is noticed slowly.
+The model assumes that judges err independently, and that most are better than chance. Judges who copy each other, or are fooled by the same items, look more reliable than they are until known answers show otherwise.
 
-A label takes time in proportion to the classes times the item's judges so far. With five classes that's about a microsecond, and a million open items with two labels each from 100,000 judges take about 500 MB. A judge's table, and the crowd's, grows to at most the square of the number of classes.
+### When a judge changes
+A judge's old work fades. Their items fall into stretches of 64 for each class, and their recent work is the last full stretch and whatever has come since. With four classes, that's their latest 256 to 511 items, and nothing fades until they have 512. Only their own credited items count toward that. Their count of items, accuracy, ranking and confusions still cover their whole record, as does the agreement.
+
+Wherever a judge's recent work differs from their record, their labels are weighed by the recent work, and all the rest is worth just `starting_weight` items of each class. Where it doesn't, the whole record says the same thing more exactly, and is used. Sorted items and backlogs make even steady judges look different, so there it takes a plainer change:
+- A shift in the mix of classes is allowed for.
+- A label that has waited on an open item until its stretch has faded may be from before the change. It loses weight if its judge has become far worse, and never gains any. Later labels on that item need a somewhat larger change too.
+
+A failure costs about 30 wrong verdicts, most of them in the next 500 items, however long the record is. That's for one sensor that was 97% right and begins to guess, among four that are 70% right, with two or four classes. With 20 classes it's about 50, over 4,000 items. After that, the verdicts are within about a point of what they'd be if it had always guessed. With four classes, 94% to 97% were right on the 2,000 items after the failure, and 97% to 98% on the next 2,000.
+
+### Time and memory
+A label takes time in proportion to the classes times the item's judges so far. With five classes that's about a microsecond, and a million open items with two labels each from 100,000 judges take about 500 MB. A judge's table, and the crowd's, grows to at most the square of the number of classes, and a judge with a long record has three.
 
 ## How often confident verdicts are right
 These are simulations of 20,000 items on the default options, with no known answers. Each range covers ten seeds in four orders: one item at a time, and all open and labeled in rounds, at random, or as `doubts()` lists them.
@@ -115,7 +125,7 @@ It can fall far short, with no sign, where the order of the work misleads it:
 
 These figures are over all verdicts, and some verdicts are worse than the rest:
 - **A class that's much harder than the others.** The panel holds the crowd's accuracy on each class near its accuracy on all of them. With a large crowd that's 95% right on one of two classes and 55% on the other, 90% to 92% were right. Ask for `confidence: 0.99`, which gave 98%.
-- **Judges who get worse.** Old items never fade. When a crowd that was 95% right gave way halfway to one that was 70% right, 92% to 93% of all verdicts were right. When the best of five judges began to guess after 20,000 items, 84% of the verdicts on the next 2,000 were. Start a new panel when the judges change.
+- **A crowd that gets worse.** What the panel has learned of the crowd doesn't fade. When a crowd that was 95% right gave way halfway to one that was 70% right, 92% to 93% of all verdicts were right. Start a new panel when you recruit a different crowd.
 
 ## What's proved
 The proofs are about calls that return, so they don't rule out a panic.

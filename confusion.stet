@@ -87,7 +87,7 @@ pub fn Table.allow_for_mistakes(
   own: [Int]?,
   edit made_up: [F64],
 ) {
-  per_mirrored = made_up_items / (in_items(@seen[label] - own_share(own, label)) + made_up_items)
+  per_mirrored = made_up_items / (in_items(@seen[label] - share_in(own, label)) + made_up_items)
   var wrong = copy @seen
   for truth, counts in @seen_by_label {
     if truth == label { continue }
@@ -98,7 +98,7 @@ pub fn Table.allow_for_mistakes(
 
   for truth, edit count in made_up {
     if truth == label { continue }
-    mistakes = in_items(wrong[truth] - own_share(own, truth))
+    mistakes = in_items(wrong[truth] - share_in(own, truth))
     count = max(count, mistakes * unseen_share(mistakes, @seen.size))
   }
 }
@@ -111,21 +111,27 @@ pub fn Table.chances_of(self, label: Class, made_up_items: F64, own: [Int]?, edi
   counts = @seen_by_label.get(label)
   for truth, edit chance in chances {
     count = if counts is some(known) { known[truth] } else { 0 }
-    left_out = own_share(own, truth)
+    left_out = share_in(own, truth)
     chance =
       (in_items(count - left_out) + chance) / (in_items(@seen[truth] - left_out) + made_up_items)
   }
 }
 
-fn own_share(own: [Int]?, class: Class) -> Int {
-  if own is some(shares) { shares[class] } else { 0 }
+pub fn share_in(shares: [Int]?, class: Class) -> Int {
+  if shares is some(known) { known[class] } else { 0 }
 }
 
 // The share of the judge's items that they got right, leaving out the made-up ones.
 pub fn Table.accuracy(self) -> F64? {
   if @items == 0 { return none }
-  in_items(@seen_by_label.map((label, counts) => counts[label]).sum()) / F64(@items)
+  in_items(@right()) / F64(@items)
 }
+
+// The shares that got the right label.
+pub fn Table.right(self) -> Int { @seen_by_label.map((label, counts) => counts[label]).sum() }
+
+// The shares of each class that got this label, or none if no item did.
+pub fn Table.labeled(self, label: Class) -> [Int]? { (try @seen_by_label.get(label))[..] }
 
 // `rate` is the share of the judge's items of that class that got this label.
 pub data Mistake { truth: Class, label: Class, items: F64, rate: F64 }

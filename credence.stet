@@ -37,7 +37,8 @@ pub data Doubt { item: Text, estimate: Estimate, labeled_by: List<Text> }
 
 // How many items a judge has been credited with, and the share of those that they got right. An
 // item whose class is uncertain counts as partly right, and an open one counts as it stands now.
-pub data Reliability { judge: Text, items: Int, accuracy: F64 }
+// `recent_accuracy` leaves out their old work, so it's the one that shows a failure or a repair.
+pub data Reliability { judge: Text, items: Int, accuracy: F64, recent_accuracy: F64 }
 
 // A judge gave `label` to this many items that were really `truth`, which is this share of all
 // such items that they've been credited with.
@@ -338,20 +339,25 @@ pub fn Panel.reliability(self, judge: Str) -> Reliability? {
       + @items.values().count(item => may_credit(item.entry(), judge))
 
   proof counts_credits(self, judge)
-  record = try @experience.tables.get(judge)
-  Reliability { judge, items: record.items, accuracy: try record.accuracy() }
+  record = try @experience.records.get(judge)
+  Reliability {
+    judge,
+    items: record.whole.items,
+    accuracy: try record.whole.accuracy(),
+    recent_accuracy: try record.recent_accuracy(),
+  }
 }
 
 // Returns every judge who has credit, the most accurate first.
 pub fn Panel.reliabilities(self) -> List<Reliability> {
-  judges = @experience.tables.filter_map((judge, _) => @reliability(judge))
+  judges = @experience.records.filter_map((judge, _) => @reliability(judge))
   judges.sorted_by(each => (-each.accuracy, each.judge[..]))
 }
 
 // Returns a judge's mistakes, the commonest first.
 pub fn Panel.confusions(self, judge: Str) -> List<Confusion> {
-  record = @experience.tables.get(judge) else return []
-  record.mistakes().map(mistake => Confusion {
+  record = @experience.records.get(judge) else return []
+  record.whole.mistakes().map(mistake => Confusion {
     truth: @classes[mistake.truth],
     label: @classes[mistake.label],
     items: mistake.items,
@@ -526,14 +532,14 @@ spec fn keeps_credit(before: Panel, after: Panel) -> Bool {
 
     after.experience.items_of(judge) == before.experience.items_of(judge)
       and (is_involved
-        or identical(after.experience.tables.get(judge), before.experience.tables.get(judge)))
+        or identical(after.experience.records.get(judge), before.experience.records.get(judge)))
   }
 }
 
 // Nothing but a judge's own table goes into what's reported about them.
 pub proof fn reports_ignore_others(one: Panel, other: Panel, judge: Str) {
   require one.classes == other.classes
-  require identical(one.experience.tables.get(judge), other.experience.tables.get(judge))
+  require identical(one.experience.records.get(judge), other.experience.records.get(judge))
 
   claim identical(one.reliability(judge), other.reliability(judge))
   claim identical(one.confusions(judge), other.confusions(judge))

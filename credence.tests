@@ -192,7 +192,7 @@ test "a test item takes any number of judges, and credits their last labels when
     expect panel.label("quiz", judge, "cat") == :test_item
   }
 
-  expect panel.experience.tables.is_empty()
+  expect panel.experience.records.is_empty()
   expect panel.close("quiz").outcome == :known("cat")
   expect panel.opinion_of("eve", "cat").confidence.is_near(0.7175655343711, 1e-12)
 }
@@ -221,7 +221,8 @@ test "a stranger is expected to make the crowd's mistakes, but isn't reported to
   expect panel.opinion_of("stranger", "dog").confidence < 0.6
   expect panel.opinion_of("stranger", "cat").confidence > 0.65
   expect panel.reliability("stranger") is none and panel.confusions("stranger").is_empty()
-  expect panel.reliability("0") == Reliability { judge: "0", items: 1, accuracy: 1.0 }
+  expect panel.reliability("0")
+    == Reliability { judge: "0", items: 1, accuracy: 1.0, recent_accuracy: 1.0 }
   expect panel.confusions("0").is_empty()
 }
 
@@ -234,6 +235,96 @@ test "an expert's long record doesn't make strangers seem expert" {
   for n in 0..3000 { panel.quiz("ann", animals[n % 3], animals[n % 3]) }
   expect panel.opinion_of("ann", "fox").confidence > 0.98
   expect panel.opinion_of("stranger", "fox").confidence < 0.6
+}
+
+// With three classes, a stretch is 192 items.
+test "old work fades a stretch at a time, but stays in a judge's record" {
+  var panel = Panel.new(animals)
+  for n in 0..576 {
+    panel.quiz("ann", animals[n % 3], if n < 192 { animals[n % 3] } else { "fox" })
+    found = panel.reliability("ann") else panic("she has credit")
+    expect found.items == n + 1 and (found.recent_accuracy == found.accuracy) == (n + 1 < 384)
+  }
+
+  expect panel.reliability("ann")
+    == Reliability { judge: "ann", items: 576, accuracy: 5.0 / 9.0, recent_accuracy: 1.0 / 3.0 }
+  expect panel.confusions("ann").map(each => (each.items, each.rate))
+    == List.filled(2, (128.0, 2.0 / 3.0))
+  expect panel.opinion_of("ann", "fox").confidence < 0.35
+}
+
+test "a judge's latest confusions are expected, even if they're right as often as ever" {
+  var panel = Panel.new(animals)
+  for (items, mistake) in [(each(600, 30_000), "dog"), (600, "cat")] {
+    for n in 0..items {
+      panel.quiz("ann", animals[n % 3], if n % 6 == 0 { mistake } else { animals[n % 3] })
+    }
+  }
+
+  expect panel.opinion_of("ann", "dog").confidence > 0.97
+  expect panel.opinion_of("ann", "cat").confidence.is_near(2.0 / 3.0, 0.02)
+}
+
+// These judges label some items one at a time, and are each right on four in five.
+fn Panel.work(edit self, judges: [Str], items: Size, edit rng: random.Rng) {
+  for _ in 0..items {
+    truth = rng.below(3)
+    @open("work")
+    for judge in judges {
+      label = animals[if rng.chance(0.7) { truth } else { rng.below(3) }]
+      if @label("work", judge, label) is :closed(_) { break }
+    }
+
+    if @is_open("work") { _ = @close("work") }
+  }
+}
+
+test "only a judge's own credited items make their work fade" {
+  var panel = Panel.new(animals), rng = random.new(each(0..3))
+  panel.work(["ann", "bob"], 5000, edit rng)
+  before = copy panel
+  panel.work(["ann"], 5000, edit rng)
+  expect panel.reliability("ann") == before.reliability("ann")
+  expect panel.opinion_of("ann", "fox") == before.opinion_of("ann", "fox")
+  expect panel.state() == before.state()
+
+  panel.work(["cy", "dee"], 5000, edit rng)
+  expect panel.reliability("ann") == before.reliability("ann")
+}
+
+// The photo is credited at each side of a stretch's end, and labeled again at each side of later
+// ones. Ann's record begins with a bad spell, so that it matters what has faded.
+test "a replaced label leaves no trace and fades nothing, however long its item has been open" {
+  var changed = panel_with("photo", Options { min_judges: 10 }), rng = random.new(0)
+  for n in 0..each(190..194) { changed.quiz("ann", animals[n % 3], "cat") }
+  changed.work(["ann", "bob"], each(0, 192), edit rng)
+  for judge in ["ann", "bob"] { _ = changed.label("photo", judge, "dog") }
+  changed.work(["ann", "bob"], each(0, 1, 191, 192, 384, 1000), edit rng)
+
+  var direct = copy changed
+  judge = each("ann", "cy")
+  for _ in 0..200 { _ = changed.label("photo", judge, animals[rng.below(3)]) }
+  :needs_opinion(estimate) = changed.label("photo", judge, "fox") else panic("it has closed")
+  expect direct.label("photo", judge, "fox") == :needs_opinion(estimate)
+  expect changed.state() == direct.state()
+  expect changed.close("photo").estimate == estimate
+}
+
+test "a waiting label loses weight when its judge fails, and gains none when they're repaired" {
+  var panel = panel_with("photo", Options { min_judges: 10 })
+  for n in 0..3000 {
+    panel.quiz("failed", animals[n % 3], animals[n % 3])
+    panel.quiz("repaired", animals[n % 3], animals[n / 3 % 3])
+  }
+
+  for judge in ["failed", "repaired"] { _ = panel.label("photo", judge, "fox") }
+  expect panel.doubts()[0].estimate.confidence > 0.99
+  for n in 0..600 {
+    panel.quiz("failed", animals[n % 3], animals[n / 3 % 3])
+    panel.quiz("repaired", animals[n % 3], animals[n % 3])
+  }
+
+  expect panel.doubts()[0].estimate.confidence < 0.5
 }
 
 test "extreme starting options still give an estimate" {
@@ -256,8 +347,8 @@ test "reliability and confusions follow a judge's record" {
   panel.quiz("bob", "cat", "cat")
 
   expect panel.reliabilities() == [
-    Reliability { judge: "bob", items: 1, accuracy: 1.0 },
-    Reliability { judge: "ann", items: 5, accuracy: 0.4 },
+    Reliability { judge: "bob", items: 1, accuracy: 1.0, recent_accuracy: 1.0 },
+    Reliability { judge: "ann", items: 5, accuracy: 0.4, recent_accuracy: 0.4 },
   ]
 
   expect panel.confusions("ann") == [
@@ -289,7 +380,8 @@ test "an item credits a judge once somebody else labels it, and not again when i
   verdict = panel.close("photo")
   expect verdict.outcome == :unresolved
   accuracy = (verdict.estimate.confidence * 1048576.0).round() / 1048576.0
-  expect panel.reliability("ann") == Reliability { judge: "ann", items: 1, accuracy }
+  expect panel.reliability("ann")
+    == Reliability { judge: "ann", items: 1, accuracy, recent_accuracy: accuracy }
 }
 
 test "agreement counts each item once, open or closed, by its judges' last labels" {

@@ -5,10 +5,11 @@
 // one item, and `count` is its share of the maximization step.
 
 import ./agreement { PairCell, Pairs }
-import ./confusion { Cell, Change, Class, Table, in_items, share_of }
+import ./confusion { Cell, Change, Class, in_items, share_of }
 import ./crowd { Crowd, CrowdCell }
 import ./odds { Odds }
 import ./options { Options }
+import ./record { Age, Record }
 import ./runs { Runs, hedge, lift }
 
 // Each judge's latest label for one item, in the order that the judges first spoke.
@@ -20,10 +21,10 @@ pub data Lesson { shares: List<Int>, earlier_items: List<Int> }
 
 pub type Experience {
   crowd: Crowd,
-  pub readonly tables: Map<Text, Table>,
+  pub readonly records: Map<Text, Record>,
 
-  // The table of every judge who has no credit yet.
-  blank: Table,
+  // The record of every judge who has no credit yet.
+  blank: Record,
 
   // The shares of all items that each class has, and the made-up items that each starts with.
   class_counts: List<Int>,
@@ -32,8 +33,8 @@ pub type Experience {
   pub readonly pairs: Pairs,
   runs: Runs,
 }
-  claim @blank.items == 0
-  claim every cell: Cell { @blank.value(cell) == 0 }
+  claim @blank.whole.items == 0
+  claim every cell: Cell { @blank.whole.value(cell) == 0 }
 
 pub fn Experience.new(class_count: Size, options: Options) -> Experience {
   require class_count >= 2
@@ -42,8 +43,8 @@ pub fn Experience.new(class_count: Size, options: Options) -> Experience {
 
   Experience {
     crowd: Crowd.new(class_count, options),
-    tables: Map(),
-    blank: Table.new(class_count),
+    records: Map(),
+    blank: Record.new(class_count),
     class_counts: List.filled(class_count, 0),
     starting_items: F64(options.starting_weight),
     pairs: Pairs.new(class_count),
@@ -52,28 +53,33 @@ pub fn Experience.new(class_count: Size, options: Options) -> Experience {
 }
 
 // Returns the chance that an item with these labels, which arrived in this run, is of each class.
-// If the item has been counted, pass its lesson, and it's weighed as if it hadn't.
+// `numbers` has its number in the record of each judge that it has ever credited. If it's counted
+// now, pass its lesson, and it's weighed as if it weren't.
 pub fn Experience.weigh(
   self,
   labels: Labels,
   run: Class? = none,
+  numbers: [Int] = [],
   leaving_out: Lesson? = none,
 ) -> List<F64> {
   own_shares: [Int]? = if leaving_out is some(lesson) { lesson.shares[..] } else { none }
   var odds = Odds.new(@class_weights(run, leaving_out))
   prior = @crowd.prior(labels, leaving_out)
-  var evidence = List.filled(@class_counts.size, 0.0)
-  for judge, label in labels {
+  var evidence = List.filled(@class_counts.size, 0.0), age = Age.fresh
+  for at in 0..labels.size {
+    label: Class = labels.value_at(at)
+    record = @records.get(labels.key_at(at)) else @blank
     prior.count(label, edit evidence)
-    confusions = @tables.get(judge) else @blank
-    confusions.allow_for_mistakes(
+    record.whole.allow_for_mistakes(
       label,
       prior.items,
       prior.mistakes(label),
       own_shares,
       edit evidence,
     )
-    confusions.chances_of(label, prior.items, own_shares, edit evidence)
+    record.whole.chances_of(label, prior.items, own_shares, edit evidence)
+    age = age.next(record.has_faded(numbers.get(at), is_counted: leaving_out is not none))
+    record.follow_change(label, age, own_shares, @starting_items, edit evidence)
     odds.multiply(evidence)
   }
 
@@ -134,7 +140,7 @@ pub fn Experience.lesson(
 
   var earlier_items = if last is some(lesson) { lesson.earlier_items } else { List<Int>() }
   for at in earlier_items.size..labels.size {
-    earlier_items.push((@tables.get(labels.key_at(at)) else @blank).items)
+    earlier_items.push((@records.get(labels.key_at(at)) else @blank).whole.items)
   }
 
   Lesson { shares, earlier_items }
@@ -150,7 +156,7 @@ pub fn Experience.count(edit self, change: Change, labels: Labels, lesson: Lesso
         + change.sign * tally.gain(labels, lesson, is_test, @newcomer_limit())
   }
 
-  @credit(change, labels, lesson.shares)
+  @credit(change, labels, lesson)
   @crowd.count(change, labels, lesson)
 
   // Test items are picked by hand, so they say nothing about how common each class is.
@@ -158,12 +164,12 @@ pub fn Experience.count(edit self, change: Change, labels: Labels, lesson: Lesso
 }
 
 // Counts an item in the table of each of its judges and toward their agreement.
-fn Experience.credit(edit self, change: Change, labels: Labels, shares: [Int]) {
+fn Experience.credit(edit self, change: Change, labels: Labels, lesson: Lesson) {
   claim credits_once(old self, self, change, labels)
   claim every judge: Text, cell: Cell {
     @value(:judge(judge, cell))
       == (old self).value(:judge(judge, cell))
-        + change.sign * judge_gain(judge, cell, labels, shares)
+        + change.sign * judge_gain(judge, cell, labels, lesson.shares)
   }
 
   claim every cell: PairCell {
@@ -171,22 +177,27 @@ fn Experience.credit(edit self, change: Change, labels: Labels, shares: [Int]) {
   }
 
   @pairs.count(change, labels)
-  for judge, label in labels {
+  for at in 0..labels.size {
     invariant every other: Text {
-      if labels.has(other) and not _rest.has(other) {
+      if is_among(other, labels, at) {
         @items_of(other) == (old self).items_of(other) + change.sign
       } else {
-        identical(@tables.get(other), (old @tables).get(other))
+        identical(@records.get(other), (old @records).get(other))
       }
     }
 
     invariant every other: Text, cell: Cell {
       @value(:judge(other, cell))
         == (old self).value(:judge(other, cell))
-          + if _rest.has(other) { 0 } else { change.sign * judge_gain(other, cell, labels, shares) }
+          + if is_among(other, labels, at) {
+            change.sign * judge_gain(other, cell, labels, lesson.shares)
+          } else {
+            0
+          }
     }
 
-    @tables.get_or_insert(judge, @blank).count(change, label, shares)
+    edit record = @records.get_or_insert_by(labels.key_at(at), () => @blank)
+    record.count(change, lesson.earlier_items[at], labels.value_at(at), lesson.shares)
   }
 }
 
@@ -207,8 +218,8 @@ pub spec type Tally = judge(Text, Cell) | crowd(CrowdCell) | class(Class) | pair
 
 pub spec fn Experience.value(self, tally: Tally) -> Int {
   match tally {
-    :judge(judge, cell) => if @tables.get(judge) is some(confusions) {
-      confusions.value(cell)
+    :judge(judge, cell) => if @records.get(judge) is some(record) {
+      record.whole.value(cell)
     } else {
       0
     }
@@ -232,6 +243,11 @@ spec fn judge_gain(judge: Text, cell: Cell, labels: Labels, shares: [Int]) -> In
   if labels.get(judge) is some(label) { cell.gain(label, shares) } else { 0 }
 }
 
+// The judge gave one of the first `count` labels.
+spec fn is_among(judge: Text, labels: Labels, count: Int) -> Bool {
+  labels.position(judge) is some(at) and at < count
+}
+
 pub spec fn Experience.newcomer_limit(self) -> F64 { @crowd.newcomer_limit }
 
 // Each of these judges has one item more or less in their table, and nobody else's table has
@@ -246,11 +262,11 @@ spec fn credits_once(
     if labels.has(judge) {
       after.items_of(judge) == before.items_of(judge) + change.sign
     } else {
-      identical(after.tables.get(judge), before.tables.get(judge))
+      identical(after.records.get(judge), before.records.get(judge))
     }
   }
 }
 
 pub spec fn Experience.items_of(self, judge: Text) -> Int {
-  if @tables.get(judge) is some(confusions) { confusions.items } else { 0 }
+  if @records.get(judge) is some(record) { record.whole.items } else { 0 }
 }

@@ -1,4 +1,4 @@
-import ./confusion { shares_of }
+import ./confusion { certain_shares, shares_of }
 
 fn labels_of(take pairs: List<(Text, Class)>) -> Labels { Map.of_pairs(pairs) }
 
@@ -18,9 +18,9 @@ test "a common class is likelier" {
 
 test "a judge who always swaps two classes is read backward" {
   var experience = Experience.new(2, Options {})
-  for _ in 0..96 {
-    experience.credit(:add, labels_of([("ann", 1)]), shares_of([1.0, 0.0]))
-    experience.credit(:add, labels_of([("ann", 0)]), shares_of([0.0, 1.0]))
+  for n in 0..192 {
+    labels = labels_of([("ann", 1 - n % 2)])
+    experience.credit(:add, labels, experience.lesson(labels, certain_shares(n % 2, 2), none))
   }
 
   expect experience.weigh(labels_of([("ann", 1)]))[0].is_near(0.972, 1e-12)

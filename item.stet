@@ -28,7 +28,12 @@ pub fn Item.new(answer: Class?) -> Item { Item { labels: Map(), answer, lesson: 
 
 // Returns the chance that the item is of each class. It doesn't get to vouch for its own judges.
 pub fn Item.chances(self, experience: Experience) -> List<F64> {
-  experience.weigh(@labels, @run, leaving_out: @lesson)
+  experience.weigh(@labels, @run, @numbers(), leaving_out: @lesson)
+}
+
+// Returns the item's number in the record of each judge that it has credited.
+fn Item.numbers(self) -> [Int] {
+  if @lesson is some(lesson) { lesson.earlier_items } else { [] }
 }
 
 // Returns how sure the panel can be that the item is of each class.
@@ -53,7 +58,7 @@ pub fn Item.label(edit self, judge: Str, class: Class, edit experience: Experien
   @labels[judge] = class
   if @answer is not none { return none }
 
-  chances = experience.weigh(@labels, @run)
+  chances = experience.weigh(@labels, @run, @numbers())
   confidences = experience.confidences(chances, @run)
   @lesson = teach(edit experience, @labels, chances, @lesson.take())
   if @labels.size >= 2 { @number = experience.note(@number, @labels) }
@@ -187,7 +192,7 @@ pub spec fn revises(
       after.items_of(judge)
         == before.items_of(judge) + if was.is_counted() and was.labels.has(judge) { 0 } else { 1 }
     } else {
-      identical(after.tables.get(judge), before.tables.get(judge))
+      identical(after.records.get(judge), before.records.get(judge))
     }
   }
 }
@@ -202,7 +207,7 @@ pub fn with_label(labels: Labels, judge: Str, class: Class) -> Labels {
 // taught.
 pub fn Item.chances_with(self, labels: Labels, experience: Experience) -> List<F64> {
   others = @left_out_of(experience)
-  others.weigh(labels, @next_run(others))
+  others.weigh(labels, @next_run(others), @numbers())
 }
 
 pub fn Item.confidences_with(self, labels: Labels, experience: Experience) -> List<F64> {

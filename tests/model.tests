@@ -81,11 +81,13 @@ fn Model.history(self, without: Photo? = none) -> History {
   History { setup: @setup, lessons }
 }
 
-// Says how many items of each class the judge gave each label, as `[truth][label]`.
-fn History.table_of(self, judge: Judge) -> List<List<F64>> {
+// Says how many items of each class the judge gave each label, as `[truth][label]`. It leaves out
+// the first `skipped` items that they were credited with.
+fn History.table_of(self, judge: Judge, skipped: Int = 0) -> List<List<F64>> {
   var counts = List.filled(@setup.classes, List.filled(@setup.classes, 0.0))
   for item in @lessons {
     vote = item.votes.first_where(vote => vote.judge == judge) else continue
+    if item.earlier_items[judge] < skipped { continue }
     for truth, chance in item.chances { counts[truth][vote.label] += chance }
   }
 
@@ -94,6 +96,12 @@ fn History.table_of(self, judge: Judge) -> List<List<F64>> {
 
 fn History.items_of(self, judge: Judge) -> Int {
   @lessons.count(item => item.votes.any(vote => vote.judge == judge))
+}
+
+// How many of the judge's items have faded. Their last full stretch hasn't, nor any since.
+fn History.faded(self, judge: Judge) -> Int {
+  stretch = 64 * @setup.classes
+  max(@items_of(judge) / stretch - 1, 0) * stretch
 }
 
 // Says how many items each judge had before this one first credited them. It isn't in the history.
@@ -148,21 +156,62 @@ fn History.crowd(self) -> List<List<F64>> {
   })
 }
 
+fn History.has_faded(self, item: Open, judge: Judge) -> Bool {
+  item.earlier_items.get(judge) is some(earlier) and earlier < @faded(judge)
+}
+
+// Takes the chances of one of the item's votes by its judge's whole record, and returns them as the
+// judge now is.
+fn History.as_of_now(self, item: Open, at: Size, by_record: [F64]) -> List<F64> {
+  Vote { judge, label } = item.votes[at]
+  faded = @faded(judge)
+  if faded == 0 { return copy by_record }
+
+  all = numbers_below(@setup.classes)
+  whole = @table_of(judge)
+  recent = @table_of(judge, skipped: faded)
+  items = @lessons.count(each => each.earlier_items.get(judge) is some(n) and n >= faded)
+  seen = recent.map(row => row.sum())
+  usual = whole.map(row => row.sum() * F64(items) / F64(@items_of(judge)))
+  found = recent.map(row => row[label])
+  expected = all.map(truth => seen[truth] * by_record[truth])
+  new_labels = all.sum(truth => {
+    surprise = (found[truth] - expected[truth]).powi(2) - found[truth] * (1.0 - by_record[truth])
+    surprise / (found[truth] + expected[truth] + 1.0)
+  })
+
+  new_mix =
+    all.sum(truth => (seen[truth] - usual[truth]).powi(2) / (seen[truth] + usual[truth] + 1.0))
+  both = seen.sum() + usual.sum()
+  change =
+    new_labels / max(found.sum() + expected.sum(), both / F64(all.size)) - new_mix / both / 2.0
+
+  weight = F64(@setup.options.starting_weight)
+  lately = all.map(truth => (found[truth] + weight * by_record[truth]) / (seen[truth] + weight))
+  is_better = lately[label] / lately.sum() >= by_record[label] / by_record.sum()
+  is_late = item.votes[..at].any(vote => @has_faded(item, vote.judge))
+  if @has_faded(item, judge) and is_better { return copy by_record }
+  margin = if @has_faded(item, judge) { 0.15 } else if is_late { 0.02 } else { 0.0 }
+  share = ((change - margin) / 0.02).clamp(0.0, 1.0)
+  all.map(truth => share * lately[truth] + (1.0 - share) * by_record[truth])
+}
+
 // A run's class starts with at least this multiple of the commonest one's odds.
-fn History.chances(self, votes: [Vote], run: Class?, multiple: F64) -> List<F64> {
+fn History.chances(self, item: Open, multiple: F64) -> List<F64> {
   weight = F64(@setup.options.starting_weight)
   belief = @belief()
   made_up = weight * (8.0 * belief + 1.0 - belief)
   crowd = @crowd()
   var odds = List.filled_by(@setup.classes, truth => {
-    weight + @lessons.sum(item => if item.is_test { 0.0 } else { item.chances[truth] })
+    weight + @lessons.sum(each => if each.is_test { 0.0 } else { each.chances[truth] })
   })
 
   most = odds.max() else panic("there are classes")
-  if run is some(class) { odds[class] = max(odds[class], multiple * most) }
+  if item.run is some(class) { odds[class] = max(odds[class], multiple * most) }
 
-  for vote in votes {
+  for at, vote in item.votes {
     counts = @table_of(vote.judge)
+    var by_record = List<F64>()
     for truth, row in counts {
       var assumed = made_up * crowd[truth][vote.label]
       if truth != vote.label {
@@ -172,8 +221,10 @@ fn History.chances(self, votes: [Vote], run: Class?, multiple: F64) -> List<F64>
         assumed = max(assumed, made_up * min(other_way, 1.0 - crowd[vote.label][vote.label]))
       }
 
-      odds[truth] *= (row[vote.label] + assumed) / (row.sum() + made_up)
+      by_record.push((row[vote.label] + assumed) / (row.sum() + made_up))
     }
+
+    for truth, chance in @as_of_now(item, at, by_record) { odds[truth] *= chance }
   }
 
   odds.map(each => each / odds.sum())
@@ -184,8 +235,8 @@ data Weighed { chances: List<F64>, confidences: List<F64>, judges: Size, is_sure
 
 fn Model.weigh(self, item: Open) -> Weighed {
   history = @history(without: item.photo)
-  chances = history.chances(item.votes, item.run, 0.1)
-  in_run = if item.run is none { copy chances } else { history.chances(item.votes, item.run, 4.0) }
+  chances = history.chances(item, 0.1)
+  in_run = if item.run is none { copy chances } else { history.chances(item, 4.0) }
   confidences = numbers_below(@setup.classes).map(class => min(chances[class], in_run[class]))
   is_sure = item.votes.size >= @setup.options.min_judges
     and confidences.any(chance => chance >= @setup.options.confidence)
@@ -355,6 +406,10 @@ fn History.check_judge(self, panel: Panel, judge: Judge) {
     right = numbers_below(@setup.classes).sum(class => counts[class][class])
     expect found.judge == "{judge}" and found.items == items
     expect found.accuracy.is_near(right / F64(items), 1e-9)
+
+    recent = @table_of(judge, skipped: @faded(judge))
+    right_lately = numbers_below(@setup.classes).sum(class => recent[class][class])
+    expect found.recent_accuracy.is_near(right_lately / F64(items - @faded(judge)), 1e-9)
   }
 
   confusions = panel.confusions("{judge}")
@@ -599,4 +654,35 @@ test "it agrees with the model when the items come in runs of one class" {
   options = Options { min_judges: each(1, 3) }
   model = compare(Setup { classes: 3, judges: 6, options }, steps, check_every: 100)
   expect model.open.count(item => item.run is not none) >= 10
+}
+
+// In the runs above, nobody does enough work for any of it to fade. Here the first judge starts
+// to name the next class halfway through, the second stops doing so, and the mix of classes shifts.
+test "it agrees with the model when judges change, and some items wait until they've faded" {
+  set_time_limit(240s)
+  (classes, seed) = each((2, 0), (2, 1), (3, 2))
+  var rng = random.new(seed), steps = List<Step>(), truths = List<Class>()
+  photos = 400 * classes
+  for newest in 0..photos {
+    is_later = newest >= photos / 2
+    truths.push(if is_later and rng.chance(0.2) { 0 } else { rng.below(classes) })
+    steps.push(if rng.chance(0.1) { :open_test(newest, truths[newest]) } else { :open(newest) })
+    for turn in 0..5 {
+      // Every tenth photo is left open, and the last turn goes back to one of those.
+      photo = if turn == 4 { rng.below(newest / 10 + 1) * 10 } else { newest }
+      if turn == 4 and rng.chance(0.7) { continue }
+      judge = rng.below(few_judges)
+      slip = if judge == if is_later { 0 } else { 1 } { 1 } else { 0 }
+      label = if rng.chance(0.3) { rng.below(classes) } else { (truths[photo] + slip) % classes }
+      steps.push(:label(photo, judge, label))
+    }
+
+    if newest % 10 == 0 { continue }
+    steps.push(if rng.chance(0.2) { :answer(newest, truths[newest]) } else { :close(newest) })
+  }
+
+  options = Options { min_judges: 4, starting_weight: 2 + seed }
+  model = compare(Setup { classes, judges: few_judges, options }, steps, check_every: 500)
+  history = model.history()
+  expect model.open.count(item => history.has_faded(item, 0)) >= 5
 }

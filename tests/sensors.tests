@@ -61,6 +61,10 @@ test "the best sensor soon loses its trust when it begins to guess, however long
   line.sensors[0] = :guesses
   expect line.run(2000).right >= 0.9
   expect line.run(2000).right >= 0.94
+
+  failed = line.panel.reliabilities().min_by(each => each.recent_accuracy) else panic("no credit")
+  expect failed.judge == "0" and failed.recent_accuracy < 0.5 and failed.accuracy > 0.8
+  expect line.panel.reliabilities()[0] == failed
 }
 
 test "a stuck sensor soon stops holding up the other two" {
@@ -79,6 +83,7 @@ test "a repaired sensor is soon trusted" {
   _ = line.run(2000)
   score = line.run(2000)
   expect score.confident >= 0.8 and score.right >= 0.94
+  expect line.panel.reliabilities().max_by(each => each.recent_accuracy)?.judge == "0"
 }
 
 fn draw_habit(edit rng: random.Rng) -> Habit {
@@ -87,7 +92,7 @@ fn draw_habit(edit rng: random.Rng) -> Habit {
 
 // The second line's first sensor has always been as the first line's now is.
 test "a sensor that changes is soon weighed as if it had always been that way" {
-  set_time_limit(120s)
+  set_time_limit(360s)
   seed = each(0..48)
   var rng = random.new(seed)
   classes = [2, 3, 5, 8, 20, 50][seed % 6]

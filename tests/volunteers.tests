@@ -230,6 +230,20 @@ test "confident verdicts are right, however the items are grouped by class" {
   expect score.right >= 0.94 and score.confident >= 0.8
 }
 
+// Judges who were known by their recent work alone would drift into a shared mistake here.
+test "a few steady judges with long records aren't taken to have changed" {
+  set_time_limit(120s)
+  few = Project { ..photos, classes: 4, volunteers: 10 }
+  project = each(
+    few,
+    Project { ..few, classes: 2, batch: 20_000 },
+    Project { classes: 5, volunteers: 5, accuracy: 0.7, batch: 5000, most_labels: 5 },
+  )
+
+  score = project.run(each(Pace.all), 0)
+  expect score.right >= 0.94 and score.confident >= 0.65
+}
+
 // The rest hold README.md to its limits, and to what it says to do about them.
 
 test "a panel's first items are less sure than they say, unless they get more judges" {
