@@ -87,9 +87,11 @@ pub type Panel {
   // Every count is just what the items add to it, each once and by its judges' latest labels.
   claim every tally: Tally {
     spec limit = @experience.newcomer_limit()
-    @experience.value(tally)
-      == @closed.sum(entry => entry.gain(tally, limit))
-        + @items.values().sum(item => item.entry().gain(tally, limit))
+    if @experience.keeps(tally) {
+      @experience.value(tally)
+        == @closed.sum(entry => entry.gain(tally, limit))
+          + @items.values().sum(item => item.entry().gain(tally, limit))
+    }
   }
 
   // A lone judge's item adds nothing, unless its answer is known.

@@ -35,6 +35,7 @@ pub type Experience {
 }
   claim @blank.whole.items == 0
   claim every cell: Cell { @blank.whole.value(cell) == 0 }
+  claim every end: Int, cell: Cell { @blank.value_before(end, cell) == 0 }
 
 pub fn Experience.new(class_count: Size, options: Options) -> Experience {
   require class_count >= 2
@@ -151,9 +152,12 @@ pub fn Experience.count(edit self, change: Change, labels: Labels, lesson: Lesso
   claim credits_once(old self, self, change, labels)
   claim identical(@newcomer_limit(), (old self).newcomer_limit())
   claim every tally: Tally {
-    @value(tally)
-      == (old self).value(tally)
-        + change.sign * tally.gain(labels, lesson, is_test, @newcomer_limit())
+    if @keeps(tally) {
+      (old self).keeps(tally)
+        and @value(tally)
+          == (old self).value(tally)
+            + change.sign * tally.gain(labels, lesson, is_test, @newcomer_limit())
+    }
   }
 
   @credit(change, labels, lesson)
@@ -161,6 +165,7 @@ pub fn Experience.count(edit self, change: Change, labels: Labels, lesson: Lesso
 
   // Test items are picked by hand, so they say nothing about how common each class is.
   if not is_test { @count_class(change, lesson.shares) }
+  prove credits_old_work(old self, self, change, labels, lesson, labels.size)
 }
 
 // Counts an item in the table of each of its judges and toward their agreement.
@@ -172,6 +177,7 @@ fn Experience.credit(edit self, change: Change, labels: Labels, lesson: Lesson) 
         + change.sign * judge_gain(judge, cell, labels, lesson.shares)
   }
 
+  claim credits_old_work(old self, self, change, labels, lesson, labels.size)
   claim every cell: PairCell {
     @pairs.value(cell) == (old @pairs).value(cell) + change.sign * cell.gain(labels)
   }
@@ -196,6 +202,8 @@ fn Experience.credit(edit self, change: Change, labels: Labels, lesson: Lesson) 
           }
     }
 
+    invariant credits_old_work(old self, self, change, labels, lesson, at)
+
     edit record = @records.get_or_insert_by(labels.key_at(at), () => @blank)
     record.count(change, lesson.earlier_items[at], labels.value_at(at), lesson.shares)
   }
@@ -214,12 +222,28 @@ fn Experience.count_class(edit self, change: Change, shares: [Int]) {
 // The claims are written in these terms, which the running code doesn't use.
 
 // Names one count. Between them, they're all that an Experience has learned, apart from its runs.
-pub spec type Tally = judge(Text, Cell) | crowd(CrowdCell) | class(Class) | pairs(PairCell)
+// `old_work` is over a judge's items before some number.
+pub spec type Tally =
+  | judge(Text, Cell)
+  | old_work(Text, Int, Cell)
+  | crowd(CrowdCell)
+  | class(Class)
+  | pairs(PairCell)
+
+// A judge's old work is only kept up to the latest few stretches.
+pub spec fn Experience.keeps(self, tally: Tally) -> Bool {
+  if tally is :old_work(judge, end, _) and @records.get(judge) is some(record) { record.keeps(end) }
+}
 
 pub spec fn Experience.value(self, tally: Tally) -> Int {
   match tally {
     :judge(judge, cell) => if @records.get(judge) is some(record) {
       record.whole.value(cell)
+    } else {
+      0
+    }
+    :old_work(judge, end, cell) => if @records.get(judge) is some(record) {
+      record.value_before(end, cell)
     } else {
       0
     }
@@ -233,6 +257,7 @@ pub spec fn Experience.value(self, tally: Tally) -> Int {
 pub spec fn Tally.gain(self, labels: Labels, lesson: Lesson, is_test: Bool, limit: F64) -> Int {
   match self {
     :judge(judge, cell) => judge_gain(judge, cell, labels, lesson.shares)
+    :old_work(judge, end, cell) => old_work_gain(judge, end, cell, labels, lesson)
     :crowd(cell) => cell.gain(labels, lesson, limit)
     :class(class) => if is_test { 0 } else { share_of(lesson.shares, class) }
     :pairs(cell) => cell.gain(labels)
@@ -241,6 +266,34 @@ pub spec fn Tally.gain(self, labels: Labels, lesson: Lesson, is_test: Bool, limi
 
 spec fn judge_gain(judge: Text, cell: Cell, labels: Labels, shares: [Int]) -> Int {
   if labels.get(judge) is some(label) { cell.gain(label, shares) } else { 0 }
+}
+
+spec fn old_work_gain(judge: Text, end: Int, cell: Cell, labels: Labels, lesson: Lesson) -> Int {
+  at = labels.position(judge) else return 0
+  number = lesson.earlier_items.get(at) else return 0
+  if number < end { judge_gain(judge, cell, labels, lesson.shares) } else { 0 }
+}
+
+// The item has been counted in the old work of its first `count` judges, if it belongs there.
+spec fn credits_old_work(
+  before: Experience,
+  after: Experience,
+  change: Change,
+  labels: Labels,
+  lesson: Lesson,
+  count: Int,
+) -> Bool {
+  every tally: Tally {
+    if tally is :old_work(judge, end, cell) and after.keeps(tally) {
+      spec gain = if is_among(judge, labels, count) {
+        old_work_gain(judge, end, cell, labels, lesson)
+      } else {
+        0
+      }
+
+      before.keeps(tally) and after.value(tally) == before.value(tally) + change.sign * gain
+    }
+  }
 }
 
 // The judge gave one of the first `count` labels.

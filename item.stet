@@ -28,12 +28,7 @@ pub fn Item.new(answer: Class?) -> Item { Item { labels: Map(), answer, lesson: 
 
 // Returns the chance that the item is of each class. It doesn't get to vouch for its own judges.
 pub fn Item.chances(self, experience: Experience) -> List<F64> {
-  experience.weigh(@labels, @run, @numbers(), leaving_out: @lesson)
-}
-
-// Returns the item's number in the record of each judge that it has credited.
-fn Item.numbers(self) -> [Int] {
-  if @lesson is some(lesson) { lesson.earlier_items } else { [] }
+  experience.weigh(@labels, @run, numbers_in(@lesson), leaving_out: @lesson)
 }
 
 // Returns how sure the panel can be that the item is of each class.
@@ -58,7 +53,7 @@ pub fn Item.label(edit self, judge: Str, class: Class, edit experience: Experien
   @labels[judge] = class
   if @answer is not none { return none }
 
-  chances = experience.weigh(@labels, @run, @numbers())
+  chances = experience.weigh(@labels, @run, numbers_in(@lesson))
   confidences = experience.confidences(chances, @run)
   @lesson = teach(edit experience, @labels, chances, @lesson.take())
   if @labels.size >= 2 { @number = experience.note(@number, @labels) }
@@ -112,6 +107,11 @@ pub fn Item.close(
     closed + [Entry { labels: old @labels, lesson, is_known: known is not none, is_test }]
   )
   confidences
+}
+
+// Returns an item's number in the record of each judge that it has credited.
+fn numbers_in(lesson: Lesson?) -> [Int] {
+  if lesson is some(known) { known.earlier_items } else { [] }
 }
 
 // Counts an item whose answer isn't known, and returns how it was counted.
@@ -172,7 +172,11 @@ pub spec fn Entry.is_settled_by(self, known: Class?, chances: [F64]) -> Bool {
 spec fn recounts(before: Experience, after: Experience, was: Entry, now: Entry) -> Bool {
   limit = before.newcomer_limit()
   identical(after.newcomer_limit(), limit) and every tally: Tally {
-    after.value(tally) == before.value(tally) - was.gain(tally, limit) + now.gain(tally, limit)
+    if after.keeps(tally) {
+      before.keeps(tally)
+        and after.value(tally)
+          == before.value(tally) - was.gain(tally, limit) + now.gain(tally, limit)
+    }
   }
 }
 
@@ -207,7 +211,7 @@ pub fn with_label(labels: Labels, judge: Str, class: Class) -> Labels {
 // taught.
 pub fn Item.chances_with(self, labels: Labels, experience: Experience) -> List<F64> {
   others = @left_out_of(experience)
-  others.weigh(labels, @next_run(others), @numbers())
+  others.weigh(labels, @next_run(others), numbers_in(@lesson))
 }
 
 pub fn Item.confidences_with(self, labels: Labels, experience: Experience) -> List<F64> {
@@ -217,8 +221,10 @@ pub fn Item.confidences_with(self, labels: Labels, experience: Experience) -> Li
 
 fn Item.left_out_of(self, experience: Experience) -> Experience {
   claim every tally: Tally {
-    result.value(tally)
-      == experience.value(tally) - @entry().gain(tally, experience.newcomer_limit())
+    if result.keeps(tally) {
+      result.value(tally)
+        == experience.value(tally) - @entry().gain(tally, experience.newcomer_limit())
+    }
   }
 
   var others = copy experience

@@ -51,13 +51,31 @@ pub type Record {
   fading: Prefix? = none,
   faded: Prefix? = none,
 }
+  claim @whole.seen.size > 0
+  claim if @fading is some(prefix) { prefix.end < @next }
+  claim if @faded is some(prefix) { @fading is some(later) and prefix.end < later.end }
 
 pub fn Record.new(class_count: Size) -> Record {
+  require class_count > 0
+
+  claim every end: Int, cell: Cell { result.value_before(end, cell) == 0 }
+
   Record { whole: Table.new(class_count), next: stretch_per_class * class_count }
 }
 
 // Counts the item with this number, or withdraws it, as `Table.count` does.
 pub fn Record.count(edit self, change: Change, number: Int, label: Class, shares: [Int]) {
+  require number <= @next
+
+  claim every end: Int, cell: Cell {
+    if @keeps(end) {
+      (old self).keeps(end)
+        and @value_before(end, cell)
+          == (old self).value_before(end, cell)
+            + if number < end { change.sign * cell.gain(label, shares) } else { 0 }
+    }
+  }
+
   if number == @next {
     @faded = replace(edit @fading, Prefix { end: @next, table: @whole })
     @next += stretch_per_class * @whole.seen.size
@@ -75,6 +93,11 @@ fn Prefix.count(edit self, change: Change, number: Int, label: Class, shares: [I
 // Returns the work that's no longer recent, if there is any. It goes by the judge's items apart
 // from the one that's being weighed, or else `label` and `close` could weigh that one differently.
 fn Record.old_work(self, is_counted: Bool) -> read Prefix? {
+  claim if result is some(past) {
+    @keeps(past.end)
+      and every cell: Cell { past.table.value(cell) == @value_before(past.end, cell) }
+  }
+
   if @other_items(is_counted) == @next { @fading } else { @faded }
 }
 
@@ -159,4 +182,17 @@ data Gap { apart: F64 = 0.0, total: F64 = 0.0 }
 fn Gap.add(edit self, found: F64, expected: F64, by_chance: F64 = 0.0) {
   @apart += ((found - expected).powi(2) - by_chance) / (found + expected + 1.0)
   @total += found + expected
+}
+
+// The claims are written in these terms, which the running code doesn't use.
+
+// The record can tell what its items before this number add up to.
+pub spec fn Record.keeps(self, end: Int) -> Bool {
+  end >= @next or @fading?.end == end or @faded?.end == end
+}
+
+pub spec fn Record.value_before(self, end: Int, cell: Cell) -> Int {
+  if @fading is some(prefix) and prefix.end == end { return prefix.table.value(cell) }
+  if @faded is some(prefix) and prefix.end == end { return prefix.table.value(cell) }
+  @whole.value(cell)
 }
