@@ -30,6 +30,9 @@ data Project {
   accuracy: F64,
   spread: F64 = 0.0,
 
+  // They're right this much less often on the second class.
+  handicap: F64 = 0.0,
+
   mistakes: Mistakes = :any_class,
   turnout: Turnout = :even,
   items: Size = 20_000,
@@ -42,6 +45,9 @@ data Project {
 
   // An item that's still open with this many labels is closed by hand.
   most_labels: Size = 10,
+
+  // This many test items are closed beforehand, with ten labels each. The classes take turns.
+  test_items: Size = 0,
 }
 
 // The share of the items that closed as confident, the share of those that were right, and how
@@ -49,7 +55,7 @@ data Project {
 data Score { confident: F64, right: F64, labels: F64 }
 
 fn Project.label(self, truth: Int, accuracy: F64, edit rng: random.Rng) -> Int {
-  if rng.chance(accuracy) { return truth }
+  if rng.chance(if truth == 1 { accuracy - @handicap } else { accuracy }) { return truth }
   match @mistakes {
     :any_class => (truth + 1 + rng.below(@classes - 1)) % @classes
     :lookalike => truth ^ 1
@@ -92,6 +98,19 @@ fn Project.run(self, pace: Pace, seed: Int, options: Options = Options {}) -> Sc
     :one_item_at_a_time => turns.sort()
     :in_rounds | :by_doubts => {}
     :at_random => rng.shuffle(edit turns)
+  }
+
+  for n in 0..@test_items {
+    truth = n % @classes
+    panel.open("test", answer: names[truth])
+    var tested = List<Int>()
+    for _ in 0..10 {
+      volunteer = next_volunteer(turnouts, tested, edit rng)
+      tested.push(volunteer)
+      _ = panel.label("test", "{volunteer}", names[@label(truth, accuracies[volunteer], edit rng)])
+    }
+
+    expect panel.close("test").outcome == :known(names[truth])
   }
 
   var asked = List.filled(@items, List<Int>()), confident = 0, right = 0
@@ -182,6 +201,15 @@ test "a crowd that sorts photos into hundreds of species" {
   project = Project { classes: 200, volunteers: 2000, accuracy: 0.6, items: 8000 }
   score = project.run(each(Pace.all), 0)
   expect score.right >= 0.95 and score.confident >= 0.9
+}
+
+const uneven = Project { classes: 2, volunteers: 2000, accuracy: 0.95, handicap: 0.4 }
+
+test "test items teach the panel that one of two classes is much harder" {
+  set_time_limit(120s)
+  pace = each(Pace.one_item_at_a_time, Pace.in_rounds, Pace.at_random)
+  score = Project { ..uneven, test_items: 1000 }.run(pace, each(0..4))
+  expect score.right >= 0.94 and score.confident >= 0.8
 }
 
 fn draw_project(seed: Int) -> Project {
