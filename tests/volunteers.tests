@@ -22,6 +22,11 @@ type Pace =
   | at_random
   | by_doubts  // In rounds, each of which starts with what `doubts` lists.
 
+type Answers =
+  | test_items       // Each gets ten labels.
+  | late_test_items  // The same, once every volunteer has labeled too much to be a newcomer.
+  | after(Size)      // Each is answered once it has this many labels, unless it has closed.
+
 data Project {
   classes: Size,
   volunteers: Size,
@@ -46,8 +51,12 @@ data Project {
   // An item that's still open with this many labels is closed by hand.
   most_labels: Size = 10,
 
-  // This many test items are closed beforehand, with ten labels each. The classes take turns.
-  test_items: Size = 0,
+  // This many items with known answers are closed beforehand. The classes take turns.
+  known_items: Size = 0,
+  known_by: Answers = :test_items,
+
+  // The user gives the answer to each item that would have been unresolved.
+  settles_disputes: Bool = false,
 }
 
 // The share of the items that closed as confident, the share of those that were right, and how
@@ -83,6 +92,47 @@ fn next_volunteer(turnouts: [F64], asked: [Int], edit rng: random.Rng) -> Int {
   }
 }
 
+// Has some volunteers label a new item, for as long as it stays open.
+fn Project.ask(
+  self,
+  edit panel: Panel,
+  truth: Int,
+  labels: Size,
+  accuracies: [F64],
+  edit rng: random.Rng,
+) {
+  var asked = List<Int>()
+  while asked.size < labels and panel.is_open("early") {
+    volunteer = rng.below(@volunteers)
+    if asked.has(volunteer) { continue }
+    asked.push(volunteer)
+    _ = panel.label("early", "{volunteer}", "{@label(truth, accuracies[volunteer], edit rng)}")
+  }
+}
+
+fn Project.give_answers(self, edit panel: Panel, accuracies: [F64], edit rng: random.Rng) {
+  if @known_by is :late_test_items {
+    for n in 0..4 * @classes * @volunteers {
+      panel.open("early")
+      @ask(edit panel, n % @classes, 10, accuracies, edit rng)
+      if panel.is_open("early") { _ = panel.close("early") }
+    }
+  }
+
+  for n in 0..@known_items {
+    truth = n % @classes
+    if @known_by is :after(labels) {
+      panel.open("early")
+      @ask(edit panel, truth, labels, accuracies, edit rng)
+      if panel.is_open("early") { _ = panel.answer("early", "{truth}") }
+    } else {
+      panel.open("early", answer: "{truth}")
+      @ask(edit panel, truth, 10, accuracies, edit rng)
+      expect panel.close("early").outcome == :known("{truth}")
+    }
+  }
+}
+
 // Items, volunteers and classes are named by their positions.
 fn Project.run(self, pace: Pace, seed: Int, options: Options = Options {}) -> Score {
   var rng = random.new(seed)
@@ -100,19 +150,7 @@ fn Project.run(self, pace: Pace, seed: Int, options: Options = Options {}) -> Sc
     :at_random => rng.shuffle(edit turns)
   }
 
-  for n in 0..@test_items {
-    truth = n % @classes
-    panel.open("test", answer: names[truth])
-    var tested = List<Int>()
-    for _ in 0..10 {
-      volunteer = next_volunteer(turnouts, tested, edit rng)
-      tested.push(volunteer)
-      _ = panel.label("test", "{volunteer}", names[@label(truth, accuracies[volunteer], edit rng)])
-    }
-
-    expect panel.close("test").outcome == :known(names[truth])
-  }
-
+  @give_answers(edit panel, accuracies, edit rng)
   var asked = List.filled(@items, List<Int>()), confident = 0, right = 0
   for item in 0..@items { panel.open("{item}") }
   for round in turns.chunks(@items) {
@@ -138,7 +176,11 @@ fn Project.run(self, pace: Pace, seed: Int, options: Options = Options {}) -> Sc
         confident += 1
         if verdict.outcome == :confident(names[truths[item]]) { right += 1 }
       } else if asked[item].size == @most_labels {
-        expect panel.close("{item}").outcome == :unresolved
+        if @settles_disputes {
+          _ = panel.answer("{item}", names[truths[item]])
+        } else {
+          expect panel.close("{item}").outcome == :unresolved
+        }
       }
     }
   }
@@ -208,7 +250,7 @@ const uneven = Project { classes: 2, volunteers: 2000, accuracy: 0.95, handicap:
 test "test items teach the panel that one of two classes is much harder" {
   set_time_limit(120s)
   pace = each(Pace.one_item_at_a_time, Pace.in_rounds, Pace.at_random)
-  score = Project { ..uneven, test_items: 1000 }.run(pace, each(0..4))
+  score = Project { ..uneven, known_items: 1000 }.run(pace, each(0..4))
   expect score.right >= 0.94 and score.confident >= 0.8
 }
 
@@ -256,6 +298,39 @@ test "confident verdicts are right, however the items are grouped by class" {
   project = Project { ..draw_project(seed), batch: [500, 2000, 8000][seed % 3] }
   score = project.run(Pace.all[seed % 4], seed)
   expect score.right >= 0.94 and score.confident >= 0.8
+}
+
+test "confident verdicts are right once known answers show a harder class, however they're given" {
+  set_time_limit(240s)
+  seed = each(0..36)
+  var rng = random.new(seed)
+  project = Project {
+    classes: [2, 2, 4][rng.below(3)],
+    volunteers: [200, 2000, 5000][rng.below(3)],
+    accuracy: 0.9 + 0.07 * rng.float(),
+    handicap: 0.25 + 0.15 * rng.float(),
+    mistakes: :lookalike,
+    items: 10_000,
+    known_items: 1000,
+    known_by: [Answers.test_items, :late_test_items, :after(1), :after(2)][seed % 4],
+  }
+
+  score = project.run(Pace.all[seed % 3], seed)
+  if project.known_by is :late_test_items {
+    // The items that closed before them have left the hard class looking rarer than it is.
+    expect score.right >= 0.92 and score.confident >= 0.65
+  } else {
+    expect score.right >= 0.95 and score.confident >= 0.8
+  }
+}
+
+// Those items were picked for their wrong labels, so they aren't a fair sample.
+test "answers to the disputed items don't make the crowd seem worse than it is" {
+  set_time_limit(120s)
+  project = Project { ..photos, classes: each(2, 20), most_labels: 5, items: 10_000 }
+  pace = each(Pace.one_item_at_a_time, Pace.at_random)
+  score = Project { ..project, settles_disputes: true }.run(pace, 0)
+  expect score.right >= 0.95 and score.confident >= project.run(pace, 0).confident - 0.03
 }
 
 // Judges who were known by their recent work alone would drift into a shared mistake here.
