@@ -2,7 +2,6 @@
 
 ## Open questions about the spec
 1. Should recent work outweigh the rest even where it shows no change? Today it takes over only as far as it differs from the record, and less readily for sorted items and backlogs. Going by recent work alone broke rule 6 there: ten steady judges with a backlog of lookalikes fell from 96% right to 90%, and sorted backlogs to 75% or less. The price is that a small change can go unnoticed in such work.
-2. Should a large crowd's accuracy on one class be free to differ more from the rest? Today a much harder class is overrated, and loses items to the others. Learning it freely did worse where one class is most of the items.
 
 ## Rules that must always hold
 1. A judge counts once per item, and a later label replaces the earlier one, which no longer counts anywhere, however long the item has been open.
@@ -20,7 +19,8 @@
 - An item counts provisionally once it has two judges. Otherwise, when many are open, the tables would see only those that close first, whose judges agree.
 - By default no item is confident until two judges have labeled it, or else a trusted judge who goes bad would never be noticed.
 - Agreement is Cohen's kappa between each item's first two judges, since measures that use every label are skewed when disputed items get more.
-- A label counts toward the crowd if its judge was a newcomer when the item first credited them, and a label that replaces it does too. Items with known answers count like any others.
+- A label counts toward the crowd if its judge was a newcomer when the item first credited them, and a label that replaces it does too. That holds for items with known answers as well, which are also counted apart, as README.md says.
+- Where known answers show that a class is harder for the crowd, they're believed. Test items that show it to be easier get no extra weight, since people tend to pick clear examples.
 - Items, judges and classes are named by text, which is compared exactly.
 - A verdict's estimate comes from the labels alone, so it may differ from a known answer. An unresolved verdict has one too, as a best guess. In a tie, it names one of the tied classes.
 - A test item ignores `max_judges`, is never a doubt, and doesn't count toward how common each class is. `answer` on one replaces the answer that it was opened with.

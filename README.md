@@ -83,6 +83,7 @@ In a large crowd, most judges label too little for their own tables to say much.
 - A mistake that hasn't been seen is never ruled out. Each wrong label starts with an even share of a class's mistakes, and loses it only as enough of them go elsewhere.
 - A judge who calls foxes dogs is expected to call dogs foxes too, until their dogs show otherwise.
 - Only a judge's first 2 × `starting_weight` × classes items count toward the crowd, so a few busy experts don't make strangers seem expert.
+- Known answers free the crowd's accuracy on a class from its accuracy on the others. Where test items show that a class is harder, they're believed outright, as are answers to items with one label. Other items may have been answered just because they were disputed, so they aren't taken for a fair sample. Each judge adds up to 2 × `starting_weight` such labels for each class, however long their record is.
 
 Items often come grouped by class, and then how common each class has been says little about the next. So the panel watches the first two labels of the latest 40 items for a class that's named well beyond its usual share. An item that gets its second judge during such a run has its confidence in any other class lowered, to what it would be if the run's class were four times as common as the commonest. The run's class itself counts as at least a tenth as common, so that a new class can be learned.
 
@@ -124,14 +125,18 @@ It can fall far short, with no sign, where the order of the work misleads it:
 - **Mistakes that go one way, on sorted items.** With the crowd that takes each class for the next, and one sorted item at a time, under half were right. Open them all and label in rounds, which gave 99%.
 
 These figures are over all verdicts, and some verdicts are worse than the rest:
-- **A class that's much harder than the others.** The panel holds the crowd's accuracy on each class near its accuracy on all of them. With a large crowd that's 95% right on one of two classes and 55% on the other, 90% to 92% were right. Ask for `confidence: 0.99`, which gave 98%.
+- **A class that's much harder than the others.** With no known answers, the labels can't settle it, so the panel holds the crowd's accuracy on each class near its accuracy on all of them. With 2,000 judges who are 95% right on one of two classes and 55% on the other, 90% to 93% were right one item at a time, and only 80% to 83% with all open. More `confidence` doesn't cure that with all open, where 0.99 gave 92% to 94%.
+  - Close some test items of each class first. After 500 of each, with ten labels apiece, about 97% were right, both one at a time and all open, and 95% to 96% of the items were confident. After 50 of each, 96% or more were right.
+  - If you hand out the work as `doubts()` lists it, set `min_judges: 3` too. Test items alone gave 89% to 91% in that order, and with that, 98% to 99%.
+  - Test items that come late help less, since the items that closed before them have left the hard class looking rarer than it is. That gave as few as 92%.
+  - Pick test items that are typical. Where they were much easier than the rest, a crowd that's 70% right gave 88% to 89%.
 - **A crowd that gets worse.** What the panel has learned of the crowd doesn't fade. When a crowd that was 95% right gave way halfway to one that was 70% right, 92% to 93% of all verdicts were right. Start a new panel when you recruit a different crowd.
 
 ## What's proved
 The proofs are about calls that return, so they don't rule out a panic.
 
 After any series of calls:
-- The judges' tables, the parts of those that are kept as old work, the crowd's, how common each class is and the counts behind the agreement are exactly the sum of what the items add, each once and by its judges' latest labels. So a replaced label is left in none of them, however long its item has been open, though other items that were weighed while it stood aren't weighed again.
+- The judges' tables, the parts of those that are kept as old work, the crowd's table, how common each class is and the counts behind the agreement are exactly the sum of what the items add, each once and by its judges' latest labels. So a replaced label is left in none of them, however long its item has been open, though other items that were weighed while it stood aren't weighed again.
 - An item with fewer than two judges adds nothing, unless its answer is known.
 - A judge is credited with just the items that they labeled and that have a second judge or a known answer, where a test item waits until it closes. Their reliability and confusions come from their own table alone.
 
@@ -150,8 +155,8 @@ The proofs stop at the arithmetic on floats. They say which labels are weighed a
 - That `close`, `answer`, `doubts` and `close_confident` leave an item's own share out as they weigh it, and so agree exactly with `label`.
 - Accuracy, recent accuracy, confusions and kappa, as worked out from the counts.
 
-These are only tested too: when a judge's work fades and how far their recent work takes over, all that's to do with runs of one class, including that a replaced label leaves the latest 40 items, which judges are newcomers, the estimate in each verdict of `close_confident` and the shares that it leaves, which reason a refusal gives, and that the lists are in order and have no repeats.
+These are only tested too: when a judge's work fades and how far their recent work takes over, the separate counts of what known answers show about the crowd, all that's to do with runs of one class, including that a replaced label leaves the latest 40 items, which judges are newcomers, the estimate in each verdict of `close_confident` and the shares that it leaves, which reason a refusal gives, and that the lists are in order and have no repeats.
 
-tests/model.tests compares the panel with a plain model that keeps its whole history. It uses 2 to 8 classes, drawn options, and from four judges to crowds whose accuracy is believed by over 60%. The model has the same formulas, so it catches slips and not a poor formula. For that, tests/crowds.tests checks on simulated judges, in three orders of arrival, that confident verdicts are right as often as was asked, and tests/volunteers.tests does so for large crowds, many classes and sorted items. tests/sensors.tests checks that judges who change are soon weighed as they now are. Of the limits above, only the first three are tested, and the rest were measured once.
+tests/model.tests compares the panel with a plain model that keeps its whole history. It uses 2 to 8 classes, drawn options, and from four judges to crowds whose accuracy is believed by over 60%. The model has the same formulas, so it catches slips and not a poor formula. For that, tests/crowds.tests checks on simulated judges, in three orders of arrival, that confident verdicts are right as often as was asked, and tests/volunteers.tests does so for large crowds, many classes, sorted items and harder classes. tests/sensors.tests checks that judges who change are soon weighed as they now are. Of the limits above, the first three are tested, and so is the harder class with no test items, with 500 of each and with late ones. The rest were measured once.
 
 The options' ranges, and indexes and sums that aren't proved safe, are checked at run time.

@@ -77,13 +77,12 @@ pub fn Table.count(edit self, change: Change, label: Class, shares: [Int]) {
 //
 // A judge who calls foxes dogs is expected to call dogs foxes, until their dogs show otherwise. Or
 // else, where the foxes come first, every disputed dog would be taken for one more fox. That's only
-// a guess, so it goes no further than `made_up_mistakes`, which is how many made-up foxes are
-// wrong.
+// a guess, so it goes no further than `most_mirrored` says for each class.
 pub fn Table.allow_for_mistakes(
   self,
   label: Class,
   made_up_items: F64,
-  made_up_mistakes: F64,
+  most_mirrored: fn(Class) -> F64,
   own: [Int]?,
   edit made_up: [F64],
 ) {
@@ -92,7 +91,7 @@ pub fn Table.allow_for_mistakes(
   for truth, counts in @seen_by_label {
     if truth == label { continue }
     wrong[truth] -= counts[truth]
-    other_way = min(per_mirrored * in_items(counts[label]), made_up_mistakes)
+    other_way = min(per_mirrored * in_items(counts[label]), most_mirrored(truth))
     made_up[truth] = max(made_up[truth], other_way)
   }
 

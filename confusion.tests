@@ -27,7 +27,7 @@ test "a judge's mistake is expected the other way too, but no more than the made
   }
 
   var made_up = [8.0, 1.0, 1.0]
-  judge.allow_for_mistakes(0, 10.0, 2.0, none, edit made_up)
+  judge.allow_for_mistakes(0, 10.0, _ => 2.0, none, edit made_up)
   expect made_up == [8.0, expected, 1.0]
 }
 

@@ -237,6 +237,13 @@ test "an expert's long record doesn't make strangers seem expert" {
   expect panel.opinion_of("stranger", "fox").confidence < 0.6
 }
 
+test "one busy judge's wrong answers don't make a class seem hard for strangers" {
+  var panel = Panel.new(animals)
+  for n in 0..300 { panel.quiz("{n}", animals[n % 3], animals[n % 3]) }
+  for _ in 0..3000 { panel.quiz("ann", "fox", "dog") }
+  expect panel.opinion_of("stranger", "dog").confidence > 0.75
+}
+
 // With three classes, a stretch is 192 items.
 test "old work fades a stretch at a time, but stays in a judge's record" {
   var panel = Panel.new(animals)

@@ -5,8 +5,9 @@
 // many ways: that a rare class is usually mistaken for a common one, say, or that only one of two
 // lookalikes is ever mistaken. It would settle on whichever the first items suggest. So each
 // class's accuracy is held near that of all classes, and only where the mistakes go is learned
-// freely.
+// freely. Known answers leave no such room, so they loosen that hold.
 
+import ./answers { Answers }
 import ./confusion { Cell, Change, Class, Table, in_items, share_of, unseen_share }
 import ./experience { Labels, Lesson }
 import ./options { Options }
@@ -26,7 +27,8 @@ const halfway_judges = 100.0
 const newcomer_weight = 2.0
 
 // What the accuracy over all classes is worth in that of one. It's also worth a share of an average
-// class's labels, or else the labels that a common class loses would swamp a rare one.
+// class's labels, or else the labels that a common class loses would swamp a rare one. That
+// share shrinks once the class has more labels with known answers than the weight.
 const overall_weight = 16.0
 const overall_share = 0.25
 
@@ -48,6 +50,8 @@ pub type Crowd {
 
   // The shares of each class that got the right label. The table has them too, but scattered.
   right: List<Int>,
+
+  answers: Answers,
 }
 
 pub fn Crowd.new(class_count: Size, options: Options) -> Crowd {
@@ -60,6 +64,7 @@ pub fn Crowd.new(class_count: Size, options: Options) -> Crowd {
     judges: 0,
     table: Table.new(class_count),
     right: List.filled(class_count, 0),
+    answers: Answers.new(class_count, newcomer_weight * F64(options.starting_weight)),
   }
 }
 
@@ -77,6 +82,11 @@ pub fn Crowd.count(edit self, change: Change, labels: Labels, lesson: Lesson) {
     @right[label] += change.sign * lesson.shares[label]
     if earlier_items == 0 { @judges += change.sign }
   }
+}
+
+// Counts the labels of an item that's closing with a known answer, as `Answers.count` does.
+pub fn Crowd.count_answer(edit self, labels: Labels, truth: Class, is_test: Bool) {
+  @answers.count(labels, truth, is_test)
 }
 
 fn Crowd.is_newcomer(self, items: Int) -> Bool { F64(items) < @newcomer_limit }
@@ -117,8 +127,9 @@ pub type Prior {
 }
 
 // How many of a class's made-up items get the right label, and how many get a wrong one for each
-// time that the crowd has made that mistake. No wrong label gets fewer than `least`.
-data Row { right: F64, per_mistake: F64, least: F64 }
+// time that the crowd has made that mistake. No wrong label gets fewer than `least`. `known` says
+// how far known answers have settled the class's accuracy, from 0 to 1.
+data Row { right: F64, per_mistake: F64, least: F64, known: F64 }
 
 // Returns the prior for weighing an item with these labels, as if its lesson hadn't been counted.
 pub fn Crowd.prior(self, labels: Labels, leaving_out: Lesson?) -> Prior {
@@ -131,8 +142,9 @@ pub fn Crowd.prior(self, labels: Labels, leaving_out: Lesson?) -> Prior {
   }
 
   start = Split { right: @starting_accuracy, wrong: 1.0 - @starting_accuracy }
-  overall = start.updated(@starting_weight * classes, all_right, all_seen)
-  pull = overall_weight * @starting_weight + overall_share * in_items(all_seen) / classes
+  overall = start.updated(@starting_weight * classes, in_items(all_right), in_items(all_seen))
+  least_pull = overall_weight * @starting_weight
+  more_pull = overall_share * in_items(all_seen) / classes
   judges = F64(@judges - own.judges)
   belief = judges / (judges + halfway_judges)
   items = @starting_weight * (1.0 + belief * (crowd_weight - 1.0))
@@ -141,12 +153,29 @@ pub fn Crowd.prior(self, labels: Labels, leaving_out: Lesson?) -> Prior {
   rows = List.filled_by(@right.size, truth => {
     right = @right[truth] - own.count(truth, truth)
     seen = @table.seen[truth] - own.seen(truth)
-    split = start.toward(overall.updated(pull, right, seen), belief)
+    evidence = @answers.by_class[truth]
+    known = if F64(evidence.labels) > least_pull {
+      1.0 - least_pull / F64(evidence.labels)
+    } else {
+      0.0
+    }
+
+    var learned =
+      overall.updated(least_pull + (1.0 - known) * more_pull, in_items(right), in_items(seen))
+
+    // A sample that shows the class to be harder is believed. One that shows it to be easier
+    // isn't, since people tend to pick clear examples for their tests.
+    if F64(evidence.right) < learned.right * F64(evidence.sampled) {
+      learned = learned.updated(least_pull, F64(evidence.right), F64(evidence.sampled))
+    }
+
+    split = start.toward(learned, belief)
     mistakes = in_items(seen - right)
     Row {
       right: items * split.right,
       per_mistake: items * split.wrong / (mistakes + even_mistakes),
       least: items * split.wrong * unseen_share(mistakes, @right.size),
+      known,
     }
   })
 
@@ -154,7 +183,14 @@ pub fn Crowd.prior(self, labels: Labels, leaving_out: Lesson?) -> Prior {
 }
 
 // Returns how many of the made-up items of this class get a wrong label.
-pub fn Prior.mistakes(self, truth: Class) -> F64 { @items - @rows[truth].right }
+fn Prior.mistakes(self, truth: Class) -> F64 { @items - @rows[truth].right }
+
+// Returns how many of the made-up items of this class may get this label, on the guess that a
+// mistake goes both ways. It's as many as the label's own class gets wrong, unless known answers
+// show that this class is easier.
+pub fn Prior.most_mirrored(self, truth: Class, label: Class) -> F64 {
+  @mistakes(label) - @rows[truth].known * max(@mistakes(label) - @mistakes(truth), 0.0)
+}
 
 // Sets `counts` to how many of the made-up items of each class get this label.
 pub fn Prior.count(self, label: Class, edit counts: [F64]) {
@@ -170,12 +206,12 @@ pub fn Prior.count(self, label: Class, edit counts: [F64]) {
 // The chances of a right label and of a wrong one. Both are kept, since 1 - right could round to 0.
 data Split { right: F64, wrong: F64 }
 
-// Takes this split to be worth `weight` items, and adds shares that were really seen.
-fn Split.updated(self, weight: F64, right: Int, seen: Int) -> Split {
-  per_item = 1.0 / (in_items(seen) + weight)
+// Takes this split to be worth `weight` items, and adds items that were really seen.
+fn Split.updated(self, weight: F64, right: F64, seen: F64) -> Split {
+  per_item = 1.0 / (seen + weight)
   Split {
-    right: (in_items(right) + weight * @right) * per_item,
-    wrong: (in_items(seen - right) + weight * @wrong) * per_item,
+    right: (right + weight * @right) * per_item,
+    wrong: (seen - right + weight * @wrong) * per_item,
   }
 }
 

@@ -74,7 +74,7 @@ pub fn Experience.weigh(
     record.whole.allow_for_mistakes(
       label,
       prior.items,
-      prior.mistakes(label),
+      truth => prior.most_mirrored(truth, label),
       own_shares,
       edit evidence,
     )
@@ -168,6 +168,11 @@ pub fn Experience.count(edit self, change: Change, labels: Labels, lesson: Lesso
   prove credits_old_work(old self, self, change, labels, lesson, labels.size)
 }
 
+// Adds an item that's closing to what known answers have shown about the crowd.
+pub fn Experience.count_answer(edit self, labels: Labels, truth: Class, is_test: Bool) {
+  @crowd.count_answer(labels, truth, is_test)
+}
+
 // Counts an item in the table of each of its judges and toward their agreement.
 fn Experience.credit(edit self, change: Change, labels: Labels, lesson: Lesson) {
   claim credits_once(old self, self, change, labels)
@@ -221,8 +226,8 @@ fn Experience.count_class(edit self, change: Change, shares: [Int]) {
 
 // The claims are written in these terms, which the running code doesn't use.
 
-// Names one count. Between them, they're all that an Experience has learned, apart from its runs.
-// `old_work` is over a judge's items before some number.
+// Names one count. Between them, they're all that an Experience has learned, apart from its runs
+// and what known answers have shown. `old_work` is over a judge's items before some number.
 pub spec type Tally =
   | judge(Text, Cell)
   | old_work(Text, Int, Cell)

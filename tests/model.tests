@@ -120,6 +120,28 @@ fn History.belief(self) -> F64 {
   judges / (judges + 100.0)
 }
 
+// The labels on items that are known to be of this class, and whether each is from a fair sample.
+// Only each judge's first few count.
+fn History.known_labels(self, class: Class) -> List<(Vote, Bool)> {
+  var found = List<(Vote, Bool)>(), given = Map<Judge, Int>()
+  for item in @lessons {
+    if not item.is_known or item.chances[class] < 1.0 { continue }
+    for vote in item.votes {
+      given.increment(vote.judge)
+      if given[vote.judge] > 2 * @setup.options.starting_weight { continue }
+      found.push((vote, item.is_test or item.votes.size == 1))
+    }
+  }
+
+  found
+}
+
+// How far known answers have settled the crowd's accuracy on this class.
+fn History.settled(self, class: Class) -> F64 {
+  enough = 16 * @setup.options.starting_weight
+  1.0 - F64(enough) / F64(max(@known_labels(class).size, enough))
+}
+
 // Returns the chance that the crowd gives each label to an item of each class.
 fn History.crowd(self) -> List<List<F64>> {
   var counts = List.filled(@setup.classes, List.filled(@setup.classes, 0.0))
@@ -138,11 +160,17 @@ fn History.crowd(self) -> List<List<F64>> {
   labels = counts.sum(row => row.sum())
   right = all.sum(class => counts[class][class])
   overall = (right + classes * weight * start) / (labels + classes * weight)
-  pull = 16.0 * weight + labels / classes / 4.0
 
   all.map(truth => {
     row = counts[truth]
-    learned = (row[truth] + pull * overall) / (row.sum() + pull)
+    pull = 16.0 * weight + (1.0 - @settled(truth)) * labels / classes / 4.0
+    inferred = (row[truth] + pull * overall) / (row.sum() + pull)
+    sample = @known_labels(truth).filter(((_, is_fair)) => is_fair)
+    right_in_sample = F64(sample.count(((vote, _)) => vote.label == truth))
+    learned = min(
+      inferred,
+      (right_in_sample + 16.0 * weight * inferred) / (F64(sample.size) + 16.0 * weight),
+    )
     accuracy = belief * learned + (1.0 - belief) * start
     mistakes = all.map(label => {
       if label == truth { 0.0 } else { row[label] + 4.0 * weight / (classes - 1.0).powi(2) }
@@ -202,6 +230,7 @@ fn History.chances(self, item: Open, multiple: F64) -> List<F64> {
   belief = @belief()
   made_up = weight * (8.0 * belief + 1.0 - belief)
   crowd = @crowd()
+  settled = List.filled_by(@setup.classes, class => @settled(class))
   var odds = List.filled_by(@setup.classes, truth => {
     weight + @lessons.sum(each => if each.is_test { 0.0 } else { each.chances[truth] })
   })
@@ -218,7 +247,9 @@ fn History.chances(self, item: Open, multiple: F64) -> List<F64> {
         mistakes = row.sum() - row[truth]
         assumed = max(assumed, mistakes / (mistakes + F64(@setup.classes - 1)))
         other_way = counts[vote.label][truth] / (counts[vote.label].sum() + made_up)
-        assumed = max(assumed, made_up * min(other_way, 1.0 - crowd[vote.label][vote.label]))
+        (wrong_there, wrong_here) = (1.0 - crowd[vote.label][vote.label], 1.0 - crowd[truth][truth])
+        shown = settled[truth] * wrong_here + (1.0 - settled[truth]) * wrong_there
+        assumed = max(assumed, made_up * min(other_way, min(wrong_there, shown)))
       }
 
       by_record.push((row[vote.label] + assumed) / (row.sum() + made_up))
@@ -632,6 +663,37 @@ test "it agrees with the model when the crowd is large enough to be believed" {
   }
 
   expect swept > 0
+}
+
+// In the runs above, no class gets enough known answers to settle it.
+test "it agrees with the model when known answers show that a class is harder" {
+  set_time_limit(120s)
+  setup = Setup {
+    classes: each(2, 3),
+    judges: 40,
+    options: Options { starting_weight: each(1, 2), min_judges: 3 },
+  }
+
+  var rng = random.new(0), steps = List<Step>()
+  for photo in 0..300 {
+    truth = rng.below(setup.classes)
+    steps.push(
+      if rng.chance(0.3) { :open_test(photo, rng.below(setup.classes)) } else { :open(photo) }
+    )
+    for _ in 0..=rng.below(4) {
+      slip = if rng.chance(if truth == 0 { 0.45 } else { 0.1 }) { 1 } else { 0 }
+      steps.push(
+        :label(photo, rng.below(1 + rng.below(setup.judges)), (truth + slip) % setup.classes)
+      )
+    }
+
+    if rng.chance(0.9) {
+      steps.push(if rng.chance(0.7) { :answer(photo, truth) } else { :close(photo) })
+    }
+  }
+
+  history = compare(setup, steps, check_every: 200).history()
+  expect numbers_below(setup.classes).all(class => history.settled(class) > 0.5)
 }
 
 // In the runs above, the classes are mixed, so few items arrive in a run of one.

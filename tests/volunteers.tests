@@ -373,3 +373,13 @@ test "it can take three judges to show which way a mistake goes" {
   score = project.run(each(Pace.all), 0, Options { min_judges })
   expect score.right >= least_right and score.confident >= 0.95
 }
+
+test "a much harder class falls far short with no known answers, and test items cure it" {
+  set_time_limit(120s)
+  pace = each(Pace.all)
+  expect uneven.run(pace, 0).right >= if pace is :one_item_at_a_time { 0.89 } else { 0.8 }
+
+  options = Options { min_judges: if pace is :by_doubts { 3 } else { 2 } }
+  score = Project { ..uneven, known_items: 1000 }.run(pace, 0, options)
+  expect score.right >= 0.96 and score.confident >= 0.85
+}

@@ -1,0 +1,43 @@
+// What known answers have shown about the crowd, class by class. They're the only evidence that
+// doesn't rest on the panel's own guess at an item's class. An item is counted as it closes, so
+// nothing here is ever withdrawn.
+
+import ./confusion { Class }
+import ./experience { Labels }
+
+// The labels that were given to items known to be of one class.
+pub data Evidence {
+  labels: Int = 0,
+
+  // How many of those are a fair sample, and how many of the sample were right.
+  sampled: Int = 0,
+  right: Int = 0,
+}
+
+pub type Answers {
+  pub readonly by_class: List<Evidence>,
+
+  // How many labels each judge has added for each class, and the most that they may. With no
+  // limit, one busy judge would speak for everybody.
+  added: Map<(Text, Class), Int>,
+  limit: F64,
+}
+
+pub fn Answers.new(class_count: Size, limit: F64) -> Answers {
+  Answers { by_class: List.filled(class_count, Evidence {}), added: Map(), limit }
+}
+
+// Counts the labels of an item that's closing with a known answer.
+pub fn Answers.count(edit self, labels: Labels, truth: Class, is_test: Bool) {
+  // Any other item may be getting its answer just because its judges disagreed.
+  is_sample = is_test or labels.size < 2
+  edit evidence = @by_class[truth]
+  for judge, label in labels {
+    edit added = @added.get_or_insert((judge, truth), 0)
+    if F64(added) >= @limit { continue }
+    added += 1
+    evidence.labels += 1
+    if is_sample { evidence.sampled += 1 }
+    if is_sample and label == truth { evidence.right += 1 }
+  }
+}
