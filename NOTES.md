@@ -25,7 +25,8 @@
 - A verdict's estimate comes from the labels alone, so it may differ from a known answer. An unresolved verdict has one too, as a best guess. In a tie, it names one of the tied classes.
 - A test item ignores `max_judges`, is never a doubt, and doesn't count toward how common each class is. `answer` on one replaces the answer that it was opened with.
 - Replacing a label doesn't weigh other items again. One that was weighed while the old label stood keeps those shares until its own next label or its closing, and a verdict that was given stands. An item that arrived in a run of one class stays in it.
-- An item is in a run if there was one at the label that gave it a second judge, or until then at its latest label. Test items make no run, but their first two labels count toward each class's usual share.
+- An item is in a run if there was one at the label that gave it a second judge, or until then at its latest label.
+- A test item is never in a run of one class. Test items make no run either, but their first two labels count toward each class's usual share.
 - A judge who changes a label keeps their place among the item's first two judges.
 - An item is as old, in a judge's record, as when it first credited them. Replacing its label, closing it or learning its answer doesn't make it recent again. Items with known answers fade like any others.
 - Reliability, confusions and agreement include open items that have two judges, apart from test items. They leave out the starting assumption and the crowd, and a judge with no credit has no reliability.

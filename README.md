@@ -138,6 +138,7 @@ The proofs are about calls that return, so they don't rule out a panic.
 After any series of calls:
 - The judges' tables, the parts of those that are kept as old work, the crowd's table, how common each class is and the counts behind the agreement are exactly the sum of what the items add, each once and by its judges' latest labels. So a replaced label is left in none of them, however long its item has been open, though other items that were weighed while it stood aren't weighed again.
 - An item with fewer than two judges adds nothing, unless its answer is known.
+- A test item is never in a run of one class.
 - A judge is credited with just the items that they labeled and that have a second judge or a known answer, where a test item waits until it closes. Their reliability and confusions come from their own table alone.
 
 For each call:
@@ -155,7 +156,7 @@ The proofs stop at the arithmetic on floats. They say which labels are weighed a
 - That `close`, `answer`, `doubts` and `close_confident` leave an item's own share out as they weigh it, and so agree exactly with `label`.
 - Accuracy, recent accuracy, confusions and kappa, as worked out from the counts.
 
-These are only tested too: when a judge's work fades and how far their recent work takes over, the separate counts of what known answers show about the crowd, all that's to do with runs of one class, including that a replaced label leaves the latest 40 items, which judges are newcomers, the estimate in each verdict of `close_confident` and the shares that it leaves, which reason a refusal gives, and that the lists are in order and have no repeats.
+These are only tested too: when a judge's work fades and how far their recent work takes over, the separate counts of what known answers show about the crowd, all else that's to do with runs of one class, including that a replaced label leaves the latest 40 items, which judges are newcomers, the estimate in each verdict of `close_confident` and the shares that it leaves, which reason a refusal gives, and that the lists are in order and have no repeats.
 
 tests/model.tests compares the panel with a plain model that keeps its whole history. It uses 2 to 8 classes, drawn options, and from four judges to crowds whose accuracy is believed by over 60%. The model has the same formulas, so it catches slips and not a poor formula. For that, tests/crowds.tests checks on simulated judges, in three orders of arrival, that confident verdicts are right as often as was asked, and tests/volunteers.tests does so for large crowds, many classes, sorted items and harder classes. tests/sensors.tests checks that judges who change are soon weighed as they now are. Of the limits above, the first three are tested, and so is the harder class with no test items, with 500 of each and with late ones. The rest were measured once.
 

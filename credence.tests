@@ -206,6 +206,26 @@ test "a test item's answer can be corrected, and doesn't make its class seem com
   expect panel.state() == Panel.new(animals).state()
 }
 
+test "a test item is never in a run of one class" {
+  var panel = Panel.new(animals)
+  for n in 0..90 {
+    panel.open("photo")
+    for judge in ["ann", "bob"] {
+      _ = panel.label("photo", judge, if n < 70 { "fox" } else { "dog" })
+    }
+
+    if panel.is_open("photo") { _ = panel.close("photo") }
+  }
+
+  expect panel.experience.run() == panel.positions["dog"]
+  panel.open("quiz", answer: "fox")
+  for judge in ["cy", "dee"] { _ = panel.label("quiz", judge, "fox") }
+  verdict = panel.close("quiz")
+  expect verdict.outcome == :known("fox")
+  expect verdict.estimate is Estimate { class: "fox", judges: 2, .. }
+  expect verdict.estimate.confidence.is_near(0.979, 0.0005)
+}
+
 fn Panel.quiz(edit self, judge: Str, truth: Str, label: Str) {
   @open("quiz", answer: truth)
   _ = @label("quiz", judge, label)

@@ -24,6 +24,9 @@ pub type Item {
   claim (@lesson is not none) == (@labels.size >= 2 and @answer is none)
   claim if @lesson is some(lesson) { lesson.earlier_items.size == @labels.size }
 
+  // A test item is picked by hand, so the items around it say nothing about its class.
+  claim if @answer is not none { @run is none }
+
 pub fn Item.new(answer: Class?) -> Item { Item { labels: Map(), answer, lesson: none } }
 
 // Returns the chance that the item is of each class. It doesn't get to vouch for its own judges.
