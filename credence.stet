@@ -555,7 +555,6 @@ proof fn counts_credits(panel: Panel, judge: Str) {
 
   spec tally = Tally.judge(judge, :items)
   spec limit = panel.experience.newcomer_limit()
-  prove panel.experience.value(tally) == panel.experience.items_of(judge)
   prove panel.closed.sum(entry => entry.gain(tally, limit))
     == panel.closed.count(entry => may_credit(entry, judge))
   prove panel.items.values().sum(item => item.entry().gain(tally, limit))

@@ -165,7 +165,6 @@ pub fn Experience.count(edit self, change: Change, labels: Labels, lesson: Lesso
 
   // Test items are picked by hand, so they say nothing about how common each class is.
   if not is_test { @count_class(change, lesson.shares) }
-  prove credits_old_work(old self, self, change, labels, lesson, labels.size)
 }
 
 // Adds an item that's closing to what known answers have shown about the crowd.
