@@ -1,7 +1,7 @@
 # Notes
 
 ## Open questions about the spec
-1. Should recent work outweigh the rest even where it shows no change? Today it takes over only as far as it differs from the record, and less readily for sorted items and backlogs. Going by recent work alone broke rule 6 there: ten steady judges with a backlog of lookalikes fell from 96% right to 90%, and sorted backlogs to 75% or less. The price is that a small change can go unnoticed in such work.
+1. Should recent work outweigh the rest even where it shows no change? Today it takes over only as far as it differs from the record, and less readily for sorted items and backlogs. Going by recent work alone broke rule 6 there: ten steady judges with a backlog of lookalikes fell from 96% right to 90%, and sorted backlogs to as few as 63%. The price is that a small change can go unnoticed in such work.
 
 ## Rules that must always hold
 1. A judge counts once per item, and a later label replaces the earlier one, which no longer counts anywhere, however long the item has been open.

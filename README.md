@@ -96,7 +96,7 @@ Wherever a judge's recent work differs from their record, their labels are weigh
 - A shift in the mix of classes is allowed for.
 - A label that has waited on an open item until its stretch has faded may be from before the change. It loses weight if its judge has become far worse, and never gains any. Later labels on that item need a somewhat larger change too.
 
-A failure costs about 30 wrong verdicts, most of them in the next 500 items, however long the record is. That's for one sensor that was 97% right and begins to guess, among four that are 70% right, with two or four classes. With 20 classes it's about 50, over 4,000 items. After that, the verdicts are within about a point of what they'd be if it had always guessed. With four classes, 94% to 97% were right on the 2,000 items after the failure, and 97% to 98% on the next 2,000.
+A failure costs about 30 wrong verdicts, most of them in the next 500 items, however long the record is. That's for one sensor that was 97% right and begins to guess, among four that are 70% right, with two or four classes. With 20 classes it's about 50, over 4,000 items. After that, the verdicts are within a point or two of what they'd be if it had always guessed. With four classes, 94% to 97% were right on the 2,000 items after the failure, and 97% to 98% on the next 2,000.
 
 ### Time and memory
 A label takes time in proportion to the classes times the item's judges so far. With five classes that's about a microsecond, and a million open items with two labels each from 100,000 judges take about 500 MB. A judge's table, and the crowd's, grows to at most the square of the number of classes, and a judge with a long record has three.
