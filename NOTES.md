@@ -1,7 +1,7 @@
 # Notes
 
 ## Open questions about the spec
-1. Should recent work outweigh the rest even where it shows no change? Today it takes over only as far as it differs from the record, and less readily for sorted items and backlogs. Going by recent work alone broke rule 6 there: ten steady judges with a backlog of lookalikes fell from 96% right to 90%, and sorted backlogs to as few as 63%. The price is that a small change can go unnoticed in such work.
+None.
 
 ## Rules that must always hold
 1. A judge counts once per item, and a later label replaces the earlier one, which no longer counts anywhere, however long the item has been open.
@@ -12,6 +12,10 @@
 6. Confidence means what it says: of the verdicts given at 95%, about 95% or more are right, however many classes there are, whether the items come mixed or grouped by class, one at a time or all at once, and whether a few judges label much or many label little. That needs judges who err independently and are mostly better than chance, work that's dealt out fairly, and labels enough to show what the crowd is like. README.md gives the limits.
 7. A judge's reliability and confusions describe that judge's own items alone.
 8. A judge who changes is soon weighed as they now are, however long their record is. Only their own credited items make their old work fade, and nothing does while they have 100 or fewer. The crowd doesn't fade.
+9. A panel that's restored with its own options can't be told, by any later calls, from one that never stopped. Saving changes nothing, and the same calls in the same order give the same bytes.
+10. A damaged save is refused, and never gives a panel. No bytes make restoring panic or hang.
+11. Rules 1 and 4 hold across a save: a judge still counts once per item, a replaced label no longer counts, and no item leaves without a verdict. A save names no closed item.
+12. Every later version reads today's saves.
 
 ## Other rules
 - The user opens each item, and a label or an answer for one that isn't open is refused, since its judge could otherwise count twice. Opening a name again starts a new item.
@@ -29,6 +33,9 @@
 - A test item is never in a run of one class. Test items make no run either, but their first two labels count toward each class's usual share.
 - A judge who changes a label keeps their place among the item's first two judges.
 - An item is as old, in a judge's record, as when it first credited them. Replacing its label, closing it or learning its answer doesn't make it recent again. Items with known answers fade like any others.
+- Recent work takes over only as far as it differs from the whole record, even though a small change can then go unnoticed in sorted items and backlogs. Rule 6 comes before rule 8.
 - Reliability, confusions and agreement include open items that have two judges, apart from test items. They leave out the starting assumption and the crowd, and a judge with no credit has no reliability.
 - There's no measure of agreement until the first two judges of items have named at least two classes among them.
 - Doubts that are equally certain to nine decimal places, and judges who are equally accurate, are listed by name. Confusions that are equally common are in the order of the panel's classes, by true class and then by label.
+- A save is checked for damage first, then for its format, and only then are new options looked at. So a save in a newer format that's also damaged is refused as damaged.
+- New options on restoring are checked together with those that stay as saved. Raising the fewest judges over the saved most is refused too.
