@@ -116,7 +116,7 @@ These are simulations of 20,000 items on the default options, with no known answ
 It falls short of 95% where the labels can't yet show what the crowd is like:
 - **A panel's first items.** With the first crowd above, one item at a time, the verdicts were right on average for 85% of the first 100 items, 90% of the first 300, 94% of the first 1,000 and 96% of the first 3,000. In rounds, projects of those sizes got 91%, 94%, 96% and 96%. So check the first 50 or so of each class before you publish them. In a small project, label in rounds and set `min_judges: 5`, which gave 95% on 100 items and 97% on 300.
 - **A crowd near to chance.** With two classes and 2,000 judges who are 60% right, closing by hand after 25 labels, about half of the items were confident, and 92% to 95% of those were right. A kappa near 0 from `agreement()` is the sign, as that crowd's is 0.04. Ask for `confidence: 0.97`, which gave 95% to 97% on about a third of the items.
-- **Mistakes that go one way, in a backlog.** Two labels that differ don't show which was the mistake. Where the first crowd took each class for the next, and never the reverse, 94% to 95% were right in rounds or by the doubts, and 95% to 98% in the other orders. Set `min_judges: 3`, which gave 97% or more.
+- **Mistakes that go one way, in a backlog.** Two labels that differ don't show which was the mistake. Where the first crowd took each class for the next, and never the reverse, 94% to 95% were right in rounds or by the doubts, and 95% to 98% in the other orders. Long records don't cure it: with ten busy judges who worked by the doubts, 92.7% to 94.1% were right. Set `min_judges: 3`, which gave 97% or more, both with the large crowd and with ten judges.
 
 It can fall far short, with no sign, where the order of the work misleads it:
 - **Labels sorted by what they say.** An item closes on its first labels, so those have to be a fair sample. Replaying a file that was sorted by label, 75% were right. Where eight judges each handed in all their work in turn, sorted by label, and the classes had lookalikes, it was 52% to 63%. Shuffle stored labels before you pass them in.

@@ -374,6 +374,14 @@ test "it can take three judges to show which way a mistake goes" {
   expect score.right >= least_right and score.confident >= 0.95
 }
 
+test "ten busy judges who work by the doubts also need three to show which way a mistake goes" {
+  set_time_limit(120s)
+  (min_judges, least_right) = each((2, 0.927), (3, 0.97))
+  project = Project { ..photos, classes: each(4, 20), volunteers: 10, mistakes: :next_class }
+  score = project.run(:by_doubts, 0, Options { min_judges })
+  expect score.right >= least_right and score.confident >= 0.95
+}
+
 test "a much harder class falls far short with no known answers, and test items cure it" {
   set_time_limit(120s)
   pace = each(Pace.all)
