@@ -3,6 +3,7 @@
 // Later judges are left out on purpose. They're mostly asked because the first two disagreed, and
 // that would skew the result, so that even judges who toss coins would seem to agree.
 
+import bytes { Bytes }
 import ./confusion { Change, Class, share_of }
 import ./experience { Labels }
 
@@ -20,6 +21,8 @@ pub data Agreement {
 
 // `first` and `second` count how often an item's first and second judge named each class.
 pub type Pairs { items: Int, agreed: Int, first: List<Int>, second: List<Int> }
+
+pub Pairs is Bytes
 
 pub fn Pairs.new(class_count: Size) -> Pairs {
   claim every cell: PairCell { result.value(cell) == 0 }

@@ -2,6 +2,7 @@
 // doesn't rest on the panel's own guess at an item's class. An item is counted as it closes, so
 // nothing here is ever withdrawn.
 
+import bytes { Bytes }
 import ./confusion { Class }
 import ./experience { Labels }
 
@@ -22,6 +23,8 @@ pub type Answers {
   added: Map<(Text, Class), Int>,
   limit: F64,
 }
+
+pub Answers is Bytes
 
 pub fn Answers.new(class_count: Size, limit: F64) -> Answers {
   Answers { by_class: List.filled(class_count, Evidence {}), added: Map(), limit }

@@ -3,6 +3,8 @@
 // An item's true class is seldom certain, so the item is shared among the classes by how likely
 // each is. The shares are whole numbers, so that an item can be taken back out without a trace.
 
+import bytes { Bytes }
+
 // A position in the panel's list of classes.
 pub type Class = Size
 
@@ -50,6 +52,8 @@ pub type Table {
   // a passing volunteer takes little memory even if there are many classes.
   pub readonly seen_by_label: Map<Class, List<Int>>,
 }
+
+pub Table is Bytes
 
 pub fn Table.new(class_count: Size) -> Table {
   Table { items: 0, seen: List.filled(class_count, 0), seen_by_label: Map() }

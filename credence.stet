@@ -9,11 +9,14 @@ pub module
 
 import ./agreement as kappa
 import ./confusion { Class }
+import ./contents { Contents, Setup }
+import ./envelope
 import ./experience { Experience, Labels, Tally }
 import ./item { Entry, Item, revises, with_label }
 import ./options as choices
 
 pub type Agreement = kappa.Agreement
+pub type BadSave = envelope.BadSave
 pub type Options = choices.Options
 pub type Confidence = choices.Confidence
 pub type Accuracy = choices.Accuracy
@@ -139,6 +142,22 @@ pub fn Panel.new(classes: [Str], options: Options = Options {}) -> Panel fails B
     items: Map(),
     experience: Experience.new(classes.size, options),
   }
+}
+
+// Returns all that the panel holds, for `restore`. The same calls give the same bytes.
+pub fn Panel.save(self) -> List<u8> {
+  setup = Setup { classes: @classes, options: @options }
+  envelope.wrap(contents.encode(setup, @items, @experience))
+}
+
+// Gives back the panel that was saved, which carries on as if it had never stopped.
+pub fn Panel.restore(save: [u8]) -> Panel fails BadSave {
+  Contents { setup, items, experience } = contents.decode(envelope.unwrap(save))
+  fresh = Panel.new(setup.classes.map(name => name[..]), setup.options) catch _ {
+    fail BadSave.damaged
+  }
+
+  Panel { ..fresh, items, experience }
 }
 
 // Starts taking labels for an item. Closed items are forgotten, so opening the name of one starts

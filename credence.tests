@@ -531,3 +531,42 @@ test "a failure says what was wrong" {
   expect "{BadSetup.no_better_than_chance}" == "starting_accuracy has to be better than guessing"
   expect "{BadSetup.max_below_min}" == "max_judges is less than min_judges"
 }
+
+test "a restored panel holds all that the saved one did" (seed: Int) {
+  var rng = random.new(seed)
+  panel = busy_panel(rng.below(5), edit rng)
+  expect Panel.restore(panel.save()).state() == panel.state()
+}
+
+// A forgery has a sound envelope, so it may give a panel. It just mustn't panic or hang.
+test "a forged save is refused as damaged, or gives a panel" (seed: Int) {
+  var rng = random.new(seed)
+  genuine = copy envelope.unwrap(busy_panel(3, edit rng).save())
+  for _ in 0..100 {
+    var forged = copy genuine
+    for _ in 0..=rng.below(3) {
+      at = rng.below(forged.size)
+      match rng.below(4) {
+        0 => forged.insert(at, u8(rng.below(256)))
+        1 => _ = forged.remove(at)
+        else => forged[at] = u8(rng.below(256))
+      }
+    }
+
+    _ = Panel.restore(envelope.wrap(forged)) catch e { expect e is :damaged }
+  }
+}
+
+test "a sound envelope is refused unless it holds just one panel that could have been made" {
+  panel = panel_with("photo")
+  genuine = copy envelope.unwrap(panel.save())
+  for size in 0..genuine.size {
+    expect Panel.restore(envelope.wrap(genuine[..size])) fails :damaged
+  }
+
+  expect Panel.restore(envelope.wrap(genuine + [0])) fails :damaged
+
+  setup = Setup { classes: each([], ["fox"], ["fox", "dog", "fox"]), options: Options {} }
+  forged = contents.encode(setup, panel.items, panel.experience)
+  expect Panel.restore(envelope.wrap(forged)) fails :damaged
+}

@@ -7,6 +7,7 @@
 // class's accuracy is held near that of all classes, and only where the mistakes go is learned
 // freely. Known answers leave no such room, so they loosen that hold.
 
+import bytes { Bytes }
 import ./answers { Answers }
 import ./confusion { Cell, Change, Class, Table, in_items, share_of, unseen_share }
 import ./experience { Labels, Lesson }
@@ -53,6 +54,8 @@ pub type Crowd {
 
   answers: Answers,
 }
+
+pub Crowd is Bytes
 
 pub fn Crowd.new(class_count: Size, options: Options) -> Crowd {
   claim every cell: CrowdCell { result.value(cell) == 0 }

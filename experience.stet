@@ -4,6 +4,7 @@
 // This is Dawid and Skene's model, fitted as the items go by. `weigh` is the expectation step for
 // one item, and `count` is its share of the maximization step.
 
+import bytes { Bytes }
 import ./agreement { PairCell, Pairs }
 import ./confusion { Cell, Change, Class, in_items, share_of }
 import ./crowd { Crowd, CrowdCell }
@@ -33,9 +34,9 @@ pub type Experience {
   pub readonly pairs: Pairs,
   runs: Runs,
 }
-  claim @blank.whole.items == 0
-  claim every cell: Cell { @blank.whole.value(cell) == 0 }
-  claim every end: Int, cell: Cell { @blank.value_before(end, cell) == 0 }
+  claim @blank.is_blank()
+
+pub Experience is Bytes
 
 pub fn Experience.new(class_count: Size, options: Options) -> Experience {
   require class_count >= 2

@@ -5,6 +5,7 @@
 // judges agree close first, so the tables would see little but agreement, and even judges who toss
 // coins would come to be trusted.
 
+import bytes { Bytes }
 import ./confusion { Class, certain_shares, is_wholly, shares_of }
 import ./experience { Experience, Labels, Lesson, Tally }
 
@@ -26,6 +27,8 @@ pub type Item {
 
   // A test item is picked by hand, so the items around it say nothing about its class.
   claim if @answer is not none { @run is none }
+
+pub Item is Bytes
 
 pub fn Item.new(answer: Class?) -> Item { Item { labels: Map(), answer, lesson: none } }
 

@@ -9,6 +9,7 @@
 // record says the same thing more exactly. And the items' classes are only inferred, so steady
 // judges who were all known by their recent work alone could drift into a shared mistake.
 
+import bytes { Bytes }
 import ./confusion { Cell, Change, Class, Table, in_items, share_in }
 
 // These were chosen by simulation.
@@ -39,6 +40,7 @@ pub fn Age.next(self, has_faded: Bool) -> Age {
 
 // The counts of a judge's items up to this number, but not including it.
 type Prefix { end: Int, table: Table }
+pub Prefix is Bytes
 
 pub type Record {
   pub readonly whole: Table,
@@ -55,12 +57,30 @@ pub type Record {
   claim if @fading is some(prefix) { prefix.end < @next }
   claim if @faded is some(prefix) { @fading is some(later) and prefix.end < later.end }
 
+pub Record is Bytes
+
 pub fn Record.new(class_count: Size) -> Record {
   require class_count > 0
 
   claim every end: Int, cell: Cell { result.value_before(end, cell) == 0 }
 
   Record { whole: Table.new(class_count), next: stretch_per_class * class_count }
+}
+
+// Says whether the record holds nothing at all. A save is tested for this as it's read.
+pub fn Record.is_blank(self) -> Bool {
+  claim if result {
+    @whole.items == 0 and every cell: Cell { @whole.value(cell) == 0 }
+  }
+
+  claim if result {
+    every end: Int, cell: Cell { @value_before(end, cell) == 0 }
+  }
+
+  @whole.items == 0
+    and @whole.seen.all(shares => shares == 0)
+    and @whole.seen_by_label.is_empty()
+    and @fading is none
 }
 
 // Counts the item with this number, or withdraws it, as `Table.count` does.

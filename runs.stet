@@ -4,6 +4,7 @@
 // for their class either, since it also comes from handing out work in the order of those very
 // labels. So a run does little for its own class, and mostly makes the panel less sure of the rest.
 
+import bytes { Bytes }
 import ./agreement { Pairs }
 import ./confusion { Class }
 import ./experience { Labels }
@@ -26,6 +27,8 @@ const most_weight = 4.0
 // Items are numbered as they get their second judge. `latest` has the first two labels of each of
 // the latest, at its number modulo the window.
 pub type Runs { items: Int, latest: List<[Class; 2]> }
+
+pub Runs is Bytes
 
 pub fn Runs.new() -> Runs { Runs { items: 0, latest: [] } }
 
