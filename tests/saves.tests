@@ -1,6 +1,7 @@
-// Saves a small panel, and checks what comes back and what's refused.
+// Saves panels, and checks what comes back and what's refused.
 
-import credence { Estimate, Panel, Status }
+import credence { Estimate, Options, Panel, Status }
+import random
 
 // This is `small_panel().save()`, as the first version that could save wrote it. Later versions
 // have to read it, so never write it again.
@@ -109,4 +110,67 @@ test "a save that's followed by more is refused" {
 test "drawn bytes are refused" (drawn: List<u8>) {
   expect Panel.restore(drawn) fails :damaged
   expect Panel.restore(kept_save[..20] + drawn) fails :damaged
+}
+
+// Four sensors labeled 700 items, with test items among them and a run of one class at the end.
+// Sensor a failed on the way, and the item "old" waited until it had faded. Never write this one
+// again either.
+const long_save: [u8] = embed "saves/long-format-1.bin"
+
+test "a kept save with old work, known answers and a run is still read" {
+  var panel = Panel.restore(long_save)
+  expect panel.save() == long_save
+  expect panel.classes == ["tin", "\u{e9}tain"]
+  expect panel.options == Options {
+    confidence: 0.99,
+    min_judges: 3,
+    max_judges: 6,
+    starting_accuracy: 0.8,
+    starting_weight: 2,
+  }
+
+  expect panel.open_items() == ["old", "in a run", "test", ""]
+  expect panel.doubts().map(doubt => describe(doubt.estimate))
+    == ["\u{e9}tain at 0.560 from 0", "tin at 0.957 from 2", "tin at 0.977 from 2"]
+  expect ["a", "b", "c", "d"].map(judge => record_of(panel, judge))
+    == ["701 at 0.789", "702 at 0.892", "701 at 0.906", "298 at 0.877"]
+  expect panel.reliability("a")?.recent_accuracy.to_fixed(3) == "0.522"
+  expect kappa_of(panel) == "0.445"
+
+  expect outcome_of(panel.label("old", "a", "\u{e9}tain")) == "open, tin at 0.616 from 2"
+  expect outcome_of(panel.label("in a run", "d", "tin")) == "confident tin, tin at 0.996 from 3"
+  expect panel.close("test").outcome == :known("tin")
+  expect record_of(panel, "e") == "1 at 1.000"
+}
+
+// Five sensors label each of these items until it closes.
+fn sort_parts(edit panel: Panel, first: Int, end: Int, edit rng: random.Rng) {
+  classes = copy panel.classes
+  for n in first..end {
+    (item, truth) = ("part {n}", rng.below(classes.size))
+    panel.open(item)
+    for sensor in 0..5 {
+      label = classes[if rng.chance(0.75) { truth } else { rng.below(classes.size) }]
+      if panel.label(item, "sensor {(n + sensor) % 5}", label) is :closed(_) { break }
+    }
+
+    if panel.is_open(item) { _ = panel.close(item) }
+  }
+}
+
+test "closed items aren't named in a save, and hardly make it grow" {
+  set_time_limit(120s)
+  var panel = Panel.new(["glass", "paper", "steel", "wood"]), rng = random.new(0)
+  sort_parts(edit panel, 0, 20_000, edit rng)
+  early = panel.save()
+  sort_parts(edit panel, 20_000, 200_000, edit rng)
+  late = panel.save()
+  expect late.size <= 2 * early.size
+  expect not late.contains("part ")
+
+  panel.open("part 200000")
+  _ = panel.label("part 200000", "a new judge", "wood")
+  expect panel.save().contains("part ")
+  _ = panel.close("part 200000")
+  expect panel.save() == late
 }
