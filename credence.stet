@@ -18,6 +18,8 @@ import ./options as choices
 pub type Agreement = kappa.Agreement
 pub type BadSave = envelope.BadSave
 pub type Options = choices.Options
+pub type NewOptions = choices.NewOptions
+pub type NewLimit = choices.NewLimit
 pub type Confidence = choices.Confidence
 pub type Accuracy = choices.Accuracy
 pub type Count = choices.Count
@@ -150,10 +152,15 @@ pub fn Panel.save(self) -> List<u8> {
   envelope.wrap(contents.encode(setup, @items, @experience))
 }
 
-// Gives back the panel that was saved, which carries on as if it had never stopped.
-pub fn Panel.restore(save: [u8]) -> Panel fails BadSave {
+// Gives back the panel that was saved, which carries on as if it had never stopped. New options
+// close nothing by themselves, and take effect from the next call.
+pub fn Panel.restore(save: [u8], new_options: NewOptions = NewOptions {}) -> Panel
+    fails BadSave | BadSetup {
   Contents { setup, items, experience } = contents.decode(envelope.unwrap(save))
-  fresh = Panel.new(setup.classes.map(name => name[..]), setup.options) catch _ {
+  options = new_options.applied_to(setup.options)
+  fresh = Panel.new(setup.classes.map(name => name[..]), options) catch problem {
+    // The new options can't cause any other problem, and no real save has one.
+    if problem is :max_below_min { fail problem }
     fail BadSave.damaged
   }
 

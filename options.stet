@@ -26,3 +26,26 @@ pub data Options {
   // of the crowd steadier, and slower to change.
   starting_weight: Count = 4,
 }
+
+// The options that a user can change on restoring a panel. Any that's left out stays as saved. The
+// starting accuracy and weight aren't here, since what the panel has learned rests on them.
+pub data NewOptions {
+  confidence: Confidence? = none,
+  min_judges: Count? = none,
+  max_judges: NewLimit = :as_saved,
+}
+
+pub type NewLimit = as_saved | at_most(Count) | no_limit
+
+pub fn NewOptions.applied_to(self, saved: Options) -> Options {
+  Options {
+    ..saved,
+    confidence: @confidence else saved.confidence,
+    min_judges: @min_judges else saved.min_judges,
+    max_judges: match @max_judges {
+      :as_saved => saved.max_judges
+      :at_most(most) => most
+      :no_limit => none
+    },
+  }
+}

@@ -1,7 +1,7 @@
 // Compares the package with a slow, plain model that keeps every closed item, and works out each
 // number from that history whenever it's asked.
 
-import credence { Estimate, Options, Panel, Status, Verdict }
+import credence { Estimate, NewLimit, NewOptions, Options, Panel, Status, Verdict }
 import random
 
 // Photos, judges and classes are named by their numbers.
@@ -16,6 +16,7 @@ type Step =
   | answer(Photo, Class)
   | close(Photo)
   | close_confident
+  | restore(NewOptions)
 
 data Setup { classes: Size, judges: Size, options: Options }
 
@@ -345,7 +346,7 @@ fn Model.label(edit self, at: Size, vote: Vote, status: Status) {
     @open[at].arrival = arrival
   }
 
-  is_done = weighed.is_sure or weighed.judges == @setup.options.max_judges
+  is_done = weighed.is_sure or (@setup.options.max_judges is some(most) and weighed.judges >= most)
   expect (status is :test_item) == (@open[at].test_answer is not none)
   match status {
     :test_item => {}
@@ -385,6 +386,23 @@ fn Model.close_confident(edit self, verdicts: [Verdict]) {
   expect @open.all(item => item.test_answer is not none or not @weigh(item).is_sure)
 }
 
+// A save and a restore change nothing but the options that are named.
+fn Model.restore(edit self, edit panel: Panel, new_options: NewOptions) {
+  var options = @setup.options
+  if new_options.confidence is some(confidence) { options.confidence = confidence }
+  if new_options.min_judges is some(fewest) { options.min_judges = fewest }
+  if new_options.max_judges is :at_most(most) { options.max_judges = most }
+  if new_options.max_judges is :no_limit { options.max_judges = none }
+  if options.max_judges is some(most) and most < options.min_judges {
+    expect Panel.restore(panel.save(), new_options) fails :max_below_min
+    return
+  }
+
+  panel = Panel.restore(panel.save(), new_options)
+  expect panel.options == options
+  @setup.options = options
+}
+
 // Takes a step in both the model and the panel.
 fn Model.follow(edit self, edit panel: Panel, step: Step) {
   match step {
@@ -406,6 +424,7 @@ fn Model.follow(edit self, edit panel: Panel, step: Step) {
       expect panel.close("{photo}") fails :not_open(_)
     }
     :close_confident => @close_confident(panel.close_confident())
+    :restore(new_options) => @restore(edit panel, new_options)
   }
 }
 
@@ -535,6 +554,14 @@ fn Step.among(self, classes: Size) -> Step {
     :answer(photo, answer) => :answer(photo % few_photos, answer % classes)
     :close(photo) => :close(photo % few_photos)
     :close_confident => :close_confident
+    :restore(drawn) => :restore(NewOptions {
+      confidence: if drawn.confidence is some(high) and high > 0.75 { 0.9123457 } else { none },
+      min_judges: drawn.min_judges.map(fewest => 1 + fewest % few_judges),
+      max_judges: match drawn.max_judges {
+        :at_most(most) => :at_most(1 + most % few_judges)
+        else => drawn.max_judges
+      },
+    })
   }
 }
 
@@ -609,6 +636,25 @@ test "it agrees with the model for any number of classes and any options" (seed:
   var rng = random.new(seed)
   setup = Setup { classes: 2 + rng.below(7), judges: few_judges, options: draw_options(edit rng) }
   _ = compare(setup, mostly_labels(setup.classes, 80, edit rng))
+}
+
+fn draw_new_options(edit rng: random.Rng) -> NewOptions {
+  NewOptions {
+    confidence: if rng.chance(0.5) { 0.6 + 0.39 * rng.float() } else { none },
+    min_judges: if rng.chance(0.5) { 1 + rng.below(4) } else { none },
+    max_judges: [NewLimit.as_saved, :no_limit, :at_most(1 + rng.below(3))][rng.below(3)],
+  }
+}
+
+test "it agrees with the model when it's often restored with new options" (seed: Int) {
+  var rng = random.new(seed), steps = List<Step>()
+  setup = Setup { classes: 2 + rng.below(3), judges: few_judges, options: draw_options(edit rng) }
+  for _ in 0..8 {
+    steps.append(mostly_labels(setup.classes, 10, edit rng))
+    steps.push(:restore(draw_new_options(edit rng)))
+  }
+
+  _ = compare(setup, steps)
 }
 
 // A stream of photos, of which the latest twenty take labels. The first few judges do much of the

@@ -1,6 +1,6 @@
 // Saves panels, and checks what comes back and what's refused.
 
-import credence { Estimate, Options, Panel, Status }
+import credence { Estimate, NewOptions, Options, Panel, Status }
 import random
 
 // This is `small_panel().save()`, as the first version that could save wrote it. Later versions
@@ -86,6 +86,58 @@ test "a label from before the save is replaced, and a second panel is left alone
   expect panel.close("four").outcome == :known("dog")
   expect record_of(panel, "Dee") == "1 at 1.000"
   expect second.save() == kept_save
+}
+
+fn doubted(panel: Panel) -> List<Text> { panel.doubts().map(doubt => doubt.item) }
+
+test "with less confidence, an item that's now confident waits for a sweep or a label" {
+  var panel = Panel.restore(kept_save, NewOptions { confidence: 0.9 })
+  expect panel.open_items().size == 4 and doubted(panel) == ["two", "three"]
+  closed = if each(false, true) {
+    panel.close_confident().map(verdict => Status.closed(verdict))
+  } else {
+    [panel.label("one", "Ann", "fox")]
+  }
+
+  expect closed.map(outcome_of) == ["confident fox, fox at 0.930 from 2"]
+  expect panel.open_items().sorted() == ["four", "three", "two"]
+}
+
+test "with more judges, an item needs another opinion, and still does after the next save" {
+  var panel = Panel.restore(kept_save, NewOptions { min_judges: 4 })
+  expect outcome_of(panel.label("one", "Cy", "fox")) == "open, fox at 0.985 from 3"
+  later = Panel.restore(panel.save())
+  expect later.options == Options { min_judges: 4 } and doubted(later).has("one")
+}
+
+test "an item that already has the most judges stays open until its next label" {
+  (judge, expected) =
+    each(("Cy", "unresolved, cat at 0.799 from 3"), ("Bob", "unresolved, cat at 0.923 from 2"))
+
+  var panel = Panel.restore(kept_save, NewOptions { max_judges: :at_most(2) })
+  check_is_as_saved(panel)
+  expect panel.close_confident().is_empty()
+  expect outcome_of(panel.label("two", judge, "cat")) == expected
+  for other in ["Ann", "Bob"] { expect panel.label("four", other, "dog") is :test_item }
+  expect panel.is_open("four")
+}
+
+test "options that aren't changed stay as saved, and the most judges can be removed" {
+  saved = Panel.restore(long_save).options
+  expect Panel.restore(long_save, NewOptions { confidence: 0.6 }).options
+    == Options { ..saved, confidence: 0.6 }
+  expect Panel.restore(long_save, NewOptions { min_judges: 6 }).options
+    == Options { ..saved, min_judges: 6 }
+  expect Panel.restore(long_save, NewOptions { min_judges: 9, max_judges: :no_limit }).options
+    == Options { ..saved, min_judges: 9, max_judges: none }
+}
+
+test "a most that's under the fewest is refused, whichever of them is new" {
+  both = NewOptions { min_judges: 3, max_judges: :at_most(2) }
+  expect Panel.restore(kept_save, both) fails :max_below_min
+  expect Panel.restore(kept_save, NewOptions { max_judges: :at_most(1) }) fails :max_below_min
+  expect Panel.restore(long_save, NewOptions { min_judges: 7 }) fails :max_below_min
+  expect Panel.restore(kept_save[1..], both) fails :damaged
 }
 
 test "a save that's cut short is refused" {
