@@ -83,9 +83,15 @@ pub type Panel {
   items: Map<Text, Item>,
   experience: Experience,
 
-  // Every item that has closed. Only the claims see this, and it takes no memory.
+  // What the panel was restored from, if it was, and every item that has closed since it was made
+  // or restored. Only the claims see these, and they take no memory.
+  origin: ProofOnly<Contents?> = proof_only(none),
   closed: ProofOnly<List<Entry>> = proof_only([]),
 }
+  // So `restore` never refuses a real save for its setup.
+  claim @classes.size >= 2 and not (@options.starting_accuracy <= 1.0 / F64(@classes.size))
+  claim if @options.max_judges is some(most) { most >= @options.min_judges }
+
   claim every name, class in @positions { @classes.get(class) == name }
   claim every class, name in @classes { @positions.get(name) == class }
 
@@ -94,7 +100,8 @@ pub type Panel {
     spec limit = @experience.newcomer_limit()
     if @experience.keeps(tally) {
       @experience.value(tally)
-        == @closed.sum(entry => entry.gain(tally, limit))
+        == inherited(@origin, tally, limit)
+          + @closed.sum(entry => entry.gain(tally, limit))
           + @items.values().sum(item => item.entry().gain(tally, limit))
     }
   }
@@ -103,7 +110,9 @@ pub type Panel {
   claim every entry in @closed { entry.is_fair() }
 
   claim every method {
-    identical(@options, old @options) and @classes == old @classes
+    identical(@options, old @options)
+      and @classes == old @classes
+      and identical(@origin, old @origin)
   }
 
 // Makes a panel that sorts items into these classes. Judges join it by labeling.
@@ -122,6 +131,7 @@ pub fn Panel.new(classes: [Str], options: Options = Options {}) -> Panel fails B
       and identical(result.options, options)
       and result.items.is_empty()
       and result.closed.is_empty()
+      and result.origin is none
   }
 
   if classes.size < 2 { fail :too_few_classes }
@@ -156,7 +166,17 @@ pub fn Panel.save(self) -> List<u8> {
 // close nothing by themselves, and take effect from the next call.
 pub fn Panel.restore(save: [u8], new_options: NewOptions = NewOptions {}) -> Panel
     fails BadSave | BadSetup {
+  claim never panics
+  claim terminates
+  claim if succeeds {
+    result.closed.is_empty()
+      and result.origin is some(origin)
+      and identical(origin.items, result.items)
+      and identical(origin.experience, result.experience)
+  }
+
   Contents { setup, items, experience } = contents.decode(envelope.unwrap(save))
+  spec saved = Contents { setup, items, experience }
   options = new_options.applied_to(setup.options)
   fresh = Panel.new(setup.classes.map(name => name[..]), options) catch problem {
     // The new options can't cause any other problem, and no real save has one.
@@ -164,7 +184,7 @@ pub fn Panel.restore(save: [u8], new_options: NewOptions = NewOptions {}) -> Pan
     fail BadSave.damaged
   }
 
-  Panel { ..fresh, items, experience }
+  Panel { ..fresh, items, experience, origin: proof_only(saved) }
 }
 
 // Starts taking labels for an item. Closed items are forgotten, so opening the name of one starts
@@ -363,7 +383,8 @@ pub fn Panel.reliability(self, judge: Str) -> Reliability? {
 
   // Whatever calls came before, it's the number of items that may credit this judge.
   claim items
-    == @closed.count(entry => may_credit(entry, judge))
+    == inherited(@origin, :judge(judge, :items), @experience.newcomer_limit())
+      + @closed.count(entry => may_credit(entry, judge))
       + @items.values().count(item => may_credit(item.entry(), judge))
 
   proof counts_credits(self, judge)
@@ -448,6 +469,13 @@ fn Panel.is_confident(self, estimate: Estimate) -> Bool {
 }
 
 // The claims above are written in these terms, which the running code doesn't use.
+
+// What the items that closed before the save had added to this count. It's taken as given to be all
+// that the save's open items don't account for.
+spec fn inherited(origin: Contents?, tally: Tally, limit: F64) -> Int {
+  saved = origin else return 0
+  saved.experience.value(tally) - saved.items.values().sum(item => item.entry().gain(tally, limit))
+}
 
 spec fn keeps_other_items(before: Panel, after: Panel, item: Str) -> Bool {
   every other: Text {
@@ -576,7 +604,8 @@ pub proof fn reports_ignore_others(one: Panel, other: Panel, judge: Str) {
 // This is the Panel's claim about every count, for a judge's count of items.
 proof fn counts_credits(panel: Panel, judge: Str) {
   claim panel.experience.items_of(judge)
-    == panel.closed.count(entry => may_credit(entry, judge))
+    == inherited(panel.origin, :judge(judge, :items), panel.experience.newcomer_limit())
+      + panel.closed.count(entry => may_credit(entry, judge))
       + panel.items.values().count(item => may_credit(item.entry(), judge))
 
   spec tally = Tally.judge(judge, :items)

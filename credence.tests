@@ -8,9 +8,10 @@ fn panel_with(item: Str, options: Options = Options {}) -> Panel {
   panel
 }
 
-// All that a running panel holds. A Panel has no `==`, since it has a field that's only for claims.
+// All that a running panel holds. A Panel has no `==`, since it has fields that are only for
+// claims.
 fn Panel.state(self) -> (List<Text>, Options, Map<Text, Class>, Map<Text, Item>, Experience) {
-  Panel { classes, options, positions, items, experience, closed: _ } = self
+  Panel { classes, options, positions, items, experience, origin: _, closed: _ } = self
   (classes, options, positions, items, experience)
 }
 

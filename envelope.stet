@@ -29,6 +29,8 @@ pub BadSave is Shown {
 }
 
 pub fn wrap(contents: [u8]) -> List<u8> {
+  claim is_wrapping(result, contents)
+
   var save = List<u8>()
   save.reserve(header_size + contents.size + checksum_size)
   save.extend(magic)
@@ -41,6 +43,11 @@ pub fn wrap(contents: [u8]) -> List<u8> {
 
 // Returns the contents of a save.
 pub fn unwrap(save: [u8]) -> [u8] fails BadSave {
+  claim if succeeds { is_wrapping(save, result) }
+  claim every contents: List<u8> {
+    if is_wrapping(save, contents) { succeeds and result == contents }
+  }
+
   end = save.size - checksum_size
   if end < header_size or not save.starts_with(magic) { fail :damaged }
   if save.le64(size_at) != u64(end - header_size) { fail :damaged }
@@ -50,4 +57,17 @@ pub fn unwrap(save: [u8]) -> [u8] fails BadSave {
   if save.le32(format_at) is some(found) and found > format { fail :newer_format }
   if save.le32(format_at) != format { fail :damaged }
   save[header_size..end]
+}
+
+// The claims are written in these terms, which the running code doesn't use.
+
+pub spec fn is_wrapping(save: [u8], contents: [u8]) -> Bool {
+  end = header_size + contents.size
+  save.size == end + checksum_size
+    and save[..format_at] == magic.bytes
+    and save.le32(format_at) == format
+    and save.le64(size_at) is some(size)
+    and size == contents.size
+    and save[header_size..end] == contents
+    and save.le64(end) == crc.crc64_of(0, save[..end])
 }
