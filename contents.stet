@@ -16,6 +16,8 @@ pub Setup is Bytes
 pub data Contents { setup: Setup, items: Map<Text, Item>, experience: Experience }
 
 pub fn encode(setup: Setup, items: Map<Text, Item>, experience: Experience) -> List<u8> {
+  claim spells(result, Contents { setup, items, experience })
+
   var encoded = bytes.encode(setup)
   bytes.encode_to(items, edit encoded)
   bytes.encode_to(experience, edit encoded)
@@ -23,10 +25,29 @@ pub fn encode(setup: Setup, items: Map<Text, Item>, experience: Experience) -> L
 }
 
 pub fn decode(encoded: [u8]) -> Contents fails BadSave {
+  claim every saved: Contents {
+    if spells(encoded, saved) {
+      succeeds
+        and identical(result.setup, saved.setup)
+        and bytes.is_copy(result.items, saved.items)
+        and bytes.is_copy(result.experience, saved.experience)
+    }
+  }
+
   var at = 0
   setup = bytes.try_decode_at<Setup>(encoded, edit at) else fail :damaged
   items = bytes.try_decode_at<Map<Text, Item>>(encoded, edit at) else fail :damaged
   experience = bytes.try_decode_at<Experience>(encoded, edit at) else fail :damaged
   if at != encoded.size { fail :damaged }
   Contents { setup, items, experience }
+}
+
+// The claims are written in these terms, which the running code doesn't use.
+
+pub spec fn spells(encoded: [u8], saved: Contents) -> Bool {
+  encoded
+      == bytes.written(saved.setup) + bytes.written(saved.items) + bytes.written(saved.experience)
+    and bytes.fits(saved.setup)
+    and bytes.fits(saved.items)
+    and bytes.fits(saved.experience)
 }

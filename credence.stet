@@ -7,6 +7,7 @@
 
 pub module
 
+import bytes
 import ./agreement as kappa
 import ./confusion { Class }
 import ./contents { Contents, Setup }
@@ -125,6 +126,12 @@ pub fn Panel.new(classes: [Str], options: Options = Options {}) -> Panel fails B
       or options.starting_accuracy <= 1.0 / F64(classes.size)
       or (options.max_judges is some(most) and most < options.min_judges))
 
+  claim if classes.size >= 2
+      and not (options.starting_accuracy <= 1.0 / F64(classes.size))
+      and has_most_under_fewest(options) {
+    fails :max_below_min
+  }
+
   claim if succeeds {
     result.classes.size == classes.size
       and (every at, name in classes { result.classes[at] == name })
@@ -158,6 +165,8 @@ pub fn Panel.new(classes: [Str], options: Options = Options {}) -> Panel fails B
 
 // Returns all that the panel holds, for `restore`. The same calls give the same bytes.
 pub fn Panel.save(self) -> List<u8> {
+  claim is_save_of(result, @contents())
+
   setup = Setup { classes: @classes, options: @options }
   envelope.wrap(contents.encode(setup, @items, @experience))
 }
@@ -173,6 +182,21 @@ pub fn Panel.restore(save: [u8], new_options: NewOptions = NewOptions {}) -> Pan
       and result.origin is some(origin)
       and identical(origin.items, result.items)
       and identical(origin.experience, result.experience)
+  }
+
+  claim every panel: Panel {
+    spec options = new_options.applied_to(panel.options)
+    if is_save_of(save, panel.contents()) {
+      if has_most_under_fewest(options) {
+        fails BadSetup.max_below_min
+      } else {
+        succeeds
+          and result.classes == panel.classes
+          and identical(result.options, options)
+          and bytes.is_copy(result.items, panel.items)
+          and bytes.is_copy(result.experience, panel.experience)
+      }
+    }
   }
 
   Contents { setup, items, experience } = contents.decode(envelope.unwrap(save))
@@ -477,6 +501,21 @@ spec fn inherited(origin: Contents?, tally: Tally, limit: F64) -> Int {
   saved.experience.value(tally) - saved.items.values().sum(item => item.entry().gain(tally, limit))
 }
 
+spec fn Panel.contents(self) -> Contents {
+  setup = Setup { classes: @classes, options: @options }
+  Contents { setup, items: @items, experience: @experience }
+}
+
+spec fn is_save_of(save: [u8], saved: Contents) -> Bool {
+  any encoded: List<u8> {
+    envelope.is_wrapping(save, encoded) and contents.spells(encoded, saved)
+  }
+}
+
+spec fn has_most_under_fewest(options: Options) -> Bool {
+  options.max_judges is some(most) and most < options.min_judges
+}
+
 spec fn keeps_other_items(before: Panel, after: Panel, item: Str) -> Bool {
   every other: Text {
     other == item or identical(after.items.get(other), before.items.get(other))
@@ -599,6 +638,33 @@ pub proof fn reports_ignore_others(one: Panel, other: Panel, judge: Str) {
 
   claim identical(one.reliability(judge), other.reliability(judge))
   claim identical(one.confusions(judge), other.confusions(judge))
+}
+
+// A save gives back all that the panel held, with the new options. A copy has every number the same
+// to the bit, and every Map in the same order.
+pub proof fn restoring_undoes_saving(panel: Panel, new_options: NewOptions) {
+  spec options = new_options.applied_to(panel.options)
+
+  claim if has_most_under_fewest(options) {
+    Panel.restore(panel.save(), new_options) fails BadSetup.max_below_min
+  } else {
+    spec restored = Panel.restore(panel.save(), new_options)
+    restored.classes == panel.classes
+      and identical(restored.options, options)
+      and bytes.is_copy(restored.items, panel.items)
+      and bytes.is_copy(restored.experience, panel.experience)
+  }
+
+  prove is_save_of(panel.save(), panel.contents())
+}
+
+// This goes by the size in the envelope, so it doesn't rest on the checksum's luck.
+pub proof fn a_save_of_another_size_is_refused(panel: Panel, other: [u8], new_options: NewOptions) {
+  spec save = panel.save()
+
+  claim if other.size != save.size and (save.starts_with(other) or other.starts_with(save)) {
+    Panel.restore(other, new_options) fails BadSave.damaged
+  }
 }
 
 // This is the Panel's claim about every count, for a judge's count of items.

@@ -38,6 +38,16 @@ pub data NewOptions {
 pub type NewLimit = as_saved | at_most(Count) | no_limit
 
 pub fn NewOptions.applied_to(self, saved: Options) -> Options {
+  claim identical(result.starting_accuracy, saved.starting_accuracy)
+  claim result.starting_weight == saved.starting_weight
+  claim if @confidence is none { identical(result.confidence, saved.confidence) }
+  claim if @min_judges is none { result.min_judges == saved.min_judges }
+  claim if @max_judges is :as_saved { result.max_judges == saved.max_judges }
+  claim if @confidence is some(confidence) { identical(result.confidence, confidence) }
+  claim if @min_judges is some(fewest) { result.min_judges == fewest }
+  claim if @max_judges is :at_most(most) { result.max_judges == most }
+  claim if @max_judges is :no_limit { result.max_judges is none }
+
   Options {
     ..saved,
     confidence: @confidence else saved.confidence,
