@@ -1,5 +1,5 @@
 # credence
-A Stet package that combines labels from unreliable judges as they arrive, such as volunteers sorting photographs or sensors naming a material. It learns each judge's typical confusions, closes an item once it's confident, and says when one needs another opinion. It keeps only the open items and the tables of the judges and the crowd, in memory.
+A Stet package that combines labels from unreliable judges as they arrive, such as volunteers sorting photographs or sensors naming a material. It learns each judge's typical confusions, closes an item once it's confident, and says when one needs another opinion. It keeps only the open items and the tables of the judges and the crowd, in memory, and can save those as bytes to carry on from later.
 
 Add it to your project with `stet add PATH_TO_THIS_FOLDER local/credence`.
 
@@ -61,6 +61,8 @@ demo/main.stet is a longer program, in which a panel works out the habits of fiv
 | `reliability(judge)`, `reliabilities()` | Say how many items a judge has been credited with, and the share that they got right. `accuracy` covers their whole record, and `recent_accuracy` shows a failure or a repair. The list is ranked by `accuracy`. |
 | `confusions(judge)` | Lists what a judge mistakes for what, the commonest first. |
 | `agreement()` | Gives Cohen's kappa between the first two judges of each item: 1 is perfect, and 0 is chance. |
+| `save()` | Returns the whole panel as bytes, for you to store. It changes nothing. |
+| `Panel.restore(bytes, new_options)` | Gives back the panel that was saved, with its own options or with some new ones. |
 
 A call fails with a `Refusal` if its item isn't open (or for `open`, already is), or if its class isn't one of the panel's.
 
@@ -73,6 +75,88 @@ A call fails with a `Refusal` if its item isn't open (or for `open`, already is)
 | `starting_weight` | 4 | How many items of each class that assumption is worth. More also makes each judge slower to stand out from the crowd. |
 
 Pass them as in `Panel.new(classes, Options { confidence: 0.99, max_judges: 5 })`.
+
+## Saving and carrying on
+You can save a panel between any two calls. The one that you restore answers every later call exactly as if it had never stopped, and restoring twice gives two independent panels. The same calls in the same order give the same bytes, in any run, so you can compare panels by them. A save holds the names of the classes, the judges and the open items, but of no closed item. Its size goes by the open items and the judges' tables, and not by how many items have closed.
+
+**Items that closed after the last save are open again in the restored panel, or missing from it if they were opened after the save too.** All the labels since then are gone as well. If you had already stored those items' verdicts, they'll get a second one, which may differ. If you store a verdict only after the save that follows it, a stop in between loses it, since the save doesn't have it. So hold verdicts back until the next save, and **store them together with it, in one file or one transaction,** along with how far you've got in your input. Publish only those that are stored, and after a restart, pass in the input from that point again.
+
+This program, which is resume/main.stet, does that. It can be stopped at any moment, and run again.
+
+```stet
+import bytes { Bytes }
+import local/credence { BadSave, Panel, Verdict }
+import io
+
+// These share one file, so a stop can never keep one of them without the others.
+data Progress is Bytes { panel: List<u8>, lines_done: Size, verdicts: List<Verdict> }
+
+type BadInput = bad_line(Text) | lines_missing
+
+fn load() -> Progress {
+  // Only a missing file means a new project. Starting afresh for any other would overwrite it.
+  file = io.read("progress.bin") catch io.Error { reason: :missing, .. } {
+    return Progress { panel: Panel.new(["fox", "dog", "cat"]).save(), lines_done: 0, verdicts: [] }
+  }
+
+  bytes.try_decode<Progress>(file) else fail BadSave.damaged
+}
+
+// A line such as "one" opens a photo, and "one,ann,fox" labels it.
+fn follow(edit panel: Panel, line: Str) -> Verdict? {
+  match line.split(',').list() {
+    [photo] => panel.open(photo)
+    [photo, judge, label] => if panel.is_open(photo) {
+      if panel.label(photo, judge, label) is :closed(verdict) { return verdict }
+    }
+    else => fail BadInput.bad_line(line)
+  }
+
+  none
+}
+
+// Works through the lines that are new since the last save, and returns all the verdicts so far.
+fn catch_up(lines: [Str], lines_per_save: Size) -> List<Verdict> {
+  var progress = load(), panel = Panel.restore(progress.panel)
+  if lines.size < progress.lines_done { fail BadInput.lines_missing }
+  for batch in lines[progress.lines_done..].chunks(lines_per_save) {
+    for line in batch {
+      if follow(edit panel, line) is some(verdict) { progress.verdicts.push(verdict) }
+    }
+
+    progress.lines_done += batch.size
+    progress.panel = panel.save()
+
+    // If this is stopped partway, even by a power cut, it leaves the old file whole.
+    io.save("progress.bin", bytes.encode(progress))
+  }
+
+  progress.verdicts
+}
+
+fn main() {
+  // Lines are only ever added to the end of this file.
+  text = io.read_text("labels.txt")
+  for verdict in catch_up(text.lines(), lines_per_save: 10_000) {
+    Console.print("{verdict.item}: {verdict.outcome}")
+  }
+}
+```
+
+`Panel.restore` fails with a `BadSave`, which is one of these:
+- `:damaged`, if the bytes are empty, cut short, altered, followed by others, or not a save at all. A 64-bit checksum finds accidents, but not a deliberate forgery, which may give a panel that answers wrongly or panics later.
+- `:newer_format`, if the save is sound but this version is too old to read it. Later versions will read today's saves.
+
+### New options
+On restoring, you can change `confidence`, `min_judges` and `max_judges`. Any that you leave out stays as saved, and later saves have the new ones.
+
+```stet
+panel = Panel.restore(saved, NewOptions { min_judges: 2, max_judges: :at_most(5) })
+```
+
+`max_judges: :no_limit` removes the limit. If it would end up under `min_judges`, the call fails with `BadSetup.max_below_min`, as `Panel.new` does.
+
+Restoring closes nothing, and changes no estimate or reliability. An item that's now confident closes at the next `close_confident()`, or at a label that leaves it confident. One that already has `max_judges` or more stays open, and is still a doubt if it isn't confident. Its next label, even a replacement, counts and closes it. Test items still ignore the limit.
 
 ## How it decides
 It fits Dawid and Skene's model as it goes. Each judge has a table of what they say about each class, and Bayes' rule combines those with how common each class is. An item is shared among the classes in its judges' tables by how likely each is. It counts provisionally once it has two judges, and for good when it closes.
@@ -101,6 +185,8 @@ A failure costs about 30 wrong verdicts, most of them in the next 500 items, how
 ### Time and memory
 A label takes time in proportion to the classes times the item's judges so far. With five classes that's about a microsecond, and a million open items with two labels each from 100,000 judges take about 500 MB. A judge's table, and the crowd's, grows to at most the square of the number of classes, and a judge with a long record has three.
 
+With five classes, 50,000 judges and 500,000 open items, a save is 51 MB. Saving and restoring each take a fraction of a second, and under a fifth of the time that opening and labeling those items did.
+
 ## How often confident verdicts are right
 These are simulations of 20,000 items on the default options, with no known answers. Each range covers ten seeds in four orders: one item at a time, and all open and labeled in rounds, at random, or as `doubts()` lists them.
 
@@ -114,7 +200,7 @@ These are simulations of 20,000 items on the default options, with no known answ
 | 200 classes, 2,000 judges who are 60% right | 10 | 99% | 99% | 3.6 |
 
 It falls short of 95% where the labels can't yet show what the crowd is like:
-- **A panel's first items.** With the first crowd above, one item at a time, the verdicts were right on average for 85% of the first 100 items, 90% of the first 300, 94% of the first 1,000 and 96% of the first 3,000. In rounds, projects of those sizes got 91%, 94%, 96% and 96%. So check the first 50 or so of each class before you publish them. In a small project, label in rounds and set `min_judges: 5`, which gave 95% on 100 items and 97% on 300.
+- **A panel's first items.** With the first crowd above, one item at a time, the verdicts were right on average for 85% of the first 100 items, 90% of the first 300, 94% of the first 1,000 and 96% of the first 3,000. In rounds, projects of those sizes got 91%, 94%, 96% and 96%. So check the first 50 or so of each class before you publish them. In a small project, label in rounds and set `min_judges: 5`, which gave 95% on 100 items and 97% on 300. To lower it afterward, save the panel and restore it with new options.
 - **A crowd near to chance.** With two classes and 2,000 judges who are 60% right, closing by hand after 25 labels, about half of the items were confident, and 92% to 95% of those were right. A kappa near 0 from `agreement()` is the sign, as that crowd's is 0.04. Ask for `confidence: 0.97`, which gave 95% to 97% on about a third of the items.
 - **Mistakes that go one way, in a backlog.** Two labels that differ don't show which was the mistake. Where the first crowd took each class for the next, and never the reverse, 94% to 95% were right in rounds or by the doubts, and 95% to 98% in the other orders. Long records don't cure it: with ten busy judges who worked by the doubts, 92.7% to 94.1% were right. Set `min_judges: 3`, which gave 97% or more, both with the large crowd and with ten judges.
 
@@ -133,9 +219,9 @@ These figures are over all verdicts, and some verdicts are worse than the rest:
 - **A crowd that gets worse.** What the panel has learned of the crowd doesn't fade. When a crowd that was 95% right gave way halfway to one that was 70% right, 92% to 93% of all verdicts were right. Start a new panel when you recruit a different crowd.
 
 ## What's proved
-The proofs are about calls that return, so they don't rule out a panic.
+The proofs are about calls that return, so they don't rule out a panic, except in `Panel.restore`.
 
-After any series of calls:
+After any series of calls, where a restored panel takes as given what its save held:
 - The judges' tables, the parts of those that are kept as old work, the crowd's table, how common each class is and the counts behind the agreement are exactly the sum of what the items add, each once and by its judges' latest labels. So a replaced label is left in none of them, however long its item has been open, though other items that were weighed while it stood aren't weighed again.
 - An item with fewer than two judges adds nothing, unless its answer is known.
 - A test item is never in a run of one class.
@@ -150,6 +236,11 @@ For each call:
 - `close_confident` ends. Each of its verdicts is confident, meets the options, and names a different item that was open, wasn't a test item, and is now forgotten. No item that's left is confident, apart from test items. Nobody gains or loses an item of credit, and a judge's table changes only if they shared one of those items with another judge.
 - `doubts` lists just the open items that aren't confident and aren't test items, with their estimates and who has labeled them.
 
+For saves:
+- Restoring a panel's save gives its classes, its open items and all that it has learned, with every number and name exact and in the same order. The options are as saved, apart from those that were given anew. It's refused only if `max_judges` would be under `min_judges`.
+- A save that's cut short, or followed by extra bytes, is refused as damaged.
+- No bytes make `Panel.restore` panic or run forever.
+
 ## What's only tested
 The proofs stop at the arithmetic on floats. They say which labels are weighed and what's counted, but not that these come out right:
 - The chances that weighing gives, and their rounding to shares.
@@ -158,6 +249,8 @@ The proofs stop at the arithmetic on floats. They say which labels are weighed a
 
 These are only tested too: when a judge's work fades and how far their recent work takes over, the separate counts of what known answers show about the crowd, all else that's to do with runs of one class, including that a replaced label leaves the latest 40 items, which judges are newcomers, the estimate in each verdict of `close_confident` and the shares that it leaves, which reason a refusal gives, and that the lists are in order and have no repeats.
 
-tests/model.tests compares the panel with a plain model that keeps its whole history. It uses 2 to 8 classes, drawn options, and from four judges to crowds whose accuracy is believed by over 60%. The model has the same formulas, so it catches slips and not a poor formula. For that, tests/crowds.tests checks on simulated judges, in three orders of arrival, that confident verdicts are right as often as was asked, and tests/volunteers.tests does so for large crowds, many classes, sorted items and harder classes. tests/sensors.tests checks that judges who change are soon weighed as they now are. Of the limits above, the first three are tested, and so is the harder class with no test items, with 500 of each and with late ones. The rest were measured once.
+For saves, it's only tested that an altered one is refused, that a newer format gets its own reason, that the same calls give the same bytes, that closed items stay out of them, and that a restored panel's later answers are identical. contents.tests gives the same drawn calls to a panel that's often restored and to one that never is. tests/saves/ keeps two saves that later versions have to read, test/large_save.stet times the large one, and resume/main.tests stops the program above at drawn points.
+
+tests/model.tests compares the panel with a plain model that keeps its whole history. It uses 2 to 8 classes, drawn options, new ones on restoring, and from four judges to crowds whose accuracy is believed by over 60%. The model has the same formulas, so it catches slips and not a poor formula. For that, tests/crowds.tests checks on simulated judges, in three orders of arrival, that confident verdicts are right as often as was asked, and tests/volunteers.tests does so for large crowds, many classes, sorted items and harder classes. tests/sensors.tests checks that judges who change are soon weighed as they now are. Of the limits above, the first three are tested, and so is the harder class with no test items, with 500 of each and with late ones. The rest were measured once.
 
 The options' ranges, and indexes and sums that aren't proved safe, are checked at run time.
