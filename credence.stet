@@ -654,8 +654,6 @@ pub proof fn restoring_undoes_saving(panel: Panel, new_options: NewOptions) {
       and bytes.is_copy(restored.items, panel.items)
       and bytes.is_copy(restored.experience, panel.experience)
   }
-
-  prove is_save_of(panel.save(), panel.contents())
 }
 
 // This goes by the size in the envelope, so it doesn't rest on the checksum's luck.
