@@ -138,7 +138,10 @@ fn main() {
   // Lines are only ever added to the end of this file.
   text = io.read_text("labels.txt")
   for verdict in catch_up(text.lines(), lines_per_save: 10_000) {
-    Console.print("{verdict.item}: {verdict.outcome}")
+    match verdict.outcome {
+      :confident(class) | :known(class) => Console.print("{verdict.item} is a {class}")
+      :unresolved => Console.print("{verdict.item} is unresolved")
+    }
   }
 }
 ```

@@ -48,7 +48,7 @@ test "a second run carries on with the lines that were added" {
   io.save("labels.txt", first)
   expect run() == ""
   io.save("labels.txt", "{first}one,cy,fox\none,dee,dog\n")
-  for _ in 0..2 { expect run() == "one: confident(\"fox\")\n" }
+  for _ in 0..2 { expect run() == "one is a fox\n" }
 }
 
 test "a damaged file is left alone, and isn't taken for a new project" {
