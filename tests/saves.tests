@@ -1,5 +1,6 @@
 // Saves panels, and checks what comes back and what's refused.
 
+import crc
 import credence { Estimate, NewOptions, Options, Panel, Status }
 import random
 
@@ -157,6 +158,13 @@ test "a save with any one byte changed is refused" {
 test "a save that's followed by more is refused" {
   for extra in u8(0)..=255 { expect Panel.restore(kept_save + [extra]) fails :damaged }
   expect Panel.restore(kept_save + kept_save) fails :damaged
+}
+
+test "a sound save that's marked as a newer format is refused as that" {
+  var newer = copy kept_save[..kept_save.size - 8]
+  newer[8] += 1
+  newer.put_le64(crc.crc64(0, newer))
+  expect Panel.restore(newer) fails :newer_format
 }
 
 test "drawn bytes are refused" (drawn: List<u8>) {
