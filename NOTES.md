@@ -16,6 +16,9 @@ None.
 10. A damaged save is refused, and never gives a panel. No bytes make restoring panic or hang.
 11. Rules 1 and 4 hold across a save: a judge still counts once per item, a replaced label no longer counts, and no item leaves without a verdict. A save names no closed item.
 12. Every later version reads today's saves.
+13. A list of labels that's sorted by class, judge or item gives verdicts as honest as a shuffled one, even where the user passes in many short lists of the same shape.
+14. The same list, given to the same panel, has the same result in any run of the program.
+15. Every item that closes during a list has its verdict returned, once.
 
 ## Other rules
 - The user opens each item, and a label or an answer for one that isn't open is refused, since its judge could otherwise count twice. Opening a name again starts a new item.
@@ -39,3 +42,7 @@ None.
 - Doubts that are equally certain to nine decimal places, and judges who are equally accurate, are listed by name. Confusions that are equally common are in the order of the panel's classes, by true class and then by label.
 - A save is checked for damage first, then for its format, and only then are new options looked at. So a save in a newer format that's also damaged is refused as damaged.
 - New options on restoring are checked together with those that stay as saved. Raising the fewest judges over the saved most is refused too.
+- A list is taken in a mixed order, and each label that's taken does what a single label does. One whose item isn't open at its turn is skipped and counted, and isn't refused. The call opens nothing and makes no sweep.
+- A list is refused whole for its first unknown class, even in a label that would have been skipped or replaced.
+- Where a list has several labels by one judge for one item, only the last is taken, so that mixing can't undo rule 1. The others share its turn: they count as skipped if it's skipped, and otherwise don't.
+- A label in a list that changes what its judge said before the call goes ahead of the rest, or else they might close the item on the old label.
