@@ -20,7 +20,7 @@ pub data Agreement {
 }
 
 // `first` and `second` count how often an item's first and second judge named each class.
-pub type Pairs { items: Int, agreed: Int, first: List<Int>, second: List<Int> }
+pub type Pairs { pub readonly items: Int, agreed: Int, first: List<Int>, second: List<Int> }
 
 pub Pairs is Bytes
 

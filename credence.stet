@@ -14,10 +14,12 @@ import ./contents { Contents, Setup }
 import ./envelope
 import ./experience { Experience, Labels, Tally }
 import ./item { Entry, Item, revises, with_label }
+import ./mixing
 import ./options as choices
 
 pub type Agreement = kappa.Agreement
 pub type BadSave = envelope.BadSave
+pub type Label = mixing.Label
 pub type Options = choices.Options
 pub type NewOptions = choices.NewOptions
 pub type NewLimit = choices.NewLimit
@@ -37,6 +39,10 @@ pub data Verdict { item: Text, outcome: Outcome, estimate: Estimate }
 
 // A test item needs no opinions, but takes them until it's closed.
 pub type Status = needs_opinion(Estimate) | test_item | closed(Verdict)
+
+// What came of a list of labels: the verdicts, in the order that their items closed, and how many
+// labels were skipped because their item wasn't open.
+pub data Batch { verdicts: List<Verdict>, skipped: Size }
 
 // An open item that needs another opinion, and the judges who have already given theirs.
 pub data Doubt { item: Text, estimate: Estimate, labeled_by: List<Text> }
@@ -298,6 +304,29 @@ pub fn Panel.label(edit self, item: Str, judge: Str, label: Str) -> Status fails
   @closed = proof_only(@closed + [@items[item].entry()])
   @items.swap_remove(item)
   :closed(@verdict(item, estimate, none))
+}
+
+// Takes a list of labels in a mixed order, so that it doesn't matter how they're sorted, and skips
+// any whose item isn't open by then. Of a judge's labels for one item, it takes only the last.
+pub fn Panel.label_all(edit self, labels: [Label]) -> Batch fails Refusal {
+  for label in labels { _ = @class_named(label.class) }
+
+  // The seed moves on as the panel works, so a name that's used again gets its judges in a new
+  // order.
+  turns = mixing.turns(labels, seed: @experience.pairs.items)
+  var verdicts = List<Verdict>(), skipped = 0
+  for turn in turns {
+    Label { item, judge, class } = labels[turn.last]
+    if not @is_open(item) {
+      skipped += turn.labels
+      continue
+    }
+
+    status = @label(item, judge, class) catch _ { panic("the item is open and the class is known") }
+    if status is :closed(verdict) { verdicts.push(verdict) }
+  }
+
+  Batch { verdicts, skipped }
 }
 
 // Closes an item with the labels that it has, for when no more opinions are coming.

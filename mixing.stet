@@ -1,0 +1,42 @@
+// Puts a list of labels in a mixed order.
+//
+// An item closes on its first labels, so those have to be a fair sample. Each label's place comes
+// from a hash of its item and its judge, and so has nothing to do with its class or with how the
+// list was sorted. A shuffle with a fixed seed wouldn't do: it would favor the same positions in
+// every list of one length, and in sorted lists, those hold the same classes.
+
+import siphash { siphash13 }
+
+// A judge says that an item is of this class.
+pub data Label { item: Text, judge: Text, class: Text }
+
+// Stands for all that one judge said about one item: how many labels that is, and the position in
+// the list of the last, which replaces the others.
+pub data Turn { last: Size, labels: Size, rank: Int }
+
+// Returns a turn for each judge of each item. Another seed gives another order.
+pub fn turns(labels: [Label], seed: Int) -> List<Turn> {
+  var found = Map<(Str, Str), Turn>()
+  for at, label in labels {
+    edit turn = found.get_or_insert((label.item, label.judge), Turn {
+      last: at,
+      labels: 0,
+      rank: rank(label, seed),
+    })
+
+    turn.last = at
+    turn.labels += 1
+  }
+
+  var mixed = found.values()
+  mixed.sort_by_int(turn => turn.rank)
+  mixed
+}
+
+// The order has to be the same in every run, so the key is no secret.
+const key: [u8; 16] = [0; 16]
+
+fn rank(label: Label, seed: Int) -> Int {
+  of_item = siphash13(key, u64.wrap(seed), label.item)
+  Int(siphash13(key, of_item, label.judge) >> 1)
+}
