@@ -313,7 +313,7 @@ pub fn Panel.label_all(edit self, labels: [Label]) -> Batch fails Refusal {
 
   // The seed moves on as the panel works, so a name that's used again gets its judges in a new
   // order.
-  turns = mixing.turns(labels, seed: @experience.pairs.items)
+  turns = mixing.turns(labels, seed: @experience.pairs.items, label => @is_correction(label))
   var verdicts = List<Verdict>(), skipped = 0
   for turn in turns {
     Label { item, judge, class } = labels[turn.last]
@@ -493,6 +493,12 @@ fn Panel.verdict(self, item: Str, take estimate: Estimate, known: Class?) -> Ver
 
 fn Panel.class_named(self, name: Str) -> Class fails Refusal {
   @positions.get(name) else fail :unknown_class(name)
+}
+
+// The item is open, and has another class from this judge.
+fn Panel.is_correction(self, label: Label) -> Bool {
+  entry = @items.get(label.item) else return false
+  entry.labels.get(label.judge) is some(earlier) and @classes[earlier] != label.class
 }
 
 fn Panel.estimate_of(self, entry: Item) -> Estimate {

@@ -14,18 +14,16 @@ pub data Label { item: Text, judge: Text, class: Text }
 // the list of the last, which replaces the others.
 pub data Turn { last: Size, labels: Size, rank: Int }
 
-// Returns a turn for each judge of each item. Another seed gives another order.
-pub fn turns(labels: [Label], seed: Int) -> List<Turn> {
+// Returns a turn for each judge of each item. Another seed gives another order. Corrections of
+// labels from before the list go first, or else the rest might close an item on a retracted label.
+pub fn turns(labels: [Label], seed: Int, is_correction: pure fn(Label) -> Bool) -> List<Turn> {
   var found = Map<(Str, Str), Turn>()
   for at, label in labels {
-    edit turn = found.get_or_insert((label.item, label.judge), Turn {
-      last: at,
-      labels: 0,
-      rank: rank(label, seed),
-    })
-
+    edit turn =
+      found.get_or_insert((label.item, label.judge), Turn { last: at, labels: 0, rank: 0 })
     turn.last = at
     turn.labels += 1
+    turn.rank = hash(label, seed) + if is_correction(label) { Int.min_value() } else { 0 }
   }
 
   var mixed = found.values()
@@ -36,7 +34,8 @@ pub fn turns(labels: [Label], seed: Int) -> List<Turn> {
 // The order has to be the same in every run, so the key is no secret.
 const key: [u8; 16] = [0; 16]
 
-fn rank(label: Label, seed: Int) -> Int {
+// It's never negative.
+fn hash(label: Label, seed: Int) -> Int {
   of_item = siphash13(key, u64.wrap(seed), label.item)
   Int(siphash13(key, of_item, label.judge) >> 1)
 }

@@ -1,6 +1,6 @@
 // Passes in whole lists of labels, and checks what's taken, what's skipped and what's refused.
 
-import credence { Batch, Label, Options, Panel, Verdict }
+import credence { Batch, Label, NewOptions, Options, Panel, Verdict }
 
 fn panel_with(items: [Str], options: Options = Options {}) -> Panel {
   var panel = Panel.new(["fox", "dog", "cat"], options)
@@ -105,6 +105,23 @@ test "a label that's replaced later in the list never counts" {
   expect changed.label_all(list(["{item} Ann fox", "{item} Ann cat"]) + rest) == uneventful()
   expect direct.label_all(rest) == uneventful()
   expect changed.save() == direct.save()
+}
+
+test "a correction goes first, so the rest of the list can't close its item on the old label" {
+  item = "{each(0..50)}"
+  var panel = panel_with([item])
+  _ = panel.label(item, "Ann", "fox")
+  labels = list(["{item} Bob fox", "{item} Ann fox", "{item} Cy fox", "{item} Ann dog"])
+  expect panel.label_all(labels) == uneventful()
+  expect panel.close(item).estimate.confidence.to_fixed(3) == "0.794"
+}
+
+test "a label that only repeats an earlier one doesn't go ahead of a correction" {
+  item = "{each(0..50)}"
+  var panel = panel_with([item])
+  for judge in ["Ann", "Bob"] { _ = panel.label(item, judge, "fox") }
+  panel = Panel.restore(panel.save(), NewOptions { confidence: 0.9 })
+  expect panel.label_all(list(["{item} Bob fox", "{item} Ann dog"])) == uneventful()
 }
 
 test "a judge's repeated labels are skipped together, or not at all" {
