@@ -2,16 +2,17 @@
 // is. Every answer has to be identical.
 
 import random
-import ./credence { Panel, Refusal, Status, Verdict }
+import ./credence { Batch, Label, Panel, Refusal, Status, Verdict }
 
 type Call =
   | open(Text, Text?)
   | label(Text, Text, Text)
+  | label_all(List<Label>)
   | answer(Text, Text)
   | close(Text)
   | close_confident
 
-type Reply = opened | status(Status) | verdicts(List<Verdict>) | refused(Refusal)
+type Reply = opened | status(Status) | batch(Batch) | verdicts(List<Verdict>) | refused(Refusal)
 
 fn Call.make(self, edit panel: Panel) -> Reply {
   {
@@ -21,6 +22,7 @@ fn Call.make(self, edit panel: Panel) -> Reply {
         Reply.opened
       }
       :label(item, judge, label) => :status(panel.label(item, judge, label))
+      :label_all(labels) => :batch(panel.label_all(labels))
       :answer(item, answer) => :verdicts([panel.answer(item, answer)])
       :close(item) => :verdicts([panel.close(item)])
       :close_confident => :verdicts(panel.close_confident())
@@ -121,12 +123,17 @@ test "drawn calls of every kind, with odd names and drawn options" (seed: Int) {
       classes[rng.below(classes.size)]
     }
 
-    twins.call(match rng.below(20) {
+    twins.call(match rng.below(22) {
       0 => :open(item, class)
       1 => :answer(item, class)
       2 => :close(item)
       3 => :close_confident
       4..=7 => :open(item, none)
+      8 | 9 => :label_all(List.filled_by(rng.below(8), _ => Label {
+        item: odd_name(edit rng),
+        judge: odd_name(edit rng),
+        class: if rng.chance(0.5) { class } else { classes[rng.below(classes.size)] },
+      }))
       else => :label(item, odd_name(edit rng), class)
     })
   }

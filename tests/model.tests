@@ -1,7 +1,7 @@
 // Compares the package with a slow, plain model that keeps every closed item, and works out each
 // number from that history whenever it's asked.
 
-import credence { Estimate, NewLimit, NewOptions, Options, Panel, Status, Verdict }
+import credence { Batch, Estimate, Label, NewLimit, NewOptions, Options, Panel, Status, Verdict }
 import random
 
 // Photos, judges and classes are named by their numbers.
@@ -13,10 +13,13 @@ type Step =
   | open(Photo)
   | open_test(Photo, Class)
   | label(Photo, Judge, Class)
+  | label_all(List<Line>)
   | answer(Photo, Class)
   | close(Photo)
   | close_confident
   | restore(NewOptions)
+
+data Line { photo: Photo, judge: Judge, label: Class }
 
 data Setup { classes: Size, judges: Size, options: Options }
 
@@ -386,6 +389,75 @@ fn Model.close_confident(edit self, verdicts: [Verdict]) {
   expect @open.all(item => item.test_answer is not none or not @weigh(item).is_sure)
 }
 
+fn Line.shares_turn_with(self, other: Line) -> Bool {
+  @photo == other.photo and @judge == other.judge
+}
+
+fn orders_of(lines: [Line]) -> List<List<Line>> {
+  var orders: List<List<Line>> = [[]]
+  for line in lines {
+    orders = orders.flat_map(order => {
+      numbers_below(order.size + 1).map(at => order[..at] + [line] + order[at..])
+    })
+  }
+
+  orders
+}
+
+// Passes in some of a list's lines as single labels. Each stands for those that it replaced.
+fn one_by_one(edit panel: Panel, order: [Line], lines: [Line]) -> Batch {
+  var batch = Batch { verdicts: [], skipped: 0 }
+  for line in order {
+    if not panel.is_open("{line.photo}") {
+      batch.skipped += lines.count(other => other.shares_turn_with(line))
+    } else if panel.label("{line.photo}", "{line.judge}", "{line.label}") is :closed(verdict) {
+      batch.verdicts.push(verdict)
+    }
+  }
+
+  batch
+}
+
+fn Model.is_correction(self, line: Line) -> Bool {
+  at = @find(line.photo) else return false
+  @open[at].votes.any(vote => vote.judge == line.judge and vote.label != line.label)
+}
+
+// The panel chooses the order, so the model looks for one in which single labels do just what the
+// list did, and then follows that. It has each judge's last label for each item, corrections first.
+fn Model.label_all(edit self, edit panel: Panel, lines: [Line]) {
+  var listed = copy panel
+  batch = listed.label_all(lines.map(line => Label {
+    item: "{line.photo}",
+    judge: "{line.judge}",
+    class: "{line.label}",
+  }))
+
+  var latest = List<Line>()
+  for line in lines {
+    latest.retain(earlier => not earlier.shares_turn_with(line))
+    latest.push(line)
+  }
+
+  orders =
+    orders_of(latest).filter(order => order.map(line => not @is_correction(line)).is_sorted())
+  found = orders.first_where(order => {
+    var single = copy panel
+    one_by_one(edit single, order, lines) == batch and single.save() == listed.save()
+  }) else panic("no order of single labels does what the list did")
+
+  for line in found { @label_one(edit panel, line) }
+}
+
+fn Model.label_one(edit self, edit panel: Panel, line: Line) {
+  Line { photo, judge, label } = line
+  if @find(photo) is some(at) {
+    @label(at, Vote { judge, label }, panel.label("{photo}", "{judge}", "{label}"))
+  } else {
+    expect panel.label("{photo}", "{judge}", "{label}") fails :not_open(_)
+  }
+}
+
 // A save and a restore change nothing but the options that are named.
 fn Model.restore(edit self, edit panel: Panel, new_options: NewOptions) {
   var options = @setup.options
@@ -408,11 +480,8 @@ fn Model.follow(edit self, edit panel: Panel, step: Step) {
   match step {
     :open(photo) => @start(edit panel, photo, none)
     :open_test(photo, answer) => @start(edit panel, photo, answer)
-    :label(photo, judge, label) => if @find(photo) is some(at) {
-      @label(at, Vote { judge, label }, panel.label("{photo}", "{judge}", "{label}"))
-    } else {
-      expect panel.label("{photo}", "{judge}", "{label}") fails :not_open(_)
-    }
+    :label(photo, judge, label) => @label_one(edit panel, Line { photo, judge, label })
+    :label_all(lines) => @label_all(edit panel, lines)
     :answer(photo, answer) => if @find(photo) is some(at) {
       @close(at, answer, panel.answer("{photo}", "{answer}"))
     } else {
@@ -530,6 +599,9 @@ fn compare(setup: Setup, steps: [Step], check_every: Size = 1) -> Model {
 const few_judges = 4
 const few_photos = 3
 
+// The model may try every order of a list.
+const longest_list = 6
+
 // The threshold is an odd number so that no chance lands on it, where rounding would decide.
 const odd_confidence = 0.7777713
 
@@ -551,6 +623,11 @@ fn Step.among(self, classes: Size) -> Step {
     :open(photo) => :open(photo % few_photos)
     :open_test(photo, answer) => :open_test(photo % few_photos, answer % classes)
     :label(photo, judge, label) => :label(photo % few_photos, judge % few_judges, label % classes)
+    :label_all(lines) => :label_all(lines.first_items(longest_list).map(line => Line {
+      photo: line.photo % few_photos,
+      judge: line.judge % few_judges,
+      label: line.label % classes,
+    }))
     :answer(photo, answer) => :answer(photo % few_photos, answer % classes)
     :close(photo) => :close(photo % few_photos)
     :close_confident => :close_confident
@@ -636,6 +713,21 @@ test "it agrees with the model for any number of classes and any options" (seed:
   var rng = random.new(seed)
   setup = Setup { classes: 2 + rng.below(7), judges: few_judges, options: draw_options(edit rng) }
   _ = compare(setup, mostly_labels(setup.classes, 80, edit rng))
+}
+
+test "it agrees with the model when lists come between the other calls" (seed: Int) {
+  var rng = random.new(seed), steps = List<Step>()
+  setup = Setup { classes: 2 + rng.below(3), judges: few_judges, options: draw_options(edit rng) }
+  for _ in 0..12 {
+    steps.append(mostly_labels(setup.classes, 6, edit rng))
+    steps.push(:label_all(List.filled_by(rng.below(longest_list + 1), _ => Line {
+      photo: rng.below(few_photos),
+      judge: rng.below(few_judges),
+      label: if rng.chance(0.6) { 0 } else { rng.below(setup.classes) },
+    })))
+  }
+
+  _ = compare(setup, steps)
 }
 
 fn draw_new_options(edit rng: random.Rng) -> NewOptions {
