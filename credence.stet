@@ -309,13 +309,48 @@ pub fn Panel.label(edit self, item: Str, judge: Str, label: Str) -> Status fails
 // Takes a list of labels in a mixed order, so that it doesn't matter how they're sorted, and skips
 // any whose item isn't open by then. Of a judge's labels for one item, it takes only the last.
 pub fn Panel.label_all(edit self, labels: [Label]) -> Batch fails Refusal {
+  spec unknown = labels.find_where(label => not (old @positions).has(label.class))
+
+  claim if unknown is some(at) {
+    fails :unknown_class(name) and name == labels[at].class
+  } else {
+    succeeds
+  }
+
+  claim if fails or labels.is_empty() { identical(self, old self) }
+  claim if succeeds { accounts_for(old self, self, result.verdicts) }
+
+  // An item that stays open has missed nothing, and no item has a label that the list replaces.
+  claim if succeeds {
+    every at, label in labels {
+      if mixing.is_last(labels, at) { has_taken(self, label) }
+    }
+  }
+
+  claim if succeeds { takes_only_last(old self, self, labels, result.verdicts) }
+
+  // It makes no sweep.
+  claim every item: Text {
+    labels.any(label => label.item == item) or identical(@items.get(item), (old @items).get(item))
+  }
+
   for label in labels { _ = @class_named(label.class) }
 
   // The seed moves on as the panel works, so a name that's used again gets its judges in a new
   // order.
   turns = mixing.turns(labels, seed: @experience.pairs.items, label => @is_correction(label))
   var verdicts = List<Verdict>(), skipped = 0
-  for turn in turns {
+  for done, turn in turns {
+    invariant every earlier in turns[..done] { has_taken(self, labels[earlier.last]) }
+    invariant takes_only_last(old self, self, labels, verdicts)
+    invariant accounts_for(old self, self, verdicts)
+    invariant identical(@options, old @options)
+      and @classes == old @classes
+      and identical(@positions, old @positions)
+    invariant every item: Text {
+      labels.any(label => label.item == item) or identical(@items.get(item), (old @items).get(item))
+    }
+
     Label { item, judge, class } = labels[turn.last]
     if not @is_open(item) {
       skipped += turn.labels
@@ -650,6 +685,61 @@ spec fn closes_just(before: Panel, after: Panel, verdicts: [Verdict]) -> Bool {
     }
 
   are_honest and are_distinct and keeps_the_rest and are_recorded
+}
+
+// No item has been opened, and each that has closed has one verdict, which is marked honestly. None
+// of those is a test item.
+spec fn accounts_for(before: Panel, after: Panel, verdicts: [Verdict]) -> Bool {
+  spec are_honest = every verdict in verdicts {
+    before.items.get(verdict.item) is some(was)
+      and was.answer is none
+      and closes(after, verdict.item, verdict.estimate.judges, none, verdict)
+      and (verdict.outcome is :confident(_)
+        or reaches_limit(verdict.estimate.judges, after.options))
+  }
+
+  spec are_distinct = every at, verdict in verdicts {
+    every earlier in 0..at { verdicts[earlier].item != verdict.item }
+  }
+
+  spec none_is_lost = every item, _ in before.items {
+    after.items.has(item) or verdicts.any(verdict => verdict.item == item)
+  }
+
+  spec none_is_new = every item, now in after.items {
+    before.items.get(item) is some(was) and was.answer == now.answer
+  }
+
+  are_honest and are_distinct and none_is_lost and none_is_new
+}
+
+// If its item is open, this is the judge's label for it.
+spec fn has_taken(panel: Panel, label: Label) -> Bool {
+  if panel.items.get(label.item) is some(now) {
+    now.labels.get(label.judge) is some(class) and panel.positions.get(label.class) == class
+  }
+}
+
+// Each label that an item has, or closed with, is one that it had before or its judge's last in the
+// list.
+spec fn takes_only_last(before: Panel, after: Panel, labels: [Label], verdicts: [Verdict]) -> Bool {
+  (every item, now in after.items { comes_from(before, labels, item, now.labels) })
+    and after.closed.size == before.closed.size + verdicts.size
+    and every at, verdict in verdicts {
+      comes_from(before, labels, verdict.item, after.closed[before.closed.size + at].labels)
+    }
+}
+
+spec fn comes_from(before: Panel, labels: [Label], item: Str, held: Labels) -> Bool {
+  every judge, class in held {
+    (before.items.get(item) is some(was) and was.labels.get(judge) == class)
+      or any at, label in labels {
+        mixing.is_last(labels, at)
+          and label.item == item
+          and label.judge == judge
+          and before.positions.get(label.class) == class
+      }
+  }
 }
 
 // Nobody gains or loses an item of credit, and a judge's table only changes if they shared an item

@@ -17,8 +17,20 @@ pub data Turn { last: Size, labels: Size, rank: Int }
 // Returns a turn for each judge of each item. Another seed gives another order. Corrections of
 // labels from before the list go first, or else the rest might close an item on a retracted label.
 pub fn turns(labels: [Label], seed: Int, is_correction: pure fn(Label) -> Bool) -> List<Turn> {
+  claim every turn in result { is_last(labels, turn.last) }
+  claim every at in 0..labels.size {
+    if is_last(labels, at) { result.any(turn => turn.last == at) }
+  }
+
   var found = Map<(Str, Str), Turn>()
   for at, label in labels {
+    invariant every names, turn in found {
+      is_last(labels[..at], turn.last)
+        and names == (labels[turn.last].item[..], labels[turn.last].judge[..])
+    }
+
+    invariant every earlier in labels[..at] { found.has((earlier.item, earlier.judge)) }
+
     edit turn =
       found.get_or_insert((label.item, label.judge), Turn { last: at, labels: 0, rank: 0 })
     turn.last = at
@@ -38,4 +50,13 @@ const key: [u8; 16] = [0; 16]
 fn hash(label: Label, seed: Int) -> Int {
   of_item = siphash13(key, u64.wrap(seed), label.item)
   Int(siphash13(key, of_item, label.judge) >> 1)
+}
+
+// The claims are written in these terms, which the running code doesn't use.
+
+// There's a label at this position, and no later one replaces it.
+pub spec fn is_last(labels: [Label], at: Int) -> Bool {
+  0 <= at < labels.size and every later in at + 1..labels.size {
+    labels[later].item != labels[at].item or labels[later].judge != labels[at].judge
+  }
 }
