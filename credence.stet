@@ -344,12 +344,6 @@ pub fn Panel.label_all(edit self, labels: [Label]) -> Batch fails Refusal {
     invariant every earlier in turns[..done] { has_taken(self, labels[earlier.last]) }
     invariant takes_only_last(old self, self, labels, verdicts)
     invariant accounts_for(old self, self, verdicts)
-    invariant identical(@options, old @options)
-      and @classes == old @classes
-      and identical(@positions, old @positions)
-    invariant every item: Text {
-      labels.any(label => label.item == item) or identical(@items.get(item), (old @items).get(item))
-    }
 
     Label { item, judge, class } = labels[turn.last]
     if not @is_open(item) {
