@@ -1,7 +1,7 @@
 // Runs a few simulated sensors with long records, one of which changes, and checks that it's soon
 // weighed as it now is.
 
-import credence { Panel }
+import credence { Label, Panel }
 import random
 
 type Habit =
@@ -84,6 +84,33 @@ test "a repaired sensor is soon trusted" {
   score = line.run(2000)
   expect score.confident >= 0.8 and score.right >= 0.94
   expect line.panel.reliabilities().max_by(each => each.recent_accuracy)?.judge == "0"
+}
+
+// A list has no times, so the one that spans the failure has the sensor's good and bad work mixed.
+test "a sensor that fails partway through a list does little harm, if the lists are short" {
+  var line = Line.new([Habit.right(0.97)] + List.filled(4, Habit.right(0.7)), each(0..4))
+  var labels = List<Label>(), truths = Map<Text, Text>(), confident = 0, right = 0
+  for n in 0..30_000 {
+    if n == 25_250 { line.sensors[0] = :guesses }
+    (item, truth) = ("{n}", line.rng.below(4))
+    line.panel.open(item)
+    if n >= 25_250 { truths[item] = "{truth}" }
+    for at, sensor in line.sensors {
+      labels.push(Label { item, judge: "{at}", class: "{sensor.label(truth, 4, edit line.rng)}" })
+    }
+
+    if n % 500 < 499 { continue }
+    for verdict in line.panel.label_all(labels).verdicts {
+      expected = truths.get(verdict.item) else continue
+      confident += 1
+      if verdict.outcome == :confident(expected) { right += 1 }
+    }
+
+    for waiting in line.panel.open_items() { _ = line.panel.close(waiting) }
+    labels.clear()
+  }
+
+  expect confident >= truths.size / 2 and F64(right) / F64(confident) >= 0.95
 }
 
 fn draw_habit(edit rng: random.Rng) -> Habit {
