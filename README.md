@@ -44,7 +44,7 @@ It prints:
     two needs another opinion
     two is unresolved
 
-demo/main.stet is a longer program, in which a panel works out the habits of five volunteers.
+For a log or an export, use [`label_all`](#a-whole-list-of-labels) in place of that loop. demo/main.stet is a longer program, in which a panel works out the habits of five volunteers.
 
 ## Calls
 | Call | What it does |
@@ -53,6 +53,7 @@ demo/main.stet is a longer program, in which a panel works out the habits of fiv
 | `open(item)` | Starts taking labels for an item. |
 | `open(item, answer: class)` | Starts a test item, which takes any number of labels, and credits their judges when you close it. |
 | `label(item, judge, class)` | Takes a label, and returns `:needs_opinion(estimate)`, `:closed(verdict)` or `:test_item`. |
+| `label_all(labels)` | Takes a whole list of labels in a mixed order, and returns the `verdicts` and how many labels it `skipped`. |
 | `answer(item, class)` | Closes an open item with its known answer. |
 | `close(item)` | Closes an item with the labels that it has. |
 | `close_confident()` | Closes the items that have become confident with no new label, as their judges earned trust elsewhere. Call it now and then if items wait long. |
@@ -64,7 +65,7 @@ demo/main.stet is a longer program, in which a panel works out the habits of fiv
 | `save()` | Returns the whole panel as bytes, for you to store. It changes nothing. |
 | `Panel.restore(bytes, new_options)` | Gives back the panel that was saved, with its own options or with some new ones. |
 
-A call fails with a `Refusal` if its item isn't open (or for `open`, already is), or if its class isn't one of the panel's.
+A call fails with a `Refusal` if its item isn't open (or for `open`, already is), or if its class isn't one of the panel's. `label_all` fails only for a class.
 
 | Option | Default | Meaning |
 |-|-|-|
@@ -75,6 +76,50 @@ A call fails with a `Refusal` if its item isn't open (or for `open`, already is)
 | `starting_weight` | 4 | How many items of each class that assumption is worth. More also makes each judge slower to stand out from the crowd. |
 
 Pass them as in `Panel.new(classes, Options { confidence: 0.99, max_judges: 5 })`.
+
+## A whole list of labels
+Pass stored labels, such as a day's log or an export, to `label_all`. It mixes them, so it doesn't matter how they're sorted, and skips those whose item isn't open.
+
+```stet
+import local/credence { Label, Panel }
+
+fn main() {
+  var panel = Panel.new(["fox", "dog", "cat"])
+  for photo in ["one", "two"] { panel.open(photo) }
+
+  batch = panel.label_all([
+    Label { item: "two", judge: "ann", class: "cat" },
+    Label { item: "one", judge: "ann", class: "fox" },
+    Label { item: "one", judge: "bob", class: "fox" },
+    Label { item: "one", judge: "cy", class: "fox" },
+    Label { item: "one", judge: "dee", class: "fox" },
+  ])
+
+  for verdict in batch.verdicts {
+    match verdict.outcome {
+      :confident(class) | :known(class) => Console.print("{verdict.item} is a {class}")
+      :unresolved => Console.print("{verdict.item} is unresolved")
+    }
+  }
+
+  Console.print("skipped: {batch.skipped}")
+}
+```
+It prints:
+
+    one is a fox
+    skipped: 1
+
+- Each label that it takes does just what `label` does. The verdicts are in the order that their items closed. It opens nothing, and doesn't call `close_confident()`.
+- A label is skipped if its item closed during the call, closed before it, or was never opened.
+- If a judge labels an item more than once, only the last of those in the list is taken, so keep them in the order that they were given. The earlier ones count as skipped only if the last is.
+- A label that changes what its judge said before the call goes ahead of the rest. If two judges correct the same item, the first may close it, and the second is then skipped.
+- If any label names an unknown class, even on an item that isn't open, the call is refused for the first of those, and changes nothing.
+- It needs no seed. The same list, given to the same panel, has the same result in any run.
+
+With five classes and 5,000 items, each labeled by seven of 2,000 judges who are 70% right, 91% to 94% of the items closed, and 96% to 98% of those were right, just as with shuffled labels. Passed in one by one and sorted by class, 82% to 85% were right.
+
+**Mixing loses the order in time, so pass a long log in parts if a judge may have changed during it.** Keep an item's labels in one part. Where the sensor that's [described below](#when-a-judge-changes) failed halfway through a list, 96% to 97% of the verdicts on the next 5,000 or so items were right with lists of 500 items, 95% to 96% with lists of 2,000, and only 83% to 85% with lists of 10,000.
 
 ## Saving and carrying on
 You can save a panel between any two calls. The one that you restore answers every later call exactly as if it had never stopped, and restoring twice gives two independent panels. The same calls in the same order give the same bytes, in any run, so you can compare panels by them. A save holds the names of the classes, the judges and the open items, but of no closed item. Its size goes by the open items and the judges' tables, and not by how many items have closed.
@@ -188,6 +233,8 @@ A failure costs about 30 wrong verdicts, most of them in the next 500 items, how
 ### Time and memory
 A label takes time in proportion to the classes times the item's judges so far. With five classes that's about a microsecond, and a million open items with two labels each from 100,000 judges take about 500 MB. A judge's table, and the crowd's, grows to at most the square of the number of classes, and a judge with a long record has three.
 
+A list of 1,500,000 labels takes about one and a half times as long as passing them in one by one, already shuffled.
+
 With five classes, 50,000 judges and 500,000 open items, a save is 51 MB. Saving and restoring each take a fraction of a second, and under a fifth of the time that opening and labeling those items did.
 
 ## How often confident verdicts are right
@@ -208,8 +255,8 @@ It falls short of 95% where the labels can't yet show what the crowd is like:
 - **Mistakes that go one way, in a backlog.** Two labels that differ don't show which was the mistake. Where the first crowd took each class for the next, and never the reverse, 94% to 95% were right in rounds or by the doubts, and 95% to 98% in the other orders. Long records don't cure it: with ten busy judges who worked by the doubts, 92.7% to 94.1% were right. Set `min_judges: 3`, which gave 97% or more, both with the large crowd and with ten judges.
 
 It can fall far short, with no sign, where the order of the work misleads it:
-- **Labels sorted by what they say.** An item closes on its first labels, so those have to be a fair sample. Replaying a file that was sorted by label, 75% were right. Where eight judges each handed in all their work in turn, sorted by label, and the classes had lookalikes, it was 52% to 63%. Shuffle stored labels before you pass them in.
-- **Judges who take turns.** If the first two to label everything always name the same class, every item closes as that class. Mixed in among six good judges, they did no harm, so interleave the judges' work.
+- **Labels sorted by what they say.** An item closes on its first labels, so those have to be a fair sample. Replaying a file that was sorted by label, 75% were right. Where eight judges each handed in all their work in turn, sorted by label, and the classes had lookalikes, it was 52% to 63%. Pass stored labels to `label_all`, which mixes them.
+- **Judges who take turns.** If the first two to label everything always name the same class, every item closes as that class. Mixed in among six good judges, they did no harm, so interleave the judges' work, or pass it all to `label_all` in one list.
 - **Judges who see different classes.** Where experts labeled two classes and volunteers the other two, with all the items open, as few as 50% were right. Give every judge a mix of the items.
 - **Mistakes that go one way, on sorted items.** With the crowd that takes each class for the next, and one sorted item at a time, under half were right. Open them all and label in rounds, which gave 99%.
 
@@ -233,9 +280,11 @@ After any series of calls, where a restored panel takes as given what its save h
 For each call:
 - `Panel.new` accepts just the setups that have two or more classes, all different, a `starting_accuracy` better than guessing, and no `max_judges` under `min_judges`. Other calls are refused only for the reasons above, and then change nothing.
 - A judge has one label on an item, and a later one replaces it. `label`, `answer` and `close` change no table of a judge who didn't label the item.
-- An item that closes with no known answer is marked confident if its estimate meets `confidence` and `min_judges`, and otherwise unresolved. The call that closes it returns its verdict and forgets it, and leaves the items that stay open as they were.
+- An item that closes with no known answer is marked confident if its estimate meets `confidence` and `min_judges`, and otherwise unresolved. The call that closes it returns its verdict and forgets it, and leaves the items that stay open as they were, apart from those that a list labels.
 - `label` closes an item once it's confident or has `max_judges` judges, and no sooner. It never closes a test item.
 - `label`, `answer` and `close` get their estimate by weighing the item's latest labels, and it names a class with the highest confidence. If the item counts, it's shared among the classes by the chances from that weighing, or goes wholly to its known answer. Outside a run of one class, the confidences are those chances. `label` takes all that the item had added out of the counts before it weighs.
+- `label_all` is refused just if a label names an unknown class, and then names the first. An empty list changes nothing. It opens no item, closes no test item, and leaves alone the items that the list doesn't name. Each item that closes has one verdict, which is confident or has `max_judges` judges, and there are no other verdicts.
+- After `label_all`, an item that's still open has each judge's last label for it in the list. Every label that an item has, or closed with, is its judge's last in the list or one that it had before the call.
 - `close_confident` ends. Each of its verdicts is confident, meets the options, and names a different item that was open, wasn't a test item, and is now forgotten. No item that's left is confident, apart from test items. Nobody gains or loses an item of credit, and a judge's table changes only if they shared one of those items with another judge.
 - `doubts` lists just the open items that aren't confident and aren't test items, with their estimates and who has labeled them.
 
@@ -250,7 +299,9 @@ The proofs stop at the arithmetic on floats. They say which labels are weighed a
 - That `close`, `answer`, `doubts` and `close_confident` leave an item's own share out as they weigh it, and so agree exactly with `label`.
 - Accuracy, recent accuracy, confusions and kappa, as worked out from the counts.
 
-These are only tested too: when a judge's work fades and how far their recent work takes over, the separate counts of what known answers show about the crowd, all else that's to do with runs of one class, including that a replaced label leaves the latest 40 items, which judges are newcomers, the estimate in each verdict of `close_confident` and the shares that it leaves, which reason a refusal gives, and that the lists are in order and have no repeats.
+These are only tested too: when a judge's work fades and how far their recent work takes over, the separate counts of what known answers show about the crowd, all else that's to do with runs of one class, including that a replaced label leaves the latest 40 items, which judges are newcomers, the estimate in each verdict of `close_confident` and the shares that it leaves, which reason a refusal gives, except in `label_all`, and that the lists are in order and have no repeats.
+
+For `label_all`, it's only tested that the order is well mixed and the same in every run, that corrections go first, that the estimates and the order of the verdicts are those of single labels, and that the count of skipped labels is right. tests/sorted.tests checks that sorted lists give honest verdicts, tests/model.tests finds an order of single labels that does just what each drawn list did, and test/large_list.stet times the large one. A judge who fails during a list is tested with lists of 500 items, and was measured once with longer ones.
 
 For saves, it's only tested that an altered one is refused, that a newer format gets its own reason, that the same calls give the same bytes, that closed items stay out of them, and that a restored panel's later answers are identical. contents.tests gives the same drawn calls to a panel that's often restored and to one that never is. tests/saves/ keeps two saves that later versions have to read, test/large_save.stet times the large one, and resume/main.tests stops the program above at drawn points.
 
