@@ -715,12 +715,13 @@ spec fn has_taken(panel: Panel, label: Label) -> Bool {
 }
 
 // Each label that an item has, or closed with, is one that it had before or its judge's last in the
-// list.
+// list. A verdict's count of judges is the number of those.
 spec fn takes_only_last(before: Panel, after: Panel, labels: [Label], verdicts: [Verdict]) -> Bool {
   (every item, now in after.items { comes_from(before, labels, item, now.labels) })
     and after.closed.size == before.closed.size + verdicts.size
     and every at, verdict in verdicts {
-      comes_from(before, labels, verdict.item, after.closed[before.closed.size + at].labels)
+      spec held = after.closed[before.closed.size + at].labels
+      comes_from(before, labels, verdict.item, held) and verdict.estimate.judges == held.size
     }
 }
 
