@@ -271,22 +271,28 @@ These figures are over all verdicts, and some verdicts are worse than the rest:
 ## What's proved
 The proofs are about calls that return, so they don't rule out a panic, except in `Panel.restore`.
 
-After any series of calls, where a restored panel takes as given what its save held:
-- The judges' tables, the parts of those that are kept as old work, the crowd's table, how common each class is and the counts behind the agreement are exactly the sum of what the items add, each once and by its judges' latest labels. So a replaced label is left in none of them, however long its item has been open, though other items that were weighed while it stood aren't weighed again.
+These hold after any series of calls. For a restored panel, they assume that the counts in its save were right.
+- Each item is counted once, by the latest label that it took from each judge. That goes for the judges' tables and their old work, the crowd's table, how common each class is, and the agreement.
+- So a replaced label is left in none of those counts, however long its item has been open. Other items that were weighed while it stood aren't weighed again.
 - An item with fewer than two judges adds nothing, unless its answer is known.
 - A test item is never in a run of one class.
 - A judge is credited with just the items that they labeled and that have a second judge or a known answer, where a test item waits until it closes. Their reliability and confusions come from their own table alone.
 
 For each call:
 - `Panel.new` accepts just the setups that have two or more classes, all different, a `starting_accuracy` better than guessing, and no `max_judges` under `min_judges`. Other calls are refused only for the reasons above, and then change nothing.
-- A judge has one label on an item, and a later one replaces it. `label`, `answer` and `close` change no table of a judge who didn't label the item.
+- A judge has one label on an item, and a later one that's given to `label` replaces it. `label`, `answer` and `close` change no table of a judge who didn't label the item.
 - An item that closes with no known answer is marked confident if its estimate meets `confidence` and `min_judges`, and otherwise unresolved. The call that closes it returns its verdict and forgets it, and leaves the items that stay open as they were, apart from those that a list labels.
 - `label` closes an item once it's confident or has `max_judges` judges, and no sooner. It never closes a test item.
 - `label`, `answer` and `close` get their estimate by weighing the item's latest labels, and it names a class with the highest confidence. If the item counts, it's shared among the classes by the chances from that weighing, or goes wholly to its known answer. Outside a run of one class, the confidences are those chances. `label` takes all that the item had added out of the counts before it weighs.
-- `label_all` is refused just if a label names an unknown class, and then names the first. An empty list changes nothing. It opens no item, closes no test item, and leaves alone the items that the list doesn't name. Each item that closes has one verdict, which is confident or has `max_judges` judges, and there are no other verdicts.
-- After `label_all`, an item that's still open has each judge's last label for it in the list. Every label that an item has, or closed with, is its judge's last in the list or one that it had before the call.
 - `close_confident` ends. Each of its verdicts is confident, meets the options, and names a different item that was open, wasn't a test item, and is now forgotten. No item that's left is confident, apart from test items. Nobody gains or loses an item of credit, and a judge's table changes only if they shared one of those items with another judge.
 - `doubts` lists just the open items that aren't confident and aren't test items, with their estimates and who has labeled them.
+
+For `label_all`:
+- It's refused just if a label names an unknown class, and the refusal names the first. An empty list changes nothing.
+- It opens no item, closes no test item, and leaves alone the items that the list doesn't name.
+- Each item that closes has one verdict, which is confident or has `max_judges` judges. There are no other verdicts.
+- An item that stays open has each judge's last label for it in the list.
+- An item gains no other labels. One that closes may miss some of the list's, even a correction, and its verdict then counts what that judge said before the call.
 
 For saves:
 - Restoring a panel's save gives its classes, its open items and all that it has learned, with every number and name exact and in the same order. The options are as saved, apart from those that were given anew. It's refused only if `max_judges` would be under `min_judges`.
@@ -294,6 +300,8 @@ For saves:
 - No bytes make `Panel.restore` panic or run forever.
 
 ## What's only tested
+No proof says that a confident verdict is right as often as its confidence says, or that a judge's reliability and confusions are near the truth. REVIEWS.md has cases where they aren't.
+
 The proofs stop at the arithmetic on floats. They say which labels are weighed and what's counted, but not that these come out right:
 - The chances that weighing gives, and their rounding to shares.
 - That `close`, `answer`, `doubts` and `close_confident` leave an item's own share out as they weigh it, and so agree exactly with `label`.
@@ -301,7 +309,7 @@ The proofs stop at the arithmetic on floats. They say which labels are weighed a
 
 These are only tested too: when a judge's work fades and how far their recent work takes over, the separate counts of what known answers show about the crowd, all else that's to do with runs of one class, including that a replaced label leaves the latest 40 items, which judges are newcomers, the estimate in each verdict of `close_confident` and the shares that it leaves, which reason a refusal gives, except in `label_all`, and that the lists are in order and have no repeats.
 
-For `label_all`, it's only tested that the order is well mixed and the same in every run, that corrections go first, that the estimates and the order of the verdicts are those of single labels, and that the count of skipped labels is right. tests/sorted.tests checks that sorted lists give honest verdicts, tests/model.tests finds an order of single labels that does just what each drawn list did, and test/large_list.stet times the large one. A judge who fails during a list is tested with lists of 500 items, and was measured once with longer ones.
+For `label_all`, it's only tested that each label does just what a single one does: that its item keeps the other judges' earlier labels, gets the same estimate, and closes as soon as it's confident or has `max_judges` judges. So are the order of the verdicts, the count of skipped labels, that corrections go first, and that the mixing is fair and the same in every run. tests/sorted.tests checks that sorted lists give honest verdicts, tests/model.tests finds an order of single labels that does just what each drawn list did, and test/large_list.stet times the large one. A judge who fails during a list is tested with lists of 500 items, and was measured once with longer ones.
 
 For saves, it's only tested that an altered one is refused, that a newer format gets its own reason, that the same calls give the same bytes, that closed items stay out of them, and that a restored panel's later answers are identical. contents.tests gives the same drawn calls to a panel that's often restored and to one that never is. tests/saves/ keeps two saves that later versions have to read, test/large_save.stet times the large one, and resume/main.tests stops the program above at drawn points.
 
