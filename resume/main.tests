@@ -51,6 +51,19 @@ test "a second run carries on with the lines that were added" {
   for _ in 0..2 { expect run() == "one is a fox\n" }
 }
 
+test "a line that's half written waits for a later run" {
+  (unfinished, rest, expected) = each(
+    ("tw", "o\ntwo,ann,dog\ntwo,bob,dog\ntwo,cy,dog\n", "one is a fox\ntwo is a dog\n"),
+    ("one", ",dee,dog\none,eve,dog\none,fay,dog\none,gus,dog\n", "one is a fox\n"),
+  )
+
+  first = "one\none,ann,fox\none,bob,fox\none,cy,fox\n{unfinished}"
+  io.save("labels.txt", first)
+  expect run() == "one is a fox\n"
+  io.save("labels.txt", "{first}{rest}")
+  expect run() == expected
+}
+
 test "a damaged file is left alone, and isn't taken for a new project" {
   _ = catch_up(["one"], lines_per_save: 1)
   var damaged = io.read("progress.bin")
