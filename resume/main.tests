@@ -64,6 +64,24 @@ test "a line that's half written waits for a later run" {
   expect run() == expected
 }
 
+// A cut may fall inside a character, or between the two bytes that end a line.
+test "however the input is cut between runs, it ends as one run on all of it does" (seed: Int) {
+  var rng = random.new(seed)
+  ending = ["\n", "\r\n"][rng.below(2)]
+  whole = drawn_lines().map(line => "\u{732b} {line}{ending}").join("")
+  io.save("labels.txt", whole)
+  expected = (run(), io.read("progress.bin"))
+  io.remove("progress.bin")
+
+  for cut in List.filled_by(1 + rng.below(8), _ => rng.below(whole.size)).sorted() {
+    io.save("labels.txt", whole.bytes[..cut])
+    expect expected.0.starts_with(run())
+  }
+
+  io.save("labels.txt", whole)
+  expect (run(), io.read("progress.bin")) == expected and not expected.0.is_empty()
+}
+
 test "a damaged file is left alone, and isn't taken for a new project" {
   _ = catch_up(["one"], lines_per_save: 1)
   var damaged = io.read("progress.bin")
