@@ -20,6 +20,7 @@
 13. A list of labels that's sorted by class, judge or item gives verdicts as honest as a shuffled one, even where the user passes in many short lists of the same shape.
 14. The same list, given to the same panel, has the same result in any run of the program.
 15. Every item that closes during a list has its verdict returned, once.
+16. However the input of README.md's program for carrying on is cut between runs, it ends with the verdicts of one run on all of it.
 
 ## Other rules
 - The user opens each item, and a label or an answer for one that isn't open is refused, since its judge could otherwise count twice. Opening a name again starts a new item.

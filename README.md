@@ -126,7 +126,7 @@ You can save a panel between any two calls. The one that you restore answers eve
 
 **Items that closed after the last save are open again in the restored panel, or missing from it if they were opened after the save too.** All the labels since then are gone as well. If you had already stored those items' verdicts, they'll get a second one, which may differ. If you store a verdict only after the save that follows it, a stop in between loses it, since the save doesn't have it. So hold verdicts back until the next save, and **store them together with it, in one file or one transaction,** along with how far you've got in your input. Publish only those that are stored, and after a restart, pass in the input from that point again.
 
-This program, which is resume/main.stet, does that. It can be stopped at any moment, and run again.
+This program, which is resume/main.stet, does that. It can be stopped at any moment, and run again, even while its input is being written. A line counts only once its newline is there, and until then it waits for a later run.
 
 ```stet
 import bytes { Bytes }
@@ -136,7 +136,7 @@ import io
 // These share one file, so a stop can never keep one of them without the others.
 data Progress is Bytes { panel: List<u8>, lines_done: Size, verdicts: List<Verdict> }
 
-type BadInput = bad_line(Text) | lines_missing
+type BadInput = bad_line(Text) | lines_missing | not_utf8
 
 fn load() -> Progress {
   // Only a missing file means a new project. Starting afresh for any other would overwrite it.
@@ -161,8 +161,11 @@ fn follow(edit panel: Panel, line: Str) -> Verdict? {
 }
 
 // Works through the lines that are new since the last save, and returns all the verdicts so far.
-fn catch_up(lines: [Str], lines_per_save: Size) -> List<Verdict> {
+fn catch_up(lines: [Str], lines_per_save: Size, has_unfinished: Bool = false) -> List<Verdict> {
   var progress = load(), panel = Panel.restore(progress.panel)
+
+  // An earlier version of this program may have counted the unfinished line as done.
+  if has_unfinished and progress.lines_done == lines.size + 1 { return progress.verdicts }
   if lines.size < progress.lines_done { fail BadInput.lines_missing }
   for batch in lines[progress.lines_done..].chunks(lines_per_save) {
     for line in batch {
@@ -180,9 +183,12 @@ fn catch_up(lines: [Str], lines_per_save: Size) -> List<Verdict> {
 }
 
 fn main() {
-  // Lines are only ever added to the end of this file.
-  text = io.read_text("labels.txt")
-  for verdict in catch_up(text.lines(), lines_per_save: 10_000) {
+  // This file is only ever added to. A line counts once its newline is there, and until then it may
+  // even end in half a character.
+  file = io.read("labels.txt")
+  end = if file.find_last('\n') is some(at) { at + 1 } else { 0 }
+  text = file[..end].utf8() else fail BadInput.not_utf8
+  for verdict in catch_up(text.lines(), lines_per_save: 10_000, has_unfinished: end < file.size) {
     match verdict.outcome {
       :confident(class) | :known(class) => Console.print("{verdict.item} is a {class}")
       :unresolved => Console.print("{verdict.item} is unresolved")
@@ -311,7 +317,7 @@ These are only tested too: when a judge's work fades and how far their recent wo
 
 For `label_all`, it's only tested that each label does just what a single one does: that its item keeps the other judges' earlier labels, gets the same estimate, and closes as soon as it's confident or has `max_judges` judges. So are the order of the verdicts, the count of skipped labels, that corrections go first, and that the mixing is fair and the same in every run. tests/sorted.tests checks that sorted lists give honest verdicts, tests/model.tests finds an order of single labels that does just what each drawn list did, and test/large_list.stet times the large one. A judge who fails during a list is tested with lists of 500 items, and was measured once with longer ones.
 
-For saves, it's only tested that an altered one is refused, that a newer format gets its own reason, that the same calls give the same bytes, that closed items stay out of them, and that a restored panel's later answers are identical. contents.tests gives the same drawn calls to a panel that's often restored and to one that never is. tests/saves/ keeps two saves that later versions have to read, test/large_save.stet times the large one, and resume/main.tests stops the program above at drawn points.
+For saves, it's only tested that an altered one is refused, that a newer format gets its own reason, that the same calls give the same bytes, that closed items stay out of them, and that a restored panel's later answers are identical. contents.tests gives the same drawn calls to a panel that's often restored and to one that never is. tests/saves/ keeps two saves that later versions have to read, test/large_save.stet times the large one, and resume/main.tests stops the program above at drawn points and cuts its input at drawn bytes.
 
 tests/model.tests compares the panel with a plain model that keeps its whole history. It uses 2 to 8 classes, drawn options, new ones on restoring, and from four judges to crowds whose accuracy is believed by over 60%. The model has the same formulas, so it catches slips and not a poor formula. For that, tests/crowds.tests checks on simulated judges, in three orders of arrival, that confident verdicts are right as often as was asked, and tests/volunteers.tests does so for large crowds, many classes, sorted items and harder classes. tests/sensors.tests checks that judges who change are soon weighed as they now are. Of the limits above, the first three are tested, and so is the harder class with no test items, with 500 of each and with late ones. The rest were measured once.
 

@@ -82,6 +82,15 @@ test "however the input is cut between runs, it ends as one run on all of it doe
   expect (run(), io.read("progress.bin")) == expected and not expected.0.is_empty()
 }
 
+test "progress from a version that took an unfinished line for a whole one still carries on" {
+  lines: [Str] = ["one", "one,ann,fox", "one,bob,fox", "one,cy,fox"]
+  _ = catch_up(lines, lines_per_save: 10)
+  io.save("labels.txt", lines.join("\n"))
+  expect run() == "one is a fox\n"
+  io.save("labels.txt", "{lines.join("\n")}\ntwo\ntwo,ann,dog\ntwo,bob,dog\ntwo,cy,dog\n")
+  expect run() == "one is a fox\ntwo is a dog\n"
+}
+
 test "a damaged file is left alone, and isn't taken for a new project" {
   _ = catch_up(["one"], lines_per_save: 1)
   var damaged = io.read("progress.bin")
