@@ -124,6 +124,38 @@ test "a label that only repeats an earlier one doesn't go ahead of a correction"
   expect panel.label_all(list(["{item} Bob fox", "{item} Ann dog"])) == uneventful()
 }
 
+test "an item doesn't close between two of its corrections" {
+  item = "{each(0..50)}"
+  var panel = panel_with([item]), labels = list(["{item} Ann dog", "{item} Bob fox"])
+  for (judge, class) in [("Ann", "fox"), ("Bob", "dog"), ("Cy", "fox")] {
+    _ = panel.label(item, judge, class)
+  }
+
+  if each(false, true) { labels.reverse() }
+  expect panel.label_all(labels) == uneventful()
+  [doubt] = panel.doubts() else panic("there should be one doubt")
+  expect doubt.estimate.class == "fox" and doubt.estimate.confidence.to_fixed(3) == "0.794"
+  expect doubt.estimate.judges == 3
+}
+
+test "an item closes once all of its corrections count, and none of them is skipped" {
+  item = "{each(0..50)}"
+  var panel = panel_with([item]), labels = list(["{item} Bob fox", "{item} Cy fox"])
+  for (judge, class) in [("Ann", "fox"), ("Bob", "dog"), ("Cy", "cat")] {
+    _ = panel.label(item, judge, class)
+  }
+
+  // With this limit, any single label would close it.
+  if each(false, true) {
+    panel = Panel.restore(panel.save(), NewOptions { max_judges: :at_most(2) })
+  }
+
+  if each(false, true) { labels.reverse() }
+  batch = panel.label_all(labels)
+  expect batch.verdicts.map(describe) == ["{item} is a confident fox at 0.981 from 3"]
+  expect batch.skipped == 0
+}
+
 test "a judge's repeated labels are skipped together, or not at all" {
   var panel = panel_with(["one"])
   once = list(["one Ann fox", "one Bob fox", "one Cy fox", "one Dee fox", "nine Ann dog"])
