@@ -329,6 +329,13 @@ pub fn Panel.label_all(edit self, labels: [Label]) -> Batch fails Refusal {
 
   claim if succeeds { takes_only_last(old self, self, labels, result.verdicts) }
 
+  // No item closes on a label that the list takes back.
+  claim if succeeds {
+    every at, verdict in result.verdicts {
+      is_up_to_date(self, labels, verdict.item, @closed[(old @closed).size + at].labels)
+    }
+  }
+
   // It makes no sweep.
   claim every item: Text {
     labels.any(label => label.item == item) or identical(@items.get(item), (old @items).get(item))
@@ -734,6 +741,15 @@ spec fn comes_from(before: Panel, labels: [Label], item: Str, held: Labels) -> B
           and label.judge == judge
           and before.positions.get(label.class) == class
       }
+  }
+}
+
+// Each of these labels is its judge's last word on the item, if the list has one.
+spec fn is_up_to_date(panel: Panel, labels: [Label], item: Str, held: Labels) -> Bool {
+  every at, label in labels {
+    if mixing.is_last(labels, at) and label.item == item and held.get(label.judge) is some(class) {
+      panel.positions.get(label.class) == class
+    }
   }
 }
 
