@@ -2,7 +2,6 @@
 
 ## Open questions about the spec
 - **Should a list be able to say when its labels were given?** Mixing loses their order in time, so rule 8 holds only from one list to the next. A sensor that failed halfway through one list of 10,000 items left 83% to 85% of the later verdicts right, against 96% to 97% in lists of 500. The panel can't tell a log in time order from one that's sorted by item, so for now README.md says to pass a long log in parts.
-- **Is it right that a list takes only a judge's last label for an item, and takes corrections first?** The ticket doesn't speak of either, but a plain shuffle would break rule 1. One gap is left, since each label does just what a single one does: where a list corrects two judges' earlier labels on one item, the first correction may close it, and the second is then skipped.
 
 ## Rules that must always hold
 1. A judge counts once per item, and a later label replaces the earlier one, which no longer counts anywhere, however long the item has been open.
@@ -21,6 +20,7 @@
 14. The same list, given to the same panel, has the same result in any run of the program.
 15. Every item that closes during a list has its verdict returned, once.
 16. However the input of README.md's program for carrying on is cut between runs, it ends with the verdicts of one run on all of it.
+17. No item closes during a list on a label that the same list replaces.
 
 ## Other rules
 - The user opens each item, and a label or an answer for one that isn't open is refused, since its judge could otherwise count twice. Opening a name again starts a new item.
@@ -47,5 +47,5 @@
 - A list is taken in a mixed order, and each label that's taken does what a single label does. One whose item isn't open at its turn is skipped and counted, and isn't refused. The call opens nothing and makes no sweep.
 - A list is refused whole for its first unknown class, even in a label that would have been skipped or replaced.
 - Where a list has several labels by one judge for one item, only the last is taken, so that mixing can't undo rule 1. The others share its turn: they count as skipped if it's skipped, and otherwise don't.
-- A label in a list that changes what its judge said before the call goes ahead of the rest, or else they might close the item on the old label.
+- A label in a list that changes what its judge said before the call goes ahead of the rest. All of an item's corrections count before it can close, even at `max_judges`, and none is skipped. That's the one exception to each label doing what a single one does.
 - A list's order goes by the names of its items and judges, and by how many items the panel has credited to two or more judges. So while that count stands still, as when one judge closes every item, a name that's used again gets its judges in the same order.

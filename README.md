@@ -110,10 +110,10 @@ It prints:
     one is a fox
     skipped: 1
 
-- Each label that it takes does just what `label` does. The verdicts are in the order that their items closed. It opens nothing, and doesn't call `close_confident()`.
+- Each label that it takes does just what `label` does, apart from corrections. The verdicts are in the order that their items closed. It opens nothing, and doesn't call `close_confident()`.
 - A label is skipped if its item closed during the call, closed before it, or was never opened.
 - If a judge labels an item more than once, only the last of those in the list is taken, so keep them in the order that they were given. The earlier ones count as skipped only if the last is.
-- A label that changes what its judge said before the call goes ahead of the rest. If two judges correct the same item, the first may close it, and the second is then skipped.
+- A label that changes what its judge said before the call goes ahead of the rest. All of an item's corrections count before it can close, so none of them is skipped, and only the last of them can close it.
 - If any label names an unknown class, even on an item that isn't open, the call is refused for the first of those, and changes nothing.
 - It needs no seed. The same list, given to the same panel, has the same result in any run.
 
@@ -298,7 +298,7 @@ For `label_all`:
 - It opens no item, closes no test item, and leaves alone the items that the list doesn't name.
 - Each item that closes has one verdict, which is confident or has `max_judges` judges. There are no other verdicts.
 - An item that stays open has each judge's last label for it in the list.
-- An item gains no other labels. One that closes may miss some of the list's, even a correction, and its verdict then counts what that judge said before the call.
+- An item gains no other labels. One that closes may miss some of the list's, but never counts a label that the list replaces with another class.
 
 For saves:
 - Restoring a panel's save gives its classes, its open items and all that it has learned, with every number and name exact and in the same order. The options are as saved, apart from those that were given anew. It's refused only if `max_judges` would be under `min_judges`.
@@ -315,7 +315,7 @@ The proofs stop at the arithmetic on floats. They say which labels are weighed a
 
 These are only tested too: when a judge's work fades and how far their recent work takes over, the separate counts of what known answers show about the crowd, all else that's to do with runs of one class, including that a replaced label leaves the latest 40 items, which judges are newcomers, the estimate in each verdict of `close_confident` and the shares that it leaves, which reason a refusal gives, except in `label_all`, and that the lists are in order and have no repeats.
 
-For `label_all`, it's only tested that each label does just what a single one does: that its item keeps the other judges' earlier labels, gets the same estimate, and closes as soon as it's confident or has `max_judges` judges. So are the order of the verdicts, the count of skipped labels, that corrections go first, and that the mixing is fair and the same in every run. tests/sorted.tests checks that sorted lists give honest verdicts, tests/model.tests finds an order of single labels that does just what each drawn list did, and test/large_list.stet times the large one. A judge who fails during a list is tested with lists of 500 items, and was measured once with longer ones.
+For `label_all`, it's only tested that each label does just what a single one does: that its item keeps the other judges' earlier labels, gets the same estimate, and closes as soon as it's confident or has `max_judges` judges. So are the order of the verdicts, the count of skipped labels, that corrections go first and are never skipped, and that the mixing is fair and the same in every run. tests/sorted.tests checks that sorted lists give honest verdicts, tests/model.tests finds an order of single labels that does just what each drawn list did, and test/large_list.stet times the large one. A judge who fails during a list is tested with lists of 500 items, and was measured once with longer ones.
 
 For saves, it's only tested that an altered one is refused, that a newer format gets its own reason, that the same calls give the same bytes, that closed items stay out of them, and that a restored panel's later answers are identical. contents.tests gives the same drawn calls to a panel that's often restored and to one that never is. tests/saves/ keeps two saves that later versions have to read, test/large_save.stet times the large one, and resume/main.tests stops the program above at drawn points and cuts its input at drawn bytes.
 

@@ -307,7 +307,8 @@ pub fn Panel.label(edit self, item: Str, judge: Str, label: Str) -> Status fails
 }
 
 // Takes a list of labels in a mixed order, so that it doesn't matter how they're sorted, and skips
-// any whose item isn't open by then. Of a judge's labels for one item, it takes only the last.
+// any whose item isn't open by then. Of a judge's labels for one item, it takes only the last. All
+// of an item's corrections count before it can close.
 pub fn Panel.label_all(edit self, labels: [Label]) -> Batch fails Refusal {
   spec unknown = labels.find_where(label => not (old @positions).has(label.class))
 
@@ -346,11 +347,15 @@ pub fn Panel.label_all(edit self, labels: [Label]) -> Batch fails Refusal {
   // The seed moves on as the panel works, so a name that's used again gets its judges in a new
   // order.
   turns = mixing.turns(labels, seed: @experience.pairs.items, label => @is_correction(label))
+  last_corrections = mixing.last_corrections(labels, turns)
   var verdicts = List<Verdict>(), skipped = 0
   for done, turn in turns {
     invariant every earlier in turns[..done] { has_taken(self, labels[earlier.last]) }
     invariant takes_only_last(old self, self, labels, verdicts)
     invariant accounts_for(old self, self, verdicts)
+    invariant every at, verdict in verdicts {
+      is_up_to_date(self, labels, verdict.item, @closed[(old @closed).size + at].labels)
+    }
 
     Label { item, judge, class } = labels[turn.last]
     if not @is_open(item) {
@@ -358,8 +363,31 @@ pub fn Panel.label_all(edit self, labels: [Label]) -> Batch fails Refusal {
       continue
     }
 
+    if last_corrections.get(item) is some(latest) and done < latest {
+      @label_and_keep_open(item, judge, @positions[class])
+      continue
+    }
+
+    // The item has all of its other corrections, so it may close.
+    prove every at, other in labels {
+      if mixing.is_last(labels, at) and other.item == item and (old self).is_correction(other) {
+        at == turn.last or has_taken(self, other)
+      }
+    }
+
+    prove every at, other in labels {
+      if mixing.is_last(labels, at)
+          and other.item == item
+          and @items[item].labels.has(other.judge) {
+        at == turn.last or has_taken(self, other)
+      }
+    }
+
     status = @label(item, judge, class) catch _ { panic("the item is open and the class is known") }
-    if status is :closed(verdict) { verdicts.push(verdict) }
+    if status is :closed(verdict) {
+      prove is_up_to_date(self, labels, item, @closed[@closed.size - 1].labels)
+      verdicts.push(verdict)
+    }
   }
 
   Batch { verdicts, skipped }
@@ -507,6 +535,18 @@ pub fn Panel.confusions(self, judge: Str) -> List<Confusion> {
 // two judges, and for as long as those have only ever named one class.
 pub fn Panel.agreement(self) -> Agreement? { @experience.pairs.agreement() }
 
+// Takes a label as `label` does, but leaves the item open, however confident or full it is.
+fn Panel.label_and_keep_open(edit self, item: Str, judge: Str, class: Class) {
+  require @is_open(item)
+
+  claim keeps_other_items(old self, self, item) and identical(@closed, old @closed)
+  claim @items.get(item) is some(now)
+    and identical(now.labels, with_label((old @items)[item].labels, judge, class))
+    and now.answer == (old @items)[item].answer
+
+  _ = @items[item].label(judge, class, edit @experience)
+}
+
 fn Panel.conclude(edit self, item: Str, answer: Class?) -> Verdict fails Refusal {
   entry = @items.swap_remove(item) else fail :not_open(item)
   known = answer else entry.answer
@@ -534,7 +574,7 @@ fn Panel.class_named(self, name: Str) -> Class fails Refusal {
 // The item is open, and has another class from this judge.
 fn Panel.is_correction(self, label: Label) -> Bool {
   entry = @items.get(label.item) else return false
-  entry.labels.get(label.judge) is some(earlier) and @classes[earlier] != label.class
+  entry.labels.get(label.judge) is some(earlier) and @positions.get(label.class) != earlier
 }
 
 fn Panel.estimate_of(self, entry: Item) -> Estimate {

@@ -12,12 +12,15 @@ pub data Label { item: Text, judge: Text, class: Text }
 
 // Stands for all that one judge said about one item: how many labels that is, and the position in
 // the list of the last, which replaces the others.
-pub data Turn { last: Size, labels: Size, rank: Int }
+pub data Turn { last: Size, labels: Size = 0, is_correction: Bool = false, rank: Int = 0 }
 
 // Returns a turn for each judge of each item. Another seed gives another order. Corrections of
 // labels from before the list go first, or else the rest might close an item on a retracted label.
 pub fn turns(labels: [Label], seed: Int, is_correction: pure fn(Label) -> Bool) -> List<Turn> {
-  claim every turn in result { is_last(labels, turn.last) }
+  claim every turn in result {
+    is_last(labels, turn.last) and turn.is_correction == is_correction(labels[turn.last])
+  }
+
   claim every at in 0..labels.size {
     if is_last(labels, at) { result.any(turn => turn.last == at) }
   }
@@ -27,20 +30,37 @@ pub fn turns(labels: [Label], seed: Int, is_correction: pure fn(Label) -> Bool) 
     invariant every names, turn in found {
       is_last(labels[..at], turn.last)
         and names == (labels[turn.last].item[..], labels[turn.last].judge[..])
+        and turn.is_correction == is_correction(labels[turn.last])
     }
 
     invariant every earlier in labels[..at] { found.has((earlier.item, earlier.judge)) }
 
-    edit turn =
-      found.get_or_insert((label.item, label.judge), Turn { last: at, labels: 0, rank: 0 })
+    edit turn = found.get_or_insert((label.item, label.judge), Turn { last: at })
     turn.last = at
     turn.labels += 1
-    turn.rank = hash(label, seed) + if is_correction(label) { Int.min_value() } else { 0 }
+    turn.is_correction = is_correction(label)
+    turn.rank = hash(label, seed) + if turn.is_correction { Int.min_value() } else { 0 }
   }
 
   var mixed = found.values()
   mixed.sort_by_int(turn => turn.rank)
   mixed
+}
+
+// Returns the position of the last turn that corrects each item, for those that have one.
+pub fn last_corrections(labels: [Label], mixed: [Turn]) -> Map<Text, Size> {
+  claim every at, turn in mixed {
+    if turn.is_correction and labels.get(turn.last) is some(label) {
+      result.get(label.item) is some(latest) and at <= latest
+    }
+  }
+
+  var found = Map<Text, Size>()
+  for at, turn in mixed {
+    if turn.is_correction { found[labels[turn.last].item] = at }
+  }
+
+  found
 }
 
 // The order has to be the same in every run, so the key is no secret.

@@ -404,12 +404,29 @@ fn orders_of(lines: [Line]) -> List<List<Line>> {
   orders
 }
 
+// A label that mustn't close its item is given under these options.
+fn never_closing() -> NewOptions { NewOptions { min_judges: 1000, max_judges: :no_limit } }
+
+fn going_back_to(options: Options) -> NewOptions {
+  max_judges: NewLimit = if options.max_judges is some(most) { :at_most(most) } else { :no_limit }
+  NewOptions { min_judges: options.min_judges, max_judges }
+}
+
+// An item can't close while one of its corrections is still to come.
+fn Model.has_to_wait(self, order: [Line], at: Size) -> Bool {
+  order[at + 1..].any(later => later.photo == order[at].photo and @is_correction(later))
+}
+
 // Passes in some of a list's lines as single labels. Each stands for those that it replaced.
-fn one_by_one(edit panel: Panel, order: [Line], lines: [Line]) -> Batch {
+fn Model.one_by_one(self, edit panel: Panel, order: [Line], lines: [Line]) -> Batch {
   var batch = Batch { verdicts: [], skipped: 0 }
-  for line in order {
+  for at, line in order {
     if not panel.is_open("{line.photo}") {
       batch.skipped += lines.count(other => other.shares_turn_with(line))
+    } else if @has_to_wait(order, at) {
+      panel = Panel.restore(panel.save(), never_closing())
+      _ = panel.label("{line.photo}", "{line.judge}", "{line.label}")
+      panel = Panel.restore(panel.save(), going_back_to(@setup.options))
     } else if panel.label("{line.photo}", "{line.judge}", "{line.label}") is :closed(verdict) {
       batch.verdicts.push(verdict)
     }
@@ -443,10 +460,16 @@ fn Model.label_all(edit self, edit panel: Panel, lines: [Line]) {
     orders_of(latest).filter(order => order.map(line => not @is_correction(line)).is_sorted())
   found = orders.first_where(order => {
     var single = copy panel
-    one_by_one(edit single, order, lines) == batch and single.save() == listed.save()
+    @one_by_one(edit single, order, lines) == batch and single.save() == listed.save()
   }) else panic("no order of single labels does what the list did")
 
-  for line in found { @label_one(edit panel, line) }
+  waits = List.filled_by(found.size, at => @has_to_wait(found, at))
+  usual = going_back_to(@setup.options)
+  for at, line in found {
+    if waits[at] { @restore(edit panel, never_closing()) }
+    @label_one(edit panel, line)
+    if waits[at] { @restore(edit panel, usual) }
+  }
 }
 
 fn Model.label_one(edit self, edit panel: Panel, line: Line) {
