@@ -21,6 +21,7 @@
 15. Every item that closes during a list has its verdict returned, once.
 16. However the input of README.md's program for carrying on is cut between runs, it ends with the verdicts of one run on all of it.
 17. No item closes during a list on a label that the same list replaces.
+18. A list is about as honest on rare classes as one item at a time.
 
 ## Other rules
 - The user opens each item, and a label or an answer for one that isn't open is refused, since its judge could otherwise count twice. Opening a name again starts a new item.
@@ -44,7 +45,8 @@
 - Doubts that are equally certain to nine decimal places, and judges who are equally accurate, are listed by name. Confusions that are equally common are in the order of the panel's classes, by true class and then by label.
 - A save is checked for damage first, then for its format, and only then are new options looked at. So a save in a newer format that's also damaged is refused as damaged.
 - New options on restoring are checked together with those that stay as saved. Raising the fewest judges over the saved most is refused too.
-- A list is taken in a mixed order, and each label that's taken does what a single label does. One whose item isn't open at its turn is skipped and counted, and isn't refused. The call opens nothing and makes no sweep.
+- A list is taken one item at a time, in a mixed order. Its first 300 items are mixed with each other too, which keeps a small project's list as honest as it is in rounds, unless the list names some class at least twice as often as any other.
+- Each label that a list takes does what a single label does. One whose item isn't open at its turn is skipped and counted, and isn't refused. The call opens nothing and makes no sweep.
 - A list is refused whole for its first unknown class, even in a label that would have been skipped or replaced.
 - Where a list has several labels by one judge for one item, only the last is taken, so that mixing can't undo rule 1. The others share its turn: they count as skipped if it's skipped, and otherwise don't.
 - A label in a list that changes what its judge said before the call goes ahead of the rest. All of an item's corrections count before it can close, even at `max_judges`, and none is skipped. That's the one exception to each label doing what a single one does.

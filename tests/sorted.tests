@@ -41,9 +41,9 @@ fn Crowd.labels_for(self, item: Str, truth: Int, edit rng: random.Rng) -> List<L
 // A panel with every item open, and the labels that it hasn't been given yet.
 data Backlog { panel: Panel, truths: Map<Text, Text>, labels: List<Label> }
 
-fn Crowd.backlog(self, seed: Int) -> Backlog {
+fn Crowd.backlog(self, seed: Int, items: Size = 5000) -> Backlog {
   var rng = random.new(seed), backlog = Backlog { panel: @new_panel(), truths: Map(), labels: [] }
-  for n in 0..5000 {
+  for n in 0..items {
     (item, truth) = ("{n}", rng.below(@classes))
     backlog.panel.open(item)
     backlog.truths[item] = "{truth}"
@@ -163,5 +163,18 @@ test "a restored panel takes a list just as the saved one does, and as it did in
 
   order = batch.verdicts.map(verdict => verdict.item).join(" ")
   expect (batch.verdicts.size, batch.skipped, crc.crc32(0, order), crc.crc32(0, restored.save()))
-    == (4676, 16_727, 3_690_426_982, 3_594_330_895)
+    == (4688, 16_996, 905_209_080, 2_059_662_700)
+}
+
+// One item at a time, a panel's first 300 items are about 90% right with this crowd.
+test "a small project's list is as honest as single labels that were shuffled" {
+  crowd = Crowd { ..regulars, judges: 2000 }
+  var listed = 0.0, shuffled = 0.0
+  for seed in 0..20 {
+    var one = crowd.backlog(seed, items: 300), other = copy one
+    listed += one.take_as_list(:class).right / 20.0
+    shuffled += other.take_shuffled(seed).right / 20.0
+  }
+
+  expect listed >= 0.93 and listed.is_near(shuffled, 0.015)
 }

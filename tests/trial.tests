@@ -16,18 +16,32 @@ fn Habit.label(self, truth: Int, classes: Size, edit rng: random.Rng) -> Int {
   }
 }
 
-pub fn judges(count: Size, accuracy: F64) -> List<Habit> { List.filled(count, Habit.right(accuracy)) }
+pub fn judges(count: Size, accuracy: F64) -> List<Habit> {
+  List.filled(count, Habit.right(accuracy))
+}
 
 pub type Pace = one_item_at_a_time | as_one_list | in_rounds
 
 // `mix` says how common each class is. Each item can have `per_item` judges, in a drawn order.
-pub data Trial { panel: Panel, habits: List<Habit>, mix: List<F64>, per_item: Size, rng: random.Rng }
+pub data Trial {
+  panel: Panel,
+  habits: List<Habit>,
+  mix: List<F64>,
+  per_item: Size,
+  rng: random.Rng,
+}
 
 // A few judges all see every item, and a crowd gives each item seven.
 pub fn Trial.new(take mix: List<F64>, take habits: List<Habit>, seed: Int) -> Trial {
   names = List.filled_by(mix.size, class => "{class}")
   per_item = if habits.size <= 10 { habits.size } else { 7 }
-  Trial { panel: Panel.new(names.map(name => name[..])), habits, mix, per_item, rng: random.new(seed) }
+  Trial {
+    panel: Panel.new(names.map(name => name[..])),
+    habits,
+    mix,
+    per_item,
+    rng: random.new(seed),
+  }
 }
 
 pub fn even(classes: Size) -> List<F64> { List.filled(classes, 1.0) }
@@ -76,7 +90,12 @@ pub fn Trial.run(edit self, items: Size, pace: Pace = :one_item_at_a_time) -> Sc
   for item, truth in truths {
     @panel.open("{item}")
     for round, judge in @draw_judges(@per_item) {
-      votes.push(Vote { item, judge, class: @habits[judge].label(truth, @mix.size, edit @rng), round })
+      votes.push(Vote {
+        item,
+        judge,
+        class: @habits[judge].label(truth, @mix.size, edit @rng),
+        round,
+      })
     }
   }
 
