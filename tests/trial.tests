@@ -22,6 +22,20 @@ pub fn judges(count: Size, accuracy: F64) -> List<Habit> {
 
 pub type Pace = one_item_at_a_time | as_one_list | in_rounds
 
+// An expert gives the true answer for this share of the items whose label is of some kind, as soon
+// as they have that many labels.
+pub data Expert { looks_for: Kind, share: F64 = 1.0, after_labels: Size = 1 }
+pub type Kind = wrong | naming(Int)
+
+fn Expert.picks(self, vote: Vote, edit rng: random.Rng) -> Bool {
+  is_wanted = match @looks_for {
+    :wrong => vote.class != vote.truth
+    :naming(class) => vote.class == class
+  }
+
+  vote.round + 1 == @after_labels and is_wanted and rng.chance(@share)
+}
+
 // `mix` says how common each class is. Each item can have `per_item` judges, in a drawn order.
 pub data Trial {
   panel: Panel,
@@ -29,6 +43,7 @@ pub data Trial {
   mix: List<F64>,
   per_item: Size,
   rng: random.Rng,
+  expert: Expert? = none,
 }
 
 // A few judges all see every item, and a crowd gives each item seven.
@@ -57,6 +72,20 @@ fn Trial.draw_judges(edit self, count: Size) -> List<Int> {
   asked
 }
 
+// Closes some test items, whose classes take turns. Each has ten judges, or all if there are fewer,
+// and on these items they all have this habit.
+pub fn Trial.give_tests(edit self, items: Size, habit: Habit) {
+  for n in 0..items {
+    truth = n % @mix.size
+    @panel.open("test", answer: "{truth}")
+    for judge in @draw_judges(min(10, @habits.size)) {
+      _ = @panel.label("test", "{judge}", "{habit.label(truth, @mix.size, edit @rng)}")
+    }
+
+    _ = @panel.close("test")
+  }
+}
+
 // The share of some items that closed as confident, and the share of those that were right. The
 // last two leave out the first class: how many of the confident verdicts for the others were right,
 // and how many of their items got one.
@@ -81,7 +110,7 @@ fn score(verdicts: [Verdict], truths: [Int]) -> Score {
   }
 }
 
-data Vote { item: Size, judge: Int, class: Int, round: Size }
+data Vote { item: Size, truth: Int, judge: Int, class: Int, round: Size }
 
 // Whatever the pace, the same trial draws the same items and labels. It leaves none open.
 pub fn Trial.run(edit self, items: Size, pace: Pace = :one_item_at_a_time) -> Score {
@@ -92,6 +121,7 @@ pub fn Trial.run(edit self, items: Size, pace: Pace = :one_item_at_a_time) -> Sc
     for round, judge in @draw_judges(@per_item) {
       votes.push(Vote {
         item,
+        truth,
         judge,
         class: @habits[judge].label(truth, @mix.size, edit @rng),
         round,
@@ -119,6 +149,8 @@ fn Trial.pass_singly(edit self, votes: [Vote], pace: Pace) -> List<Verdict> {
     if not @panel.is_open(item) { continue }
     if @panel.label(item, "{vote.judge}", "{vote.class}") is :closed(verdict) {
       verdicts.push(verdict)
+    } else if @expert is some(expert) and expert.picks(vote, edit @rng) {
+      verdicts.push(@panel.answer(item, "{vote.truth}"))
     } else if pace is :one_item_at_a_time and vote.round == @per_item - 1 {
       verdicts.push(@panel.close(item))
     }
