@@ -1,7 +1,7 @@
-// Gives large, good crowds true answers to items that aren't typical, and checks the other
-// verdicts.
+// Gives large, good crowds true answers to untypical items, and checks the other verdicts.
 
-import ./trial { Expert, Pace, Trial, even, judges, lopsided }
+import random
+import ./trial { Expert, Kind, Pace, Trial, even, judges, lopsided }
 
 test "an expert answers every item whose first label is faulty" {
   var project = Trial.new(lopsided(2, 0.9), judges(2000, 0.8), each(0..4))
@@ -23,4 +23,25 @@ test "twenty tricky test items come first" {
   project.give_tests(20, :right(each(0.4, 0.2)))
   score = project.run(20_000, each(Pace.one_item_at_a_time, Pace.as_one_list))
   expect score.confident >= 0.25 and score.right >= 0.95
+}
+
+// In rounds, the answered items are at first all that the panel has seen of the crowd. The second
+// bound is there so that it can't pass by trusting nobody.
+test "true answers don't reverse a large, good crowd's verdicts, however their items are picked" {
+  set_time_limit(240s)
+  seed = each(0..48)
+  var rng = random.new(seed)
+  classes = [2, 2, 3, 5][rng.below(4)]
+  mix = if rng.chance(0.5) { even(classes) } else { lopsided(classes, 0.8) }
+  var project =
+    Trial.new(mix, judges([2000, 20_000][rng.below(2)], 0.78 + 0.15 * rng.float()), seed)
+  project.give_tests([0, 0, 20, 400][rng.below(4)], :right(0.6 * rng.float()))
+  project.expert = Expert {
+    looks_for: if rng.chance(0.5) { Kind.wrong } else { :naming(1) },
+    share: [0.0, 0.1, 1.0][rng.below(3)],
+    after_labels: [1, 1, 2][rng.below(3)],
+  }
+
+  score = project.run(10_000, [Pace.one_item_at_a_time, :in_rounds][seed % 2])
+  expect score.right >= 0.95 and score.confident >= 0.15
 }
