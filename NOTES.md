@@ -30,7 +30,8 @@
 - By default no item is confident until two judges have labeled it, or else a trusted judge who goes bad would never be noticed.
 - Agreement is Cohen's kappa between each item's first two judges, since measures that use every label are skewed when disputed items get more.
 - A label counts toward the crowd if its judge was a newcomer when the item first credited them, and a label that replaces it does too. That holds for items with known answers as well, which are also counted apart, as README.md says.
-- Where known answers show that a class is harder for the crowd, they're believed. Test items that show it to be easier get no extra weight, since people tend to pick clear examples.
+- An answer to an item that isn't a test item is never taken for a fair sample, however many labels it has. It still credits its judges.
+- Where test items show that a class is harder for the crowd, they're believed. Test items that show it to be easier get no extra weight, since people tend to pick clear examples.
 - Items, judges and classes are named by text, which is compared exactly.
 - A verdict's estimate comes from the labels alone, so it may differ from a known answer. An unresolved verdict has one too, as a best guess. In a tie, it names one of the tied classes.
 - A test item ignores `max_judges`, is never a doubt, and doesn't count toward how common each class is. `answer` on one replaces the answer that it was opened with.

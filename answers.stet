@@ -10,7 +10,8 @@ import ./experience { Labels }
 pub data Evidence {
   labels: Int = 0,
 
-  // How many of those are a fair sample, and how many of the sample were right.
+  // How many of those were on test items, and how many of that sample were right. Any other item
+  // may have got its answer just because of its labels, however few it had.
   sampled: Int = 0,
   right: Int = 0,
 }
@@ -32,15 +33,13 @@ pub fn Answers.new(class_count: Size, limit: F64) -> Answers {
 
 // Counts the labels of an item that's closing with a known answer.
 pub fn Answers.count(edit self, labels: Labels, truth: Class, is_test: Bool) {
-  // Any other item may be getting its answer just because its judges disagreed.
-  is_sample = is_test or labels.size < 2
   edit evidence = @by_class[truth]
   for judge, label in labels {
     edit added = @added.get_or_insert((judge, truth), 0)
     if F64(added) >= @limit { continue }
     added += 1
     evidence.labels += 1
-    if is_sample { evidence.sampled += 1 }
-    if is_sample and label == truth { evidence.right += 1 }
+    if is_test { evidence.sampled += 1 }
+    if is_test and label == truth { evidence.right += 1 }
   }
 }

@@ -133,7 +133,7 @@ fn History.known_labels(self, class: Class) -> List<(Vote, Bool)> {
     for vote in item.votes {
       given.increment(vote.judge)
       if given[vote.judge] > 2 * @setup.options.starting_weight { continue }
-      found.push((vote, item.is_test or item.votes.size == 1))
+      found.push((vote, item.is_test))
     }
   }
 
