@@ -22,6 +22,7 @@
 16. However the input of README.md's program for carrying on is cut between runs, it ends with the verdicts of one run on all of it.
 17. No item closes during a list on a label that the same list replaces.
 18. A list is about as honest on rare classes as one item at a time.
+19. True answers don't reverse a large, good crowd's verdicts, within README.md's limits. They may show that a class is harder, but never make the crowd as a whole count as no better than guessing.
 
 ## Other rules
 - The user opens each item, and a label or an answer for one that isn't open is refused, since its judge could otherwise count twice. Opening a name again starts a new item.
@@ -31,7 +32,7 @@
 - Agreement is Cohen's kappa between each item's first two judges, since measures that use every label are skewed when disputed items get more.
 - A label counts toward the crowd if its judge was a newcomer when the item first credited them, and a label that replaces it does too. That holds for items with known answers as well, which are also counted apart, as README.md says.
 - An answer to an item that isn't a test item is never taken for a fair sample, however many labels it has. It still credits its judges.
-- Where test items show that a class is harder for the crowd, they're believed. Test items that show it to be easier get no extra weight, since people tend to pick clear examples.
+- Where test items show that a class is harder for the crowd, they're believed, unless most of all the labels on test items are wrong. Test items that show it to be easier get no extra weight, since people tend to pick clear examples.
 - Items, judges and classes are named by text, which is compared exactly.
 - A verdict's estimate comes from the labels alone, so it may differ from a known answer. An unresolved verdict has one too, as a best guess. In a tie, it names one of the tied classes.
 - A test item ignores `max_judges`, is never a doubt, and doesn't count toward how common each class is. `answer` on one replaces the answer that it was opened with.

@@ -222,6 +222,7 @@ In a large crowd, most judges label too little for their own tables to say much.
 - A judge who calls foxes dogs is expected to call dogs foxes too, until their dogs show otherwise.
 - Only a judge's first 2 × `starting_weight` × classes items count toward the crowd, so a few busy experts don't make strangers seem expert.
 - Known answers free the crowd's accuracy on a class from its accuracy on the others. Where test items show that a class is harder, they're believed. Any other item may have been answered just because of its labels, however few it had, so it's never taken for a fair sample. It still credits its judges. Each judge adds up to 2 × `starting_weight` such labels for each class, however long their record is.
+- Known answers never make the crowd as a whole count as no better than guessing. They can take at most half of its lead over guessing, and can't take it below what the other items have shown, counting those as at most 70% and 65% right. If most labels on test items are wrong, those aren't taken for a fair sample either.
 
 Items often come grouped by class, and then how common each class has been says little about the next. So the panel watches the first two labels of the latest 40 items for a class that's named well beyond its usual share. An item that gets its second judge during such a run has its confidence in any other class lowered, to what it would be if the run's class were four times as common as the commonest. The run's class itself counts as at least a tenth as common, so that a new class can be learned.
 

@@ -43,3 +43,8 @@ pub fn Answers.count(edit self, labels: Labels, truth: Class, is_test: Bool) {
     if is_test and label == truth { evidence.right += 1 }
   }
 }
+
+// Most labels on test items were wrong, so those were probably picked for being hard.
+pub fn Answers.are_tests_tricky(self) -> Bool {
+  @by_class.sum(evidence => evidence.sampled - 2 * evidence.right) > 0
+}

@@ -6,6 +6,10 @@
 // lookalikes is ever mistaken. It would settle on whichever the first items suggest. So each
 // class's accuracy is held near that of all classes, and only where the mistakes go is learned
 // freely. Known answers leave no such room, so they loosen that hold.
+//
+// But people choose which items to answer, and may choose just those that the crowd gets wrong.
+// Two classes fit the labels equally well if they're swapped, so a crowd that once counted as worse
+// than guessing would have its verdicts reversed for good.
 
 import bytes { Bytes }
 import ./answers { Answers }
@@ -37,6 +41,11 @@ const overall_share = 0.25
 // labels, since the more there are, the further out that assumption can be.
 const evenness_weight = 4.0
 
+// The crowd is never lifted over these accuracies against what known answers show. The other items
+// flatter judges who are fooled together, so they aren't trusted any further.
+const most_given_back = 0.7
+const most_borne_out = 0.65
+
 pub type Crowd {
   starting_accuracy: F64,
   starting_weight: F64,
@@ -51,6 +60,11 @@ pub type Crowd {
 
   // The shares of each class that got the right label. The table has them too, but scattered.
   right: List<Int>,
+
+  // How many of the table's labels are on items with known answers, and how many of those are
+  // right.
+  known_labels: Int = 0,
+  known_right: Int = 0,
 
   answers: Answers,
 }
@@ -88,7 +102,13 @@ pub fn Crowd.count(edit self, change: Change, labels: Labels, lesson: Lesson) {
 }
 
 // Counts the labels of an item that's closing with a known answer, as `Answers.count` does.
-pub fn Crowd.count_answer(edit self, labels: Labels, truth: Class, is_test: Bool) {
+pub fn Crowd.count_answer(edit self, labels: Labels, lesson: Lesson, truth: Class, is_test: Bool) {
+  for at, earlier_items in lesson.earlier_items {
+    if not @is_newcomer(earlier_items) { continue }
+    @known_labels += 1
+    if labels.value_at(at) == truth { @known_right += 1 }
+  }
+
   @answers.count(labels, truth, is_test)
 }
 
@@ -153,36 +173,74 @@ pub fn Crowd.prior(self, labels: Labels, leaving_out: Lesson?) -> Prior {
   items = @starting_weight * (1.0 + belief * (crowd_weight - 1.0))
   even_mistakes = evenness_weight * @starting_weight / (classes - 1.0)
 
-  rows = List.filled_by(@right.size, truth => {
+  is_sample_fair = not @answers.are_tests_tricky()
+  shown = List.filled_by(@right.size, truth => {
     right = @right[truth] - own.count(truth, truth)
     seen = @table.seen[truth] - own.seen(truth)
-    evidence = @answers.by_class[truth]
-    known = if F64(evidence.labels) > least_pull {
-      1.0 - least_pull / F64(evidence.labels)
-    } else {
-      0.0
-    }
-
-    var learned =
-      overall.updated(least_pull + (1.0 - known) * more_pull, in_items(right), in_items(seen))
+    pull = least_pull + (1.0 - @settled(truth)) * more_pull
+    learned = overall.updated(pull, in_items(right), in_items(seen))
 
     // A sample that shows the class to be harder is believed. One that shows it to be easier
     // isn't, since people tend to pick clear examples for their tests.
-    if F64(evidence.right) < learned.right * F64(evidence.sampled) {
-      learned = learned.updated(least_pull, F64(evidence.right), F64(evidence.sampled))
+    evidence = @answers.by_class[truth]
+    if is_sample_fair and F64(evidence.right) < learned.right * F64(evidence.sampled) {
+      learned.updated(least_pull, F64(evidence.right), F64(evidence.sampled))
+    } else {
+      learned
     }
+  })
 
-    split = start.toward(learned, belief)
+  lift = @lift(shown, own, start, in_items(all_right), in_items(all_seen))
+  rows = List.filled_by(@right.size, truth => {
+    right = @right[truth] - own.count(truth, truth)
+    seen = @table.seen[truth] - own.seen(truth)
+    split = start.toward(shown[truth].toward(Split { right: 1.0, wrong: 0.0 }, lift), belief)
     mistakes = in_items(seen - right)
     Row {
       right: items * split.right,
       per_mistake: items * split.wrong / (mistakes + even_mistakes),
       least: items * split.wrong * unseen_share(mistakes, @right.size),
-      known,
+      known: @settled(truth),
     }
   })
 
   Prior { items, table: @table, own, rows, each_mistake: even_mistakes / (classes - 1.0) }
+}
+
+// How far known answers have settled the crowd's accuracy on this class, from 0 to 1.
+fn Crowd.settled(self, truth: Class) -> F64 {
+  (labels, enough) = (F64(@answers.by_class[truth].labels), overall_weight * @starting_weight)
+  if labels > enough { 1.0 - enough / labels } else { 0.0 }
+}
+
+// Returns the share of each class's mistakes to leave out, so that known answers don't make the
+// whole crowd seem far worse than it is on the other items. `shown` is its accuracy on each class,
+// and `right` and `seen` count its labels.
+fn Crowd.lift(self, shown: [Split], own: Own, start: Split, right: F64, seen: F64) -> F64 {
+  if @answers.by_class.all(evidence => evidence.labels == 0) { return 0.0 }
+  (other_right, other_seen) = (right - F64(@known_right), seen - F64(@known_labels))
+  classes = F64(shown.size)
+  var by_class = 0.0, by_label = 0.0
+  for truth, split in shown {
+    by_class += split.right / classes
+    by_label += split.right * (in_items(@table.seen[truth] - own.seen(truth)) + 1.0)
+      / (seen + classes)
+  }
+
+  // Known answers may take half of the average class's lead over guessing. The further they go past
+  // that, the less typical they must be, and the more is given back.
+  guessing = 1.0 / classes
+  expected = start.updated(@starting_weight * classes, other_right, other_seen).right
+  given_back = expected.clamp(guessing, most_given_back) - max(by_class - guessing, 0.0)
+
+  // They can't take what the other items have borne out. If the crowd were held to less than that,
+  // its agreement would be put down to shared mistakes, and classes would trade places.
+  borne_out = min(other_right / (other_seen + overall_weight * @starting_weight), most_borne_out)
+  max(lift_to(given_back, by_class), lift_to(borne_out, by_label))
+}
+
+fn lift_to(least: F64, accuracy: F64) -> F64 {
+  if accuracy < least { (least - accuracy) / (1.0 - accuracy) } else { 0.0 }
 }
 
 // Returns how many of the made-up items of this class get a wrong label.

@@ -13,8 +13,9 @@ const size_at = 12
 const header_size = 20
 const checksum_size = 8
 
-// Raise this if the contents change so that an earlier version couldn't read them.
-const format: u32 = 1
+// Raise this if the contents change so that an earlier version couldn't read them. The
+// earlier formats only lack some fields that have defaults, so they're read in the same way.
+const format: u32 = 2
 
 // Why some bytes can't be restored.
 pub type BadSave = damaged | newer_format
@@ -29,7 +30,7 @@ pub BadSave is Shown {
 }
 
 pub fn wrap(contents: [u8]) -> List<u8> {
-  claim is_wrapping(result, contents)
+  claim is_wrapping(result, contents) and result.le32(format_at) == format
 
   var save = List<u8>()
   save.reserve(header_size + contents.size + checksum_size)
@@ -55,7 +56,7 @@ pub fn unwrap(save: [u8]) -> [u8] fails BadSave {
 
   // This comes last, so that a damaged number isn't taken for a newer one.
   if save.le32(format_at) is some(found) and found > format { fail :newer_format }
-  if save.le32(format_at) != format { fail :damaged }
+  if save.le32(format_at) == 0 { fail :damaged }
   save[header_size..end]
 }
 
@@ -65,7 +66,8 @@ pub spec fn is_wrapping(save: [u8], contents: [u8]) -> Bool {
   end = header_size + contents.size
   save.size == end + checksum_size
     and save[..format_at] == magic.bytes
-    and save.le32(format_at) == format
+    and save.le32(format_at) is some(found)
+    and 1 <= found <= format
     and save.le64(size_at) is some(size)
     and size == contents.size
     and save[header_size..end] == contents

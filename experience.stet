@@ -169,8 +169,14 @@ pub fn Experience.count(edit self, change: Change, labels: Labels, lesson: Lesso
 }
 
 // Adds an item that's closing to what known answers have shown about the crowd.
-pub fn Experience.count_answer(edit self, labels: Labels, truth: Class, is_test: Bool) {
-  @crowd.count_answer(labels, truth, is_test)
+pub fn Experience.count_answer(
+  edit self,
+  labels: Labels,
+  lesson: Lesson,
+  truth: Class,
+  is_test: Bool,
+) {
+  @crowd.count_answer(labels, lesson, truth, is_test)
 }
 
 // Counts an item in the table of each of its judges and toward their agreement.

@@ -104,7 +104,7 @@ pub fn Item.close(
   lesson: Lesson? = if known is some(truth) {
     certain = experience.lesson(@labels, certain_shares(truth, chances.size), @lesson)
     experience.count(:add, @labels, certain, is_test)
-    experience.count_answer(@labels, truth, is_test)
+    experience.count_answer(@labels, certain, truth, is_test)
     certain
   } else {
     teach(edit experience, @labels, chances, @lesson)

@@ -45,3 +45,17 @@ test "true answers don't reverse a large, good crowd's verdicts, however their i
   score = project.run(10_000, [Pace.one_item_at_a_time, :in_rounds][seed % 2])
   expect score.right >= 0.95 and score.confident >= 0.15
 }
+
+// With three classes, a crowd that's held to half right is still better than guessing.
+test "tricky test items don't make classes trade places in a backlog" {
+  var project = Trial.new(even(3), judges(20_000, 0.87), each(0..6))
+  project.give_tests(20, :right(each(0.12, 0.34, 0.55)))
+  if each(false, true) { project.expert = Expert { looks_for: :naming(1) } }
+  expect project.run(10_000, :in_rounds).right >= 0.95
+}
+
+test "test items still show that a crowd is poor, where they leave it better than guessing" {
+  var project = Trial.new(even(2), judges(2000, 0.6), each(0..3))
+  project.give_tests(400, :right(0.6))
+  expect project.run(2000).confident < 0.05
+}

@@ -146,6 +146,41 @@ fn History.settled(self, class: Class) -> F64 {
   1.0 - F64(enough) / F64(max(@known_labels(class).size, enough))
 }
 
+// Returns the share of the crowd's mistakes that's left out, given its accuracy on each class and
+// how many labels each has.
+fn History.lift(self, shown: [F64], labels: [F64]) -> F64 {
+  if @lessons.all(item => not item.is_known or item.votes.is_empty()) { return 0.0 }
+  var seen = 0.0, right = 0.0
+  for item in @lessons.filter(item => not item.is_known) {
+    for vote in item.votes {
+      if not @setup.is_newcomer(item.earlier_items[vote.judge]) { continue }
+      seen += item.chances.sum()
+      right += item.chances[vote.label]
+    }
+  }
+
+  (classes, weight) = (F64(@setup.classes), F64(@setup.options.starting_weight))
+  expected =
+    (right + classes * weight * @setup.options.starting_accuracy) / (seen + classes * weight)
+  usual = max(min(expected, 0.7), 1.0 / classes)
+  (average, halfway) = (shown.sum() / classes, (usual + 1.0 / classes) / 2.0)
+  mirrored = if average < halfway { min(2.0 * halfway - average, usual) } else { average }
+
+  weighted = numbers_below(@setup.classes).sum(class => shown[class] * (labels[class] + 1.0))
+    / (labels.sum() + classes)
+  borne_out = max(weighted, min(right / (seen + 16.0 * weight), 0.65))
+  1.0 - min((1.0 - mirrored) / (1.0 - average), (1.0 - borne_out) / (1.0 - weighted))
+}
+
+// Most of the labels on test items are wrong.
+fn History.are_tests_tricky(self) -> Bool {
+  marks = numbers_below(@setup.classes).flat_map(class => {
+    @known_labels(class).filter(((_, is_fair)) => is_fair).map(((vote, _)) => vote.label == class)
+  })
+
+  marks.count(is_right => not is_right) > marks.count(is_right => is_right)
+}
+
 // Returns the chance that the crowd gives each label to an item of each class.
 fn History.crowd(self) -> List<List<F64>> {
   var counts = List.filled(@setup.classes, List.filled(@setup.classes, 0.0))
@@ -165,16 +200,20 @@ fn History.crowd(self) -> List<List<F64>> {
   right = all.sum(class => counts[class][class])
   overall = (right + classes * weight * start) / (labels + classes * weight)
 
-  all.map(truth => {
+  are_tricky = @are_tests_tricky()
+  shown = all.map(truth => {
     row = counts[truth]
     pull = 16.0 * weight + (1.0 - @settled(truth)) * labels / classes / 4.0
     inferred = (row[truth] + pull * overall) / (row.sum() + pull)
-    sample = @known_labels(truth).filter(((_, is_fair)) => is_fair)
+    sample = @known_labels(truth).filter(((_, is_fair)) => is_fair and not are_tricky)
     right_in_sample = F64(sample.count(((vote, _)) => vote.label == truth))
-    learned = min(
-      inferred,
-      (right_in_sample + 16.0 * weight * inferred) / (F64(sample.size) + 16.0 * weight),
-    )
+    min(inferred, (right_in_sample + 16.0 * weight * inferred) / (F64(sample.size) + 16.0 * weight))
+  })
+
+  lift = @lift(shown, counts.map(row => row.sum()))
+  all.map(truth => {
+    row = counts[truth]
+    learned = 1.0 - (1.0 - shown[truth]) * (1.0 - lift)
     accuracy = belief * learned + (1.0 - belief) * start
     mistakes = all.map(label => {
       if label == truth { 0.0 } else { row[label] + 4.0 * weight / (classes - 1.0).powi(2) }
@@ -835,14 +874,16 @@ test "it agrees with the model when known answers show that a class is harder" {
     options: Options { starting_weight: each(1, 2), min_judges: 3 },
   }
 
+  // The judges slip this much more often on test items.
+  trickiness = each(0.0, 0.5)
   var rng = random.new(0), steps = List<Step>()
   for photo in 0..300 {
     truth = rng.below(setup.classes)
-    steps.push(
-      if rng.chance(0.3) { :open_test(photo, rng.below(setup.classes)) } else { :open(photo) }
-    )
+    is_test = rng.chance(0.3)
+    steps.push(if is_test { :open_test(photo, rng.below(setup.classes)) } else { :open(photo) })
+    slips = (if truth == 0 { 0.45 } else { 0.1 }) + (if is_test { trickiness } else { 0.0 })
     for _ in 0..=rng.below(4) {
-      slip = if rng.chance(if truth == 0 { 0.45 } else { 0.1 }) { 1 } else { 0 }
+      slip = if rng.chance(slips) { 1 } else { 0 }
       steps.push(
         :label(photo, rng.below(1 + rng.below(setup.judges)), (truth + slip) % setup.classes)
       )
@@ -855,6 +896,7 @@ test "it agrees with the model when known answers show that a class is harder" {
 
   history = compare(setup, steps, check_every: 200).history()
   expect numbers_below(setup.classes).all(class => history.settled(class) > 0.5)
+  expect history.are_tests_tricky() == (trickiness > 0.0)
 }
 
 // In the runs above, the classes are mixed, so few items arrive in a run of one.
