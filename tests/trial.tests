@@ -4,7 +4,9 @@
 import credence { Label, Panel, Verdict }
 import random
 
-pub type Habit = right(F64)  // Is right this often, and otherwise names any other class.
+pub type Habit =
+  | right(F64)  // Is right this often, and otherwise names any other class.
+  | stuck(Int)  // Always names this class.
 
 fn Habit.label(self, truth: Int, classes: Size, edit rng: random.Rng) -> Int {
   match self {
@@ -13,6 +15,7 @@ fn Habit.label(self, truth: Int, classes: Size, edit rng: random.Rng) -> Int {
     } else {
       (truth + 1 + rng.below(classes - 1)) % classes
     }
+    :stuck(class) => class
   }
 }
 
