@@ -1,6 +1,7 @@
 // Runs judges who keep naming one class, both where they're stuck and where they're right.
 
-import ./trial { Habit, Pace, Trial, even, judges }
+import random
+import ./trial { Habit, Pace, Trial, even, judges, lopsided }
 
 test "the two best sensors of five stick on the same class at once" {
   set_time_limit(120s)
@@ -31,4 +32,48 @@ test "a true run of one class still closes" {
   line.mix = [0.0, 1.0]
   score = line.run(10_000)
   expect score.confident >= 0.65 and score.right >= 0.95
+}
+
+// The second trial has only the judges who work.
+test "stuck judges leave the verdicts about as they'd be without them, whenever they stick" {
+  set_time_limit(240s)
+  seed = each(0..36)
+  var rng = random.new(seed)
+  classes = [2, 3, 5, 20][seed % 4]
+  stuck = 2 + rng.below(2)
+  working = judges(5 + rng.below(3), 0.72 + 0.15 * rng.float())
+  var found = Trial.new(even(classes), judges(stuck, 0.97) + working, seed)
+  var alone = Trial.new(even(classes), working, seed)
+  record = [0, 300, 5000][rng.below(3)]
+  _ = found.run(record)
+  _ = alone.run(record)
+
+  class = rng.below(classes)
+  for judge in 0..stuck {
+    found.habits[judge] = :stuck(if rng.chance(0.8) { class } else { 0 })
+  }
+
+  pace = Pace.all[seed % 3]
+  _ = found.run(1000)
+  _ = alone.run(1000)
+  (score, expected) = (found.run(4000, pace), alone.run(4000, pace))
+  expect score.right >= 0.94 and score.right >= expected.right - 0.025
+  expect score.confident >= expected.confident - 0.15
+}
+
+test "good sensors still close items that are nearly all of one class, beside poor ones" {
+  set_time_limit(120s)
+  guesses = Habit.right(0.25)
+  habits = each(
+    judges(3, 1.0),
+    judges(2, 0.97) + judges(3, 0.7),
+    judges(1, 1.0) + judges(2, 0.9),
+    judges(2, 1.0) + [guesses],
+    judges(3, 1.0) + [guesses, guesses],
+    judges(3, 1.0) + [Habit.stuck(1)],
+  )
+
+  var line = Trial.new(lopsided(4, 0.98), habits, each(0..2))
+  score = line.run(10_000, each(Pace.one_item_at_a_time, Pace.as_one_list))
+  expect score.confident >= 0.85 and score.right >= 0.99
 }
