@@ -23,6 +23,7 @@
 17. No item closes during a list on a label that the same list replaces.
 18. A list is about as honest on rare classes as one item at a time.
 19. True answers don't reverse a large, good crowd's verdicts, within README.md's limits. They may show that a class is harder, but never make the crowd as a whole count as no better than guessing.
+20. A judge who keeps naming one class, while most others name several on the same items, doesn't make a verdict confident. A true run of one class still closes. README.md gives the limits, where the labels can't tell those apart.
 
 ## Other rules
 - The user opens each item, and a label or an answer for one that isn't open is refused, since its judge could otherwise count twice. Opening a name again starts a new item.
@@ -42,6 +43,9 @@
 - A judge who changes a label keeps their place among the item's first two judges.
 - An item is as old, in a judge's record, as when it first credited them. Replacing its label, closing it or learning its answer doesn't make it recent again. Items with known answers fade like any others.
 - Recent work takes over only as far as it differs from the whole record, even though a small change can then go unnoticed in sorted items and backlogs. Rule 6 comes before rule 8.
+- A stuck judge's label is ignored only in weighing, and only if it names the class that they're stuck on. They're still credited, and still count toward `min_judges`, `max_judges` and an estimate's `judges`.
+- Whether a judge is stuck goes by the labels alone, even on items with known answers, and by their latest items when an item is weighed. So a waiting label is ignored while its judge is stuck, and counts again once they're repaired.
+- A save in format 1 doesn't say what its judges did lately, so they're watched for sticking from when it's restored. What it learned from answers to items with one label stays.
 - Reliability, confusions and agreement include open items that have two judges, apart from test items. They leave out the starting assumption and the crowd, and a judge with no credit has no reliability.
 - There's no measure of agreement until the first two judges of items have named at least two classes among them.
 - Doubts that are equally certain to nine decimal places, and judges who are equally accurate, are listed by name. Confusions that are equally common are in the order of the panel's classes, by true class and then by label.

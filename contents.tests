@@ -209,3 +209,25 @@ test "2,000 volunteers, with test items on a harder class" {
   expect twins.resumed.reliabilities().size > 1900
   twins.finish()
 }
+
+test "two sensors that stick on one class, with saves before and after that's noticed" {
+  var twins = Twins.new(["a", "b", "c"], Options {}, stops: 0.02, each(0..4))
+  for n in 0..400 {
+    truth = twins.rng.below(3)
+    twins.call(:open("{n}", none))
+    for sensor in twins.rng.sample([0, 1, 2, 3, 4], 5) {
+      is_stuck = sensor < 2 and n >= 200
+      twins.ask(
+        "{n}",
+        "{sensor}",
+        if is_stuck { 0 } else { truth },
+        if is_stuck { 1.0 } else { 0.8 },
+      )
+    }
+  }
+
+  twins.stop()
+  record = copy experience_of(twins.resumed).records["0"]
+  expect record.latest.is_stuck_on(0, record.whole.items)
+  twins.finish()
+}

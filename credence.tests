@@ -355,6 +355,31 @@ test "a waiting label loses weight when its judge fails, and gains none when the
   expect panel.doubts()[0].estimate.confidence < 0.5
 }
 
+// Ann sticks on fox. The photo is credited at each side of the end of her latest items.
+test "a replaced label leaves no trace among a stuck judge's latest votes" {
+  var changed = panel_with("photo", Options { min_judges: 10 }), rng = random.new(0)
+  since = each(0, 1, 62, 63, 64, 65)
+  for n in 0..=70 + since {
+    if n == 70 {
+      for judge in ["ann", "bob"] { _ = changed.label("photo", judge, "fox") }
+    }
+
+    changed.open("work")
+    _ = changed.label("work", "ann", "fox")
+    for judge in ["bob", "cy"] { _ = changed.label("work", judge, animals[n % 3]) }
+    _ = changed.close("work")
+  }
+
+  expect changed.opinion_of("ann", "fox").confidence < 0.4
+  var direct = copy changed
+  judge = each("ann", "bob", "cy")
+  for _ in 0..20 { _ = changed.label("photo", judge, animals[rng.below(3)]) }
+  :needs_opinion(estimate) = changed.label("photo", judge, "fox") else panic("it has closed")
+  expect direct.label("photo", judge, "fox") == :needs_opinion(estimate)
+  expect changed.state() == direct.state()
+  expect changed.close("photo").estimate == estimate
+}
+
 test "extreme starting options still give an estimate" {
   options = Options {
     starting_accuracy: each(0.34, 1.0 - F64.epsilon() / 2.0),

@@ -12,6 +12,7 @@ import ./odds { Odds }
 import ./options { Options }
 import ./record { Age, Record }
 import ./runs { Runs, hedge, lift }
+import ./stuck { Company }
 
 // Each judge's latest label for one item, in the order that the judges first spoke.
 pub type Labels = Map<Text, Class>
@@ -67,10 +68,16 @@ pub fn Experience.weigh(
   own_shares: [Int]? = if leaving_out is some(lesson) { lesson.shares[..] } else { none }
   var odds = Odds.new(@class_weights(run, leaving_out))
   prior = @crowd.prior(labels, leaving_out)
-  var evidence = List.filled(@class_counts.size, 0.0), age = Age.fresh
+  var evidence = List.filled(@class_counts.size, 0.0), age = Age.fresh, stuck_on = List<Class>()
   for at in 0..labels.size {
     label: Class = labels.value_at(at)
     record = @records.get(labels.key_at(at)) else @blank
+    age = age.next(record.has_faded(numbers.get(at), is_counted: leaving_out is not none))
+    if record.latest.is_stuck_on(label, numbers.get(at) else record.whole.items) {
+      stuck_on.push_unique(label)
+      continue
+    }
+
     prior.count(label, edit evidence)
     record.whole.allow_for_mistakes(
       label,
@@ -80,9 +87,12 @@ pub fn Experience.weigh(
       edit evidence,
     )
     record.whole.chances_of(label, prior.items, own_shares, edit evidence)
-    age = age.next(record.has_faded(numbers.get(at), is_counted: leaving_out is not none))
     record.follow_change(label, age, own_shares, @starting_items, edit evidence)
     odds.multiply(evidence)
+  }
+
+  if not stuck_on.is_empty() {
+    odds.multiply(stuck.discounts(@class_weights(run, leaving_out), stuck_on))
   }
 
   odds.chances()
@@ -194,6 +204,10 @@ fn Experience.credit(edit self, change: Change, labels: Labels, lesson: Lesson) 
   }
 
   @pairs.count(change, labels)
+
+  // A vote is never withdrawn, since weighing leaves it out, and counting the item again replaces
+  // it.
+  company: Company? = if change is :add { @company(labels, lesson) } else { none }
   for at in 0..labels.size {
     invariant every other: Text {
       if is_among(other, labels, at) {
@@ -217,7 +231,21 @@ fn Experience.credit(edit self, change: Change, labels: Labels, lesson: Lesson) 
 
     edit record = @records.get_or_insert_by(labels.key_at(at), () => @blank)
     record.count(change, lesson.earlier_items[at], labels.value_at(at), lesson.shares)
+    if company is some(found) {
+      record.note(lesson.earlier_items[at], labels.value_at(at), found)
+    }
   }
+}
+
+fn Experience.company(self, labels: Labels, lesson: Lesson) -> Company {
+  var varied = List<Class>()
+  for at in 0..labels.size {
+    label: Class = labels.value_at(at)
+    record = @records.get(labels.key_at(at)) else @blank
+    if record.latest.names_several(label, lesson.earlier_items[at]) { varied.push(label) }
+  }
+
+  Company.new(varied, labels.size, @class_counts.size)
 }
 
 // Counts an item toward how common each class is.
@@ -232,8 +260,9 @@ fn Experience.count_class(edit self, change: Change, shares: [Int]) {
 
 // The claims are written in these terms, which the running code doesn't use.
 
-// Names one count. Between them, they're all that an Experience has learned, apart from its runs
-// and what known answers have shown. `old_work` is over a judge's items before some number.
+// Names one count. Between them, they're all that an Experience has learned, apart from its runs,
+// its judges' latest votes and what known answers have shown. `old_work` is over a judge's items
+// before some number.
 pub spec type Tally =
   | judge(Text, Cell)
   | old_work(Text, Int, Cell)

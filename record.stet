@@ -11,6 +11,7 @@
 
 import bytes { Bytes }
 import ./confusion { Cell, Change, Class, Table, in_items, share_in }
+import ./stuck { Company, Latest }
 
 // These were chosen by simulation.
 
@@ -52,6 +53,8 @@ pub type Record {
   // less one of these, so a new item is counted in one table. A passing volunteer has no other.
   fading: Prefix? = none,
   faded: Prefix? = none,
+
+  pub readonly latest: Latest = Latest.new(),
 }
   claim @whole.seen.size > 0
   claim if @fading is some(prefix) { prefix.end < @next }
@@ -104,6 +107,11 @@ pub fn Record.count(edit self, change: Change, number: Int, label: Class, shares
   @whole.count(change, label, shares)
   if edit @fading is some(prefix) { prefix.count(change, number, label, shares) }
   if edit @faded is some(prefix) { prefix.count(change, number, label, shares) }
+}
+
+// Keeps the label on an item that has been counted, if it's among the latest.
+pub fn Record.note(edit self, number: Int, label: Class, company: Company) {
+  @latest.note(number, label, company, @whole)
 }
 
 fn Prefix.count(edit self, change: Change, number: Int, label: Class, shares: [Int]) {

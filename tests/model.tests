@@ -25,6 +25,9 @@ data Setup { classes: Size, judges: Size, options: Options }
 
 data Vote { judge: Judge, label: Class }
 
+// What the others made of a judge who kept naming one class, as of the item's latest count.
+data Company { dissent: Int, majority: Int }
+
 // `chances` are those that the item had after its latest label. `earlier_items` says how many items
 // each judge had before it first credited them. `arrival` is its place in the model's `arrivals`.
 data Open {
@@ -33,6 +36,7 @@ data Open {
   votes: List<Vote> = [],
   earlier_items: Map<Judge, Int> = Map(),
   chances: List<F64> = [],
+  company: Map<Judge, Company> = Map(),
   arrival: Size? = none,
   run: Class? = none,
 }
@@ -41,6 +45,7 @@ data Closed {
   votes: List<Vote>,
   earlier_items: Map<Judge, Int>,
   chances: List<F64>,
+  company: Map<Judge, Company>,
   is_known: Bool,
   is_test: Bool,
 }
@@ -77,6 +82,7 @@ fn Model.history(self, without: Photo? = none) -> History {
       votes: item.votes,
       earlier_items: item.earlier_items,
       chances: item.chances,
+      company: item.company,
       is_known: false,
       is_test: false,
     }))
@@ -267,6 +273,49 @@ fn History.as_of_now(self, item: Open, at: Size, by_record: [F64]) -> List<F64> 
   all.map(truth => share * lately[truth] + (1.0 - share) * by_record[truth])
 }
 
+// The labels and the company of the other items among the judge's latest 64, counting the one
+// that's being weighed.
+fn History.latest(self, judge: Judge) -> List<(Class, Company?)> {
+  oldest = @items_of(judge) + 1 - 64
+  @lessons.filter_map(other => {
+    vote = try other.votes.first_where(vote => vote.judge == judge)
+    if other.earlier_items[judge] < oldest { return none }
+    (vote.label, other.company.get(judge))
+  })
+}
+
+// At most one in so many of their other labels differ from this one.
+fn History.keeps_naming(self, vote: Vote, one_in: Int) -> Bool {
+  latest = @latest(vote.judge)
+  latest.size >= 4 and one_in * latest.count(((label, _)) => label != vote.label) <= latest.size
+}
+
+// The item isn't in the history.
+fn History.company(self, item: Open) -> Map<Judge, Company> {
+  steady = item.votes.filter(vote => @keeps_naming(vote, one_in: 8))
+  varied = item.votes.filter(vote => not steady.has(vote))
+  Map.of(steady.filter(vote => @keeps_naming(vote, one_in: 16)), own => {
+    var dissent = 0
+    for at, vote in varied {
+      follows_dissent = varied[..at].any(earlier => earlier.label != own.label)
+      dissent += if vote.label == own.label {
+        if follows_dissent { -5 } else { -1 }
+      } else {
+        if follows_dissent { 5 } else { 2 }
+      }
+    }
+
+    (own.judge, Company { dissent, majority: varied.size - (steady.size - 1) })
+  })
+}
+
+fn History.is_stuck(self, vote: Vote) -> Bool {
+  found = @latest(vote.judge).filter_map(((_, company)) => company)
+  @keeps_naming(vote, one_in: 16)
+    and found.sum(each => each.dissent) >= 16
+    and found.sum(each => each.majority) >= 16
+}
+
 // A run's class starts with at least this multiple of the commonest one's odds.
 fn History.chances(self, item: Open, multiple: F64) -> List<F64> {
   weight = F64(@setup.options.starting_weight)
@@ -279,9 +328,19 @@ fn History.chances(self, item: Open, multiple: F64) -> List<F64> {
   })
 
   most = odds.max() else panic("there are classes")
+  if item.run is some(class) { odds[class] = max(odds[class], 0.1 * most) }
+
+  // A class that a judge is stuck on loses 128 items, as far as it's ahead of all the others.
+  usual = copy odds
   if item.run is some(class) { odds[class] = max(odds[class], multiple * most) }
+  stuck = item.votes.filter(vote => @is_stuck(vote))
+  for class in Set.of(stuck.map(vote => vote.label)) {
+    rival = (usual[..class] + usual[class + 1..]).max() else panic("there are other classes")
+    odds[class] *= 1.0 - (usual[class] - rival).clamp(0.0, 128.0) / usual[class]
+  }
 
   for at, vote in item.votes {
+    if stuck.has(vote) { continue }
     counts = @table_of(vote.judge)
     var by_record = List<F64>()
     for truth, row in counts {
@@ -348,6 +407,7 @@ fn Model.close(edit self, at: Size, answer: Class?, verdict: Verdict) {
     votes: item.votes,
     earlier_items,
     chances,
+    company: @history().company(item),
     is_known: known is not none,
     is_test,
   }))
@@ -382,6 +442,7 @@ fn Model.label(edit self, at: Size, vote: Vote, status: Status) {
   @open[at].chances = rounded(weighed.chances)
   if @open[at].test_answer is none and @open[at].votes.size > 1 {
     @open[at].earlier_items = @history(without: @open[at].photo).earlier_items(@open[at])
+    @open[at].company = @history(without: @open[at].photo).company(@open[at])
     arrival = @open[at].arrival else @arrivals.size
     if arrival == @arrivals.size { @arrivals.push([]) }
     @arrivals[arrival] = @open[at].votes
@@ -950,4 +1011,32 @@ test "it agrees with the model when judges change, and some items wait until the
   model = compare(Setup { classes, judges: few_judges, options }, steps, check_every: 500)
   history = model.history()
   expect model.open.count(item => history.has_faded(item, 0)) >= 5
+}
+
+// In the runs above, nobody keeps naming one class for long. Here the first two judges do, with a
+// rare exception, for the middle of the run.
+test "it agrees with the model when judges stick on one class, and are repaired" {
+  set_time_limit(240s)
+  (classes, min_judges) = each((2, 2), (2, 5), (3, 3))
+  var rng = random.new(min_judges), steps = List<Step>(), truths = List<Class>()
+  for newest in 0..330 {
+    truths.push(rng.below(classes))
+    steps.push(if rng.chance(0.05) { :open_test(newest, truths[newest]) } else { :open(newest) })
+    for turn in 0..8 {
+      // The last turn goes back to an older photo, which may no longer be among the latest.
+      photo = if turn == 7 { rng.below(newest + 1) } else { newest }
+      judge = rng.below(6)
+      label = if rng.chance(0.8) { truths[photo] } else { rng.below(classes) }
+      is_stuck = judge < 2 and 20 <= newest < 300 and rng.chance(0.97)
+      steps.push(:label(photo, judge, if is_stuck { 0 } else { label }))
+    }
+
+    if rng.chance(0.1) { steps.push(:answer(newest, truths[newest])) }
+    if rng.chance(0.5) { steps.push(:close(newest)) }
+  }
+
+  setup = Setup { classes, judges: 6, options: Options { min_judges } }
+  midway = compare(setup, steps[..steps.size * 3 / 4], check_every: 300).history()
+  expect midway.is_stuck(Vote { judge: 0, label: 0 })
+  expect not compare(setup, steps, check_every: 300).history().is_stuck(Vote { judge: 0, label: 0 })
 }

@@ -8,6 +8,9 @@ import random
 // have to read it, so never write it again.
 const kept_save: [u8] = embed "saves/small-format-1.bin"
 
+// The same in format 2, which has each judge's latest votes. Never write this one again either.
+const second_save: [u8] = embed "saves/small-format-2.bin"
+
 fn small_panel() -> Panel {
   var panel = Panel.new(["fox", "dog", "cat"])
   for item in ["one", "two", "three"] { panel.open(item) }
@@ -63,12 +66,12 @@ fn check_is_as_saved(panel: Panel) {
 
 test "the same calls give the same bytes as they did in another run" {
   panel = small_panel()
-  expect panel.save() == Panel.restore(kept_save).save()
+  expect panel.save() == second_save and Panel.restore(second_save).save() == second_save
   check_is_as_saved(panel)
 }
 
 test "a panel from another run is as it was saved, and carries on" {
-  var panel = Panel.restore(kept_save)
+  var panel = Panel.restore(each(kept_save, second_save))
   before = panel.save()
   check_is_as_saved(panel)
   expect panel.open("one") fails :already_open("one")
@@ -202,6 +205,27 @@ test "a kept save with old work, known answers and a run is still read" {
   expect outcome_of(panel.label("in a run", "d", "tin")) == "confident tin, tin at 0.996 from 3"
   expect panel.close("test").outcome == :known("tin")
   expect record_of(panel, "e") == "1 at 1.000"
+}
+
+// The save has no votes, and its open items are relabeled before any new one and after.
+test "sensors from a save in format 1 are found to be stuck like any others" {
+  var panel = Panel.restore(long_save), rng = random.new(0), wrong = 0
+  for item in ["old", "in a run"] { _ = panel.label(item, "a", "tin") }
+  for n in 0..600 {
+    truth = rng.below(2)
+    panel.open("part")
+    for sensor in rng.sample(["a", "b", "c", "d", "e", "f"], 6) {
+      class = if sensor is "b" | "c" { 0 } else if rng.chance(0.9) { truth } else { 1 - truth }
+      :closed(verdict) = panel.label("part", sensor, copy panel.classes[class]) else continue
+      if n >= 200 and verdict.outcome == :confident(panel.classes[1 - truth]) { wrong += 1 }
+      break
+    }
+
+    if n == 30 and panel.is_open("old") { _ = panel.label("old", "b", "tin") }
+  }
+
+  expect wrong <= 4
+  expect panel.reliability("b") is some(found) and found.recent_accuracy < 0.6
 }
 
 // Five sensors label each of these items until it closes.

@@ -163,7 +163,7 @@ test "a restored panel takes a list just as the saved one does, and as it did in
 
   order = batch.verdicts.map(verdict => verdict.item).join(" ")
   expect (batch.verdicts.size, batch.skipped, crc.crc32(0, order), crc.crc32(0, restored.save()))
-    == (4688, 16_996, 905_209_080, 4_114_462_929)
+    == (4688, 16_996, 905_209_080, 2_257_514_375)
 }
 
 // One item at a time, a panel's first 300 items are about 90% right with this crowd.
