@@ -228,10 +228,12 @@ fn Crowd.lift(self, shown: [Split], own: Own, start: Split, right: F64, seen: F6
   }
 
   // Known answers may take half of the average class's lead over guessing. The further they go past
-  // that, the less typical they must be, and the more is given back.
+  // that, the less typical they must be, and the more is given back. Tricky test items take
+  // nothing, or else they could teach that each class is usually called its lookalike.
   guessing = 1.0 / classes
   expected = start.updated(@starting_weight * classes, other_right, other_seen).right
-  given_back = expected.clamp(guessing, most_given_back) - max(by_class - guessing, 0.0)
+  kept = if @answers.are_tests_tricky() { 0.0 } else { max(by_class - guessing, 0.0) }
+  given_back = expected.clamp(guessing, most_given_back) - kept
 
   // They can't take what the other items have borne out. If the crowd were held to less than that,
   // its agreement would be put down to shared mistakes, and classes would trade places.

@@ -1,7 +1,7 @@
 // Gives large, good crowds true answers to untypical items, and checks the other verdicts.
 
 import random
-import ./trial { Expert, Kind, Pace, Trial, even, judges, lopsided }
+import ./trial { Expert, Habit, Kind, Pace, Trial, even, judges, lopsided }
 
 test "an expert answers every item whose first label is faulty" {
   var project = Trial.new(lopsided(2, 0.9), judges(2000, 0.8), each(0..4))
@@ -52,6 +52,15 @@ test "tricky test items don't make classes trade places in a backlog" {
   project.give_tests(20, :right(each(0.12, 0.34, 0.55)))
   if each(false, true) { project.expert = Expert { looks_for: :naming(1) } }
   expect project.run(10_000, :in_rounds).right >= 0.95
+}
+
+// A crowd that's 20% right on 20 classes is better than guessing, but names the lookalike more.
+test "tricky test items don't make lookalikes trade places" {
+  set_time_limit(120s)
+  var project = Trial.new(even(each(4, 20)), List.filled(2000, Habit.confuses(0.8)), each(0..2))
+  project.give_tests(200, :confuses(each(0.2, 0.4)))
+  score = project.run(10_000, each(Pace.one_item_at_a_time, Pace.in_rounds))
+  expect score.right >= 0.95 and score.confident >= 0.25
 }
 
 test "test items still show that a crowd is poor, where they leave it better than guessing" {

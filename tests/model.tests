@@ -170,7 +170,8 @@ fn History.lift(self, shown: [F64], labels: [F64]) -> F64 {
     (right + classes * weight * @setup.options.starting_accuracy) / (seen + classes * weight)
   usual = max(min(expected, 0.7), 1.0 / classes)
   (average, halfway) = (shown.sum() / classes, (usual + 1.0 / classes) / 2.0)
-  mirrored = if average < halfway { min(2.0 * halfway - average, usual) } else { average }
+  var mirrored = if average < halfway { min(2.0 * halfway - average, usual) } else { average }
+  if @are_tests_tricky() { mirrored = max(average, usual) }
 
   weighted = numbers_below(@setup.classes).sum(class => shown[class] * (labels[class] + 1.0))
     / (labels.sum() + classes)

@@ -5,8 +5,9 @@ import credence { Label, Panel, Verdict }
 import random
 
 pub type Habit =
-  | right(F64)  // Is right this often, and otherwise names any other class.
-  | stuck(Int)  // Always names this class.
+  | right(F64)     // Is right this often, and otherwise names any other class.
+  | confuses(F64)  // Is right this often, and otherwise names the class's lookalike.
+  | stuck(Int)     // Always names this class.
 
 fn Habit.label(self, truth: Int, classes: Size, edit rng: random.Rng) -> Int {
   match self {
@@ -15,6 +16,7 @@ fn Habit.label(self, truth: Int, classes: Size, edit rng: random.Rng) -> Int {
     } else {
       (truth + 1 + rng.below(classes - 1)) % classes
     }
+    :confuses(share) => if rng.chance(share) { truth } else { truth ^ 1 }
     :stuck(class) => class
   }
 }
