@@ -1,7 +1,7 @@
 # Notes
 
 ## Open questions about the spec
-- **Should a list be able to say when its labels were given?** Mixing loses their order in time, so rule 8 holds only from one list to the next. A sensor that failed halfway through one list of 10,000 items left 83% to 85% of the later verdicts right, against 96% to 97% in lists of 500. The panel can't tell a log in time order from one that's sorted by item, so for now README.md says to pass a long log in parts.
+- **Should true answers be kept from reversing a small crowd too?** Rule 19 covers a large one. With 8 or 20 judges, twenty tricky test items can still leave 2% of the verdicts right, since an answer credits its judges, and one who's mostly wrong is read backward. Stopping that would mean disbelieving what known answers show about each judge, so for now README.md gives it as a limit.
 
 ## Rules that must always hold
 1. A judge counts once per item, and a later label replaces the earlier one, which no longer counts anywhere, however long the item has been open.
@@ -11,7 +11,7 @@
 5. A call that's refused changes nothing.
 6. Confidence means what it says: of the verdicts given at 95%, about 95% or more are right, however many classes there are, whether the items come mixed or grouped by class, one at a time or all at once, and whether a few judges label much or many label little. That needs judges who err independently and are mostly better than chance, work that's dealt out fairly, and labels enough to show what the crowd is like. README.md gives the limits.
 7. A judge's reliability and confusions describe that judge's own items alone.
-8. A judge who changes is soon weighed as they now are, however long their record is. Only their own credited items make their old work fade, and nothing does while they have 100 or fewer. The crowd doesn't fade.
+8. A judge who changes is soon weighed as they now are, however long their record is. Only their own credited items make their old work fade, and nothing does while they have 100 or fewer. The crowd doesn't fade. A list has no times, so this holds from one list to the next.
 9. A panel that's restored with its own options can't be told, by any later calls, from one that never stopped. Saving changes nothing, and the same calls in the same order give the same bytes.
 10. A damaged save is refused, and never gives a panel. No bytes make restoring panic or hang.
 11. Rules 1 and 4 hold across a save: a judge still counts once per item, a replaced label no longer counts, and no item leaves without a verdict. A save names no closed item.
@@ -56,4 +56,4 @@
 - A list is refused whole for its first unknown class, even in a label that would have been skipped or replaced.
 - Where a list has several labels by one judge for one item, only the last is taken, so that mixing can't undo rule 1. The others share its turn: they count as skipped if it's skipped, and otherwise don't.
 - A label in a list that changes what its judge said before the call goes ahead of the rest. All of an item's corrections count before it can close, even at `max_judges`, and none is skipped. That's the one exception to each label doing what a single one does.
-- A list's order goes by the names of its items and judges, and by how many items the panel has credited to two or more judges. So while that count stands still, as when one judge closes every item, a name that's used again gets its judges in the same order.
+- The mixing of a list goes by the names of its items and judges, and by how many items the panel has credited to two or more judges. So while that count stands still, as when one judge closes every item, a name that's used again gets its judges in the same order.

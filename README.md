@@ -78,7 +78,7 @@ A call fails with a `Refusal` if its item isn't open (or for `open`, already is)
 Pass them as in `Panel.new(classes, Options { confidence: 0.99, max_judges: 5 })`.
 
 ## A whole list of labels
-Pass stored labels, such as a day's log or an export, to `label_all`. It mixes them, so it doesn't matter how they're sorted, and skips those whose item isn't open.
+Pass stored labels, such as a day's log or an export, to `label_all`. It takes the items in a mixed order, and mixes each one's labels, so it doesn't matter how they're sorted. It skips those whose item isn't open.
 
 ```stet
 import local/credence { Label, Panel }
@@ -111,6 +111,7 @@ It prints:
     skipped: 1
 
 - Each label that it takes does just what `label` does, apart from corrections. The verdicts are in the order that their items closed. It opens nothing, and doesn't call `close_confident()`.
+- It finishes with one item before it starts the next, which keeps verdicts on [rare classes](#rare-classes) as honest as they are one item at a time. Only its first 300 items are mixed with each other, which helps a new panel, and not even those if it names one class at least twice as often as any other.
 - A label is skipped if its item closed during the call, closed before it, or was never opened.
 - If a judge labels an item more than once, only the last of those in the list is taken, so keep them in the order that they were given. The earlier ones count as skipped only if the last is.
 - A label that changes what its judge said before the call goes ahead of the rest. All of an item's corrections count before it can close, so none of them is skipped, and only the last of them can close it.
@@ -119,7 +120,7 @@ It prints:
 
 With five classes and 5,000 items, each labeled by seven of 2,000 judges who are 70% right, 91% to 94% of the items closed, and 96% to 98% of those were right, just as with shuffled labels. Passed in one by one and sorted by class, 82% to 85% were right.
 
-**Mixing loses the order in time, so pass a long log in parts if a judge may have changed during it.** Keep an item's labels in one part. Where the sensor that's [described below](#when-a-judge-changes) failed halfway through a list, 96% to 97% of the verdicts on the next 5,000 or so items were right with lists of 500 items, 95% to 96% with lists of 2,000, and only 83% to 85% with lists of 10,000.
+**A list has no times, so a judge who changes is followed only from one list to the next. Pass a long log in parts if a judge may have changed during it.** Keep an item's labels in one part. Where the sensor that's [described below](#when-a-judge-changes) failed halfway through a list, 96% to 97% of the verdicts on the next 5,000 or so items were right with lists of 500 or 2,000 items, and 94% to 96% with lists of 10,000.
 
 ## Saving and carrying on
 You can save a panel between any two calls. The one that you restore answers every later call exactly as if it had never stopped, and restoring twice gives two independent panels. The same calls in the same order give the same bytes, in any run, so you can compare panels by them. A save holds the names of the classes, the judges and the open items, but of no closed item. Its size goes by the open items and the judges' tables, and not by how many items have closed.
@@ -199,7 +200,7 @@ fn main() {
 
 `Panel.restore` fails with a `BadSave`, which is one of these:
 - `:damaged`, if the bytes are empty, cut short, altered, followed by others, or not a save at all. A 64-bit checksum finds accidents, but not a deliberate forgery, which may give a panel that answers wrongly or panics later.
-- `:newer_format`, if the save is sound but this version is too old to read it. Later versions will read today's saves.
+- `:newer_format`, if the save is sound but this version is too old to read it. Later versions will read today's saves, and this one reads those of earlier versions.
 
 ### New options
 On restoring, you can change `confidence`, `min_judges` and `max_judges`. Any that you leave out stays as saved, and later saves have the new ones.
@@ -222,7 +223,7 @@ In a large crowd, most judges label too little for their own tables to say much.
 - A judge who calls foxes dogs is expected to call dogs foxes too, until their dogs show otherwise.
 - Only a judge's first 2 × `starting_weight` × classes items count toward the crowd, so a few busy experts don't make strangers seem expert.
 - Known answers free the crowd's accuracy on a class from its accuracy on the others. Where test items show that a class is harder, they're believed. Any other item may have been answered just because of its labels, however few it had, so it's never taken for a fair sample. It still credits its judges. Each judge adds up to 2 × `starting_weight` such labels for each class, however long their record is.
-- Known answers never make the crowd as a whole count as no better than guessing. They can take at most half of its lead over guessing, and can't take it below what the other items have shown, counting those as at most 70% and 65% right. If most labels on test items are wrong, those aren't taken for a fair sample either.
+- Known answers never make the crowd as a whole count as no better than guessing. They can take at most half of its lead over guessing, and can't take it below what the other items have shown, counting those as at most 70% and 65% right. If most labels on test items are wrong, the items are taken to be tricky. They're then no fair sample either, and take none of that lead.
 
 Items often come grouped by class, and then how common each class has been says little about the next. So the panel watches the first two labels of the latest 40 items for a class that's named well beyond its usual share. An item that gets its second judge during such a run has its confidence in any other class lowered, to what it would be if the run's class were four times as common as the commonest. The run's class itself counts as at least a tenth as common, so that a new class can be learned.
 
@@ -237,12 +238,31 @@ Wherever a judge's recent work differs from their record, their labels are weigh
 
 A failure costs about 30 wrong verdicts, most of them in the next 500 items, however long the record is. That's for one sensor that was 97% right and begins to guess, among four that are 70% right, with two or four classes. With 20 classes it's about 50, over 4,000 items. After that, the verdicts are within a point or two of what they'd be if it had always guessed. With four classes, 94% to 97% were right on the 2,000 items after the failure, and 97% to 98% on the next 2,000.
 
+**A failure costs more in large batches,** since many items are labeled before it shows. With 2,000 items open and labeled in rounds, about 200 of that batch's verdicts were wrong, against about 50 one item at a time, and 20 if the sensor had always guessed. Batches of 500, and lists of 2,000 that were passed to `label_all`, cost about as much as one item at a time.
+
+### When a judge is stuck
+A judge who keeps naming one class, while most others name several on the same items, is taken to be stuck. Their labels for that class are then ignored in weighing, though they're still credited, and still count toward `min_judges` and `max_judges`. Their `recent_accuracy` soon shows it. It goes by the labels on their latest 64 items:
+- They named that class on at least 15 in 16.
+- Most of the other judges on those items name several classes. Any who may be stuck too have no say.
+- Those others differed from them more than mistakes would explain: on over a third of their labels, or on over half of those that follow one that differed.
+
+Where the two best sensors of five stuck at once, with four classes, it cost about 60 wrong verdicts. After that, the other three closed 34% to 36% of the items, as they would alone, and 99% of those were right. With two classes, and two or three of eight judges stuck from the start, 96% to 97% were right one item at a time or as one list, and 94% to 97% with all open and labeled singly.
+
+**The labels can't always tell a stuck judge from a true run of one class.**
+- Judges who stick together aren't noticed unless they're at most half of those on their items. Nor are they if they always go first, and close the items before anyone else is asked.
+- If they stick on a class that's most of the items, they're noticed only now and then. Where that was 80% to 95%, as few as 92% of the verdicts were right.
+- Where three of eight weak judges were stuck from the start on a class that's 20% of the items, as few as 83% were right. Start a new panel without them.
+- Two trusted sensors that came to name one class nine times in ten, and others at random, weren't noticed, and as few as a third of the verdicts were right. At 19 in 20 they were.
+- In a true run, a judge who's nearly always right may be taken for stuck, if most of the others are wrong about a third of the time. The verdicts stay right, but fewer items close, and that can last. With two classes, two sensors that are 97% right and three that are 70% right, a run closed 53% to 95% of its items. With one good sensor and just one poor one, it may close hardly any.
+
+Three sensors that are 90% right aren't affected. After 50 test items of each of two classes and a run of 10,000 of the first, 73% to 76% of a run of the second closed, and 97% or more of those were right.
+
 ### Time and memory
-A label takes time in proportion to the classes times the item's judges so far. With five classes that's about a microsecond, and a million open items with two labels each from 100,000 judges take about 500 MB. A judge's table, and the crowd's, grows to at most the square of the number of classes, and a judge with a long record has three.
+A label takes time in proportion to the classes times the item's judges so far. With five classes that's about a microsecond, and a million open items with two labels each from 100,000 judges take about 600 MB. A judge's table, and the crowd's, grows to at most the square of the number of classes, and a judge with a long record has three.
 
-A list of 1,500,000 labels takes about one and a half times as long as passing them in one by one, already shuffled.
+A list of 1,500,000 labels takes about as long as passing them in one by one, already shuffled.
 
-With five classes, 50,000 judges and 500,000 open items, a save is 51 MB. Saving and restoring each take a fraction of a second, and under a fifth of the time that opening and labeling those items did.
+With five classes, 50,000 judges and 500,000 open items, a save is 56 MB. Saving and restoring each take a fraction of a second, and under a fifth of the time that opening and labeling those items did.
 
 ## How often confident verdicts are right
 These are simulations of 20,000 items on the default options, with no known answers. Each range covers ten seeds in four orders: one item at a time, and all open and labeled in rounds, at random, or as `doubts()` lists them.
@@ -263,7 +283,7 @@ It falls short of 95% where the labels can't yet show what the crowd is like:
 
 It can fall far short, with no sign, where the order of the work misleads it:
 - **Labels sorted by what they say.** An item closes on its first labels, so those have to be a fair sample. Replaying a file that was sorted by label, 75% were right. Where eight judges each handed in all their work in turn, sorted by label, and the classes had lookalikes, it was 52% to 63%. Pass stored labels to `label_all`, which mixes them.
-- **Judges who take turns.** If the first two to label everything always name the same class, every item closes as that class. Mixed in among six good judges, they did no harm, so interleave the judges' work, or pass it all to `label_all` in one list.
+- **Judges who take turns.** If the first two to label everything always name the same class, every item closes as that class. They're only found to be [stuck](#when-a-judge-is-stuck) if other judges label the same items, so interleave the judges' work, or pass it all to `label_all` in one list.
 - **Judges who see different classes.** Where experts labeled two classes and volunteers the other two, with all the items open, as few as 50% were right. Give every judge a mix of the items.
 - **Mistakes that go one way, on sorted items.** With the crowd that takes each class for the next, and one sorted item at a time, under half were right. Open them all and label in rounds, which gave 99%.
 
@@ -274,6 +294,26 @@ These figures are over all verdicts, and some verdicts are worse than the rest:
   - Test items that come late help less, since the items that closed before them have left the hard class looking rarer than it is. That gave as few as 92%.
   - Pick test items that are typical. Where they were much easier than the rest, a crowd that's 70% right gave 88% to 89%.
 - **A crowd that gets worse.** What the panel has learned of the crowd doesn't fade. When a crowd that was 95% right gave way halfway to one that was 70% right, 92% to 93% of all verdicts were right. Start a new panel when you recruit a different crowd.
+
+### Rare classes
+Verdicts that name a rare class are right less often than they say. Here 99% of 50,000 items are of one class and the rest are spread over 19, and each has up to seven of 2,000 judges who are 70% right. In every order, 99% of all the confident verdicts were right.
+
+| Order | Right, of the confident verdicts for a rare class | Rare items that closed as their own class |
+|-|-|-|
+| One item at a time | 90–94% | 81–87% |
+| As one list | 90–95% | 83–87% |
+| All open, and labeled singly at random | 58–67% | 91–96% |
+| All open, and labeled singly in rounds | 50–60% | 91–95% |
+
+With all open, items are counted on their first two labels before the panel knows how rare those classes are. So pass such labels to `label_all`, or give it the first 5,000 items, after which rounds gave 83% to 89%. A small project does worse: with 5,000 items in all, as few as 71% were right one item at a time, and 78% as one list.
+
+### Answers to items that aren't typical
+You can answer whichever items you like, if the crowd is large. With two classes and 2,000 judges who are 80% right, 97% or more of the confident verdicts were right where an expert answered every item that was first labeled faulty, or those whose first label was wrong, one item at a time or in rounds.
+
+Tricky test items still cost something:
+- **Fewer items close.** That crowd closes about 90% of its items. Twenty test items on which it was 40% right or less made no difference, but where it was 55% right they're believed, and as few as 66% closed. After 1,000 tricky ones, 64% to 74% closed. In each case, 97% or more were right.
+- **They can still reverse the verdicts of a small crowd,** since every answer credits its judges, and a judge who's mostly wrong is read backward. Twenty test items on which they were 20% to 40% right could leave 2% right with 8 or 20 judges, and did no harm with 200. Answers that are picked for their wrong labels do the same if they're most of what each judge is first credited with, as when 200 judges had 20 each after a backlog's first round. Give each judge typical items first.
+- **They can reverse a large crowd's too, together with such answers in a backlog.** That was seen in a few runs with 400 test items on which the crowd was at most 20% right, where after the first round every item with a certain label was answered. Others like those closed nothing.
 
 ## What's proved
 The proofs are about calls that return, so they don't rule out a panic, except in `Panel.restore`.
@@ -314,12 +354,12 @@ The proofs stop at the arithmetic on floats. They say which labels are weighed a
 - That `close`, `answer`, `doubts` and `close_confident` leave an item's own share out as they weigh it, and so agree exactly with `label`.
 - Accuracy, recent accuracy, confusions and kappa, as worked out from the counts.
 
-These are only tested too: when a judge's work fades and how far their recent work takes over, the separate counts of what known answers show about the crowd, all else that's to do with runs of one class, including that a replaced label leaves the latest 40 items, which judges are newcomers, the estimate in each verdict of `close_confident` and the shares that it leaves, which reason a refusal gives, except in `label_all`, and that the lists are in order and have no repeats.
+These are only tested too: when a judge's work fades and how far their recent work takes over, the separate counts of what known answers show about the crowd and how far those are believed, all that's to do with stuck judges, including that a replaced label leaves their latest 64 items, all else that's to do with runs of one class, including that a replaced label leaves the latest 40 items, which judges are newcomers, the estimate in each verdict of `close_confident` and the shares that it leaves, which reason a refusal gives, except in `label_all`, and that the lists are in order and have no repeats.
 
-For `label_all`, it's only tested that each label does just what a single one does: that its item keeps the other judges' earlier labels, gets the same estimate, and closes as soon as it's confident or has `max_judges` judges. So are the order of the verdicts, the count of skipped labels, that corrections go first and are never skipped, and that the mixing is fair and the same in every run. tests/sorted.tests checks that sorted lists give honest verdicts, tests/model.tests finds an order of single labels that does just what each drawn list did, and test/large_list.stet times the large one. A judge who fails during a list is tested with lists of 500 items, and was measured once with longer ones.
+For `label_all`, it's only tested that each label does just what a single one does: that its item keeps the other judges' earlier labels, gets the same estimate, and closes as soon as it's confident or has `max_judges` judges. So are the order of the verdicts, the count of skipped labels, that corrections go first and are never skipped, and that the mixing is fair and the same in every run. tests/sorted.tests checks that sorted lists give honest verdicts, tests/rare.tests that they're as honest on rare classes as single items, tests/model.tests finds an order of single labels that does just what each drawn list did, and test/large_list.stet times the large one. A judge who fails during a list is tested with lists of 500 items, and was measured once with longer ones.
 
-For saves, it's only tested that an altered one is refused, that a newer format gets its own reason, that the same calls give the same bytes, that closed items stay out of them, and that a restored panel's later answers are identical. contents.tests gives the same drawn calls to a panel that's often restored and to one that never is. tests/saves/ keeps two saves that later versions have to read, test/large_save.stet times the large one, and resume/main.tests stops the program above at drawn points and cuts its input at drawn bytes.
+For saves, it's only tested that an altered one is refused, that a newer format gets its own reason, that the same calls give the same bytes, that closed items stay out of them, and that a restored panel's later answers are identical. contents.tests gives the same drawn calls to a panel that's often restored and to one that never is. tests/saves/ keeps three saves that later versions have to read, test/large_save.stet times the large one, and resume/main.tests stops the program above at drawn points and cuts its input at drawn bytes.
 
-tests/model.tests compares the panel with a plain model that keeps its whole history. It uses 2 to 8 classes, drawn options, new ones on restoring, and from four judges to crowds whose accuracy is believed by over 60%. The model has the same formulas, so it catches slips and not a poor formula. For that, tests/crowds.tests checks on simulated judges, in three orders of arrival, that confident verdicts are right as often as was asked, and tests/volunteers.tests does so for large crowds, many classes, sorted items and harder classes. tests/sensors.tests checks that judges who change are soon weighed as they now are. Of the limits above, the first three are tested, and so is the harder class with no test items, with 500 of each and with late ones. The rest were measured once.
+tests/model.tests compares the panel with a plain model that keeps its whole history. It uses 2 to 8 classes, drawn options, new ones on restoring, and from four judges to crowds whose accuracy is believed by over 60%. The model has the same formulas, so it catches slips and not a poor formula. For that, tests/crowds.tests checks on simulated judges, in three orders of arrival, that confident verdicts are right as often as was asked, and tests/volunteers.tests does so for large crowds, many classes, sorted items and harder classes. tests/sensors.tests checks that judges who change are soon weighed as they now are, tests/stuck.tests that stuck ones don't make wrong verdicts confident and true runs still close, and tests/answers.tests that true answers don't reverse a large crowd's verdicts. Of the limits above, the first three are tested, and so is the harder class with no test items, with 500 of each and with late ones. The rest were measured once.
 
 The options' ranges, and indexes and sums that aren't proved safe, are checked at run time.
