@@ -91,6 +91,22 @@ test "progress from a version that took an unfinished line for a whole one still
   expect run() == "one is a fox\ntwo is a dog\n"
 }
 
+test "a bad line stops the program, and changes nothing, until it's edited" {
+  first = "one\none,ann,fox\none,bob,fox\none,cy,fox\n"
+  io.save("labels.txt", first)
+  expect run() == "one is a fox\n"
+  saved = io.read("progress.bin")
+
+  io.save("labels.txt", "{first}two\ntwo,ann,wolf\ntwo,bob,dog\ntwo,cy,dog\n")
+  var stdout = FakeStdout.new(), log = FakeLog.new()
+  code = with Console = edit stdout, Log = edit log { main() }
+  expect code == 1 and stdout.out.is_empty() and io.read("progress.bin") == saved
+  expect log.lines == [`error: "wolf" isn't one of the panel's classes`]
+
+  io.save("labels.txt", "{first}two\ntwo,ann,dog\ntwo,bob,dog\ntwo,cy,dog\n")
+  expect run() == "one is a fox\ntwo is a dog\n"
+}
+
 test "a damaged file is left alone, and isn't taken for a new project" {
   _ = catch_up(["one"], lines_per_save: 1)
   var damaged = io.read("progress.bin")

@@ -1,5 +1,6 @@
 // Gives large, good crowds true answers to untypical items, and checks the other verdicts.
 
+import credence { Panel }
 import random
 import ./trial { Expert, Habit, Kind, Pace, Trial, even, judges, lopsided }
 
@@ -67,4 +68,37 @@ test "test items still show that a crowd is poor, where they leave it better tha
   var project = Trial.new(even(2), judges(2000, 0.6), each(0..3))
   project.give_tests(400, :right(0.6))
   expect project.run(2000).confident < 0.05
+}
+
+const grades: [Str] = ["sound", "faulty"]
+
+fn opinion_of_stranger(edit panel: Panel) -> Text {
+  panel.open("new")
+  :needs_opinion(estimate) = panel.label("new", "stranger", "sound") else panic("it has closed")
+  "{estimate.class} at {estimate.confidence.to_fixed(3)}"
+}
+
+test "test items lower the trust in a stranger, unless most of their labels are wrong" {
+  (right, expected) = each((120, "sound at 0.634"), (80, "sound at 0.700"))
+  var panel = Panel.new(grades)
+  for n in 0..200 {
+    panel.open("part", answer: grades[n % 2])
+    _ = panel.label("part", "{n}", grades[if n < right { n % 2 } else { 1 - n % 2 }])
+    _ = panel.close("part")
+  }
+
+  expect opinion_of_stranger(edit panel) == expected
+}
+
+test "answers to wrongly labeled items count against their judges, but not against a stranger" {
+  var panel = Panel.new(grades)
+  for n in 0..200 {
+    panel.open("part")
+    _ = panel.label("part", "{n}", grades[1 - n % 2])
+    _ = panel.answer("part", grades[n % 2])
+  }
+
+  expect opinion_of_stranger(edit panel) == "sound at 0.700"
+  expect panel.reliabilities().map(each => (each.items, each.accuracy))
+    == List.filled(200, (1, 0.0))
 }

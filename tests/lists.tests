@@ -169,3 +169,32 @@ test "names that would be the same if they were joined are different labels" {
   expect panel.label_all(list(["a bc fox", "ab c dog", " abc cat", "abc  fox"])) == uneventful()
   expect panel.doubts().map(doubt => doubt.labeled_by.join("+")) == ["abc", "bc", "c", ""]
 }
+
+test "a list's first items are mixed with each other, unless one class is twice as common" {
+  (classes, order, skipped) = each(
+    ("fox fox fox dog dog cat", "three five two four one six", 7),
+    ("fox fox fox fox dog dog", "two five six one four three", 8),
+  )
+
+  items: [Str] = ["one", "two", "three", "four", "five", "six"]
+  var panel = panel_with(items), labels = List<Label>()
+  for at, class in classes.split(' ').list() {
+    for judge in ["Ann", "Bob", "Cy", "Dee"] {
+      labels.push(Label { item: items[at], judge, class })
+    }
+  }
+
+  batch = panel.label_all(labels)
+  expect batch.verdicts.all(verdict => verdict.outcome is :confident(_))
+  expect batch.verdicts.map(verdict => verdict.item).join(" ") == order
+  expect batch.skipped == skipped
+}
+
+test "a correction counts ahead of the new labels, whatever its item is named" {
+  item = "{each(0..50)}"
+  var panel = panel_with([item])
+  for (judge, class) in [("Ann", "fox"), ("Bob", "dog")] { _ = panel.label(item, judge, class) }
+  batch = panel.label_all(list(["{item} Cy fox", "{item} Dee fox", "{item} Bob fox"]))
+  expect batch.verdicts.map(describe) == ["{item} is a confident fox at 0.981 from 3"]
+  expect record_of(panel, "Bob") == "1 at 0.981" and batch.skipped == 1
+}

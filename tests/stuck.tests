@@ -1,5 +1,6 @@
 // Runs judges who keep naming one class, both where they're stuck and where they're right.
 
+import credence { Panel }
 import random
 import ./trial { Habit, Pace, Trial, even, judges, lopsided }
 
@@ -76,4 +77,39 @@ test "good sensors still close items that are nearly all of one class, beside po
   var line = Trial.new(lopsided(4, 0.98), habits, each(0..2))
   score = line.run(10_000, each(Pace.one_item_at_a_time, Pace.as_one_list))
   expect score.confident >= 0.85 and score.right >= 0.99
+}
+
+const animals: [Str] = ["fox", "dog", "cat"]
+
+// Ann labels an item, and then Bob and Cy give its true class, as long as it's open.
+fn sort_photo(edit panel: Panel, by_ann: Str, truth: Str) {
+  panel.open("photo")
+  for (judge, label) in [("Ann", by_ann), ("Bob", truth), ("Cy", truth)] {
+    if panel.is_open("photo") { _ = panel.label("photo", judge, label) }
+  }
+
+  if panel.is_open("photo") { _ = panel.close("photo") }
+}
+
+fn doubt_about(panel: Panel, item: Str) -> Text {
+  doubt = panel.doubts().first_where(each => each.item == item) else panic("it's no doubt")
+  "{doubt.estimate.class} at {doubt.estimate.confidence.to_fixed(3)} from {doubt.estimate.judges}"
+}
+
+test "a waiting label is ignored once its judge is stuck, and counts again once they're repaired" {
+  var panel = Panel.new(animals)
+  for item in ["blank", "waiting"] { panel.open(item) }
+  _ = panel.label("waiting", "Ann", "fox")
+  for n in 0..11 { sort_photo(edit panel, by_ann: "fox", truth: animals[n % 3]) }
+  expect doubt_about(panel, "waiting") == "fox at 0.491 from 1"
+
+  sort_photo(edit panel, by_ann: "fox", truth: "cat")
+  expect doubt_about(panel, "waiting").ends_with(" at 0.333 from 1")
+  expect doubt_about(panel, "blank") == "fox at 0.356 from 0"
+  expect panel.reliability("Ann")?.items == 12
+
+  sort_photo(edit panel, by_ann: "fox", truth: "fox")
+  expect doubt_about(panel, "waiting").ends_with(" at 0.333 from 1")
+  sort_photo(edit panel, by_ann: "dog", truth: "dog")
+  expect doubt_about(panel, "waiting") == "fox at 0.490 from 1"
 }
