@@ -1,6 +1,7 @@
 // Passes in whole lists of labels, and checks what's taken, what's skipped and what's refused.
 
 import credence { Batch, Label, NewOptions, Options, Panel, Verdict }
+import ./reports { record_of }
 
 fn panel_with(items: [Str], options: Options = Options {}) -> Panel {
   var panel = Panel.new(["fox", "dog", "cat"], options)
@@ -25,11 +26,6 @@ fn describe(verdict: Verdict) -> Text {
 
   estimate = verdict.estimate
   "{verdict.item} is {outcome} at {estimate.confidence.to_fixed(3)} from {estimate.judges}"
-}
-
-fn record_of(panel: Panel, judge: Str) -> Text {
-  found = panel.reliability(judge) else return "no reliability"
-  "{found.items} at {found.accuracy.to_fixed(3)}"
 }
 
 fn uneventful() -> Batch { Batch { verdicts: [], skipped: 0 } }

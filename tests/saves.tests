@@ -3,6 +3,7 @@
 import crc
 import credence { Estimate, NewOptions, Options, Panel, Status }
 import random
+import ./reports { record_of }
 
 // This is `small_panel().save()`, as the first version that could save wrote it. Later versions
 // have to read it, so never write it again.
@@ -42,11 +43,6 @@ fn outcome_of(status: Status) -> Text {
       :unresolved => "unresolved, {describe(verdict.estimate)}"
     }
   }
-}
-
-fn record_of(panel: Panel, judge: Str) -> Text {
-  found = panel.reliability(judge) else return "no reliability"
-  "{found.items} at {found.accuracy.to_fixed(3)}"
 }
 
 fn kappa_of(panel: Panel) -> Text? { panel.agreement().map(found => found.kappa.to_fixed(3)) }
