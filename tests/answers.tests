@@ -2,7 +2,8 @@
 
 import credence { Panel }
 import random
-import ./trial { Expert, Habit, Kind, Pace, Trial, even, judges, lopsided }
+import ./habits { judges, skilled }
+import ./trial { Expert, Kind, Pace, Trial, even, lopsided }
 
 test "an expert answers every item whose first label is faulty" {
   var project = Trial.new(lopsided(2, 0.9), judges(2000, 0.8), each(0..4))
@@ -21,7 +22,7 @@ test "a moderator answers one in ten of the items whose first label is wrong" {
 test "twenty tricky test items come first" {
   set_time_limit(120s)
   var project = Trial.new(even(2), judges(2000, 0.8), each(0..4))
-  project.give_tests(20, :right(each(0.4, 0.2)))
+  project.give_tests(20, skilled(each(0.4, 0.2)))
   score = project.run(20_000, each(Pace.one_item_at_a_time, Pace.as_one_list))
   expect score.confident >= 0.25 and score.right >= 0.95
 }
@@ -36,7 +37,7 @@ test "true answers don't reverse a large, good crowd's verdicts, however their i
   mix = if rng.chance(0.5) { even(classes) } else { lopsided(classes, 0.8) }
   var project =
     Trial.new(mix, judges([2000, 20_000][rng.below(2)], 0.78 + 0.15 * rng.float()), seed)
-  project.give_tests([0, 0, 20, 400][rng.below(4)], :right(0.6 * rng.float()))
+  project.give_tests([0, 0, 20, 400][rng.below(4)], skilled(0.6 * rng.float()))
   project.expert = Expert {
     looks_for: if rng.chance(0.5) { Kind.wrong } else { :naming(1) },
     share: [0.0, 0.1, 1.0][rng.below(3)],
@@ -50,7 +51,7 @@ test "true answers don't reverse a large, good crowd's verdicts, however their i
 // With three classes, a crowd that's held to half right is still better than guessing.
 test "tricky test items don't make classes trade places in a backlog" {
   var project = Trial.new(even(3), judges(20_000, 0.87), each(0..6))
-  project.give_tests(20, :right(each(0.12, 0.34, 0.55)))
+  project.give_tests(20, skilled(each(0.12, 0.34, 0.55)))
   if each(false, true) { project.expert = Expert { looks_for: :naming(1) } }
   expect project.run(10_000, :in_rounds).right >= 0.95
 }
@@ -58,15 +59,15 @@ test "tricky test items don't make classes trade places in a backlog" {
 // A crowd that's 20% right on 20 classes is better than guessing, but names the lookalike more.
 test "tricky test items don't make lookalikes trade places" {
   set_time_limit(120s)
-  var project = Trial.new(even(each(4, 20)), List.filled(2000, Habit.confuses(0.8)), each(0..2))
-  project.give_tests(200, :confuses(each(0.2, 0.4)))
+  var project = Trial.new(even(each(4, 20)), judges(2000, 0.8, :lookalike), each(0..2))
+  project.give_tests(200, skilled(each(0.2, 0.4), :lookalike))
   score = project.run(10_000, each(Pace.one_item_at_a_time, Pace.in_rounds))
   expect score.right >= 0.95 and score.confident >= 0.25
 }
 
 test "test items still show that a crowd is poor, where they leave it better than guessing" {
   var project = Trial.new(even(2), judges(2000, 0.6), each(0..3))
-  project.give_tests(400, :right(0.6))
+  project.give_tests(400, skilled(0.6))
   expect project.run(2000).confident < 0.05
 }
 

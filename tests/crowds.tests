@@ -2,25 +2,11 @@
 
 import credence { Options, Panel, Verdict }
 import random
+import ./habits { Habit, judges, skilled }
 
 const item_count = 3000
 const classes: [Str] = ["a", "b", "c"]
 const even = [1.0, 1.0, 1.0]
-
-type Habit =
-  | right(F64)      // Is right this often, and otherwise picks any wrong class.
-  | calls_a_b(F64)  // Is right, except for calling this share of the a's b.
-  | always_a
-  | always_next
-
-fn Habit.label(self, truth: Int, edit rng: random.Rng) -> Int {
-  match self {
-    :right(share) => if rng.chance(share) { truth } else { (truth + 1 + rng.below(2)) % 3 }
-    :calls_a_b(share) => if truth == 0 and rng.chance(share) { 1 } else { truth }
-    :always_a => 0
-    :always_next => (truth + 1) % 3
-  }
-}
 
 type Pace = one_item_at_a_time | in_rounds | at_random
 
@@ -52,7 +38,7 @@ fn run(crowd: [Habit], class_weights: [F64], options: Options = Options {}) -> R
   for item in turns {
     if not outcome.panel.is_open("{item}") { continue }
     judge = unasked[item].pop() else panic("each item has a turn for each judge")
-    label = classes[crowd[judge].label(truths[item], edit rng)]
+    label = classes[crowd[judge].label(truths[item], classes.size, edit rng)]
     outcome.labels += 1
     status = outcome.panel.label("{item}", "{judge}", label)
     if status is :closed(verdict) {
@@ -85,57 +71,55 @@ fn Run.accuracy_of(self, judge: Int) -> F64 {
 
 test "a mixed crowd is sorted out with no known answers" {
   shares = [0.97, 0.85, 0.8, 0.7, 0.34]
-  outcome = run(shares.map(share => Habit.right(share)) + [Habit.always_a], even)
+  outcome = run(shares.map(share => skilled(share)) + [Habit.stuck(0)], even)
   expect outcome.is_honest()
   expect outcome.confident > item_count * 9 / 10 and outcome.labels < item_count * 4
   for judge, share in shares { expect outcome.accuracy_of(judge).is_near(share, 0.05) }
   expect outcome.accuracy_of(5).is_near(1.0 / 3.0, 0.05)
 }
 
-test "confidence is honest among weak judges" {
-  expect run(List.filled(8, Habit.right(0.6)), even).is_honest()
-}
+test "confidence is honest among weak judges" { expect run(judges(8, 0.6), even).is_honest() }
 
 // With every item open at once, the panel is slow to learn how lopsided they are, and says 97% of
 // verdicts that are 99% right.
 test "confidence isn't overstated where one class is most of the items" {
-  outcome = run(List.filled(6, Habit.right(0.8)), [90.0, 7.0, 3.0])
+  outcome = run(judges(6, 0.8), [90.0, 7.0, 3.0])
   expect outcome.confident > item_count * 8 / 10 and F64(outcome.right) >= outcome.promised.floor()
   if outcome.pace is :one_item_at_a_time { expect outcome.is_honest() }
 }
 
 test "good judges get their due where one class is most of the items" {
-  outcome = run(List.filled(6, Habit.right(0.97)), [90.0, 7.0, 3.0])
+  outcome = run(judges(6, 0.97), [90.0, 7.0, 3.0])
   for judge in 0..6 { expect outcome.accuracy_of(judge).is_near(0.97, 0.02) }
 }
 
 // Only the harder items teach it then, so it's more modest than it needs to be.
 test "a panel that lets one judge close an item doesn't overstate its confidence" {
-  crowd = List.filled(6, Habit.right(each(0.8, 0.97)))
+  crowd = judges(6, each(0.8, 0.97))
   outcome = run(crowd, [90.0, 7.0, 3.0], Options { min_judges: 1 })
   expect outcome.confident > item_count * 8 / 10 and F64(outcome.right) >= outcome.promised
 }
 
 test "a judge's typical confusion is found" {
-  crowd = List.filled(4, Habit.right(0.85)) + [Habit.calls_a_b(0.4)]
+  crowd = judges(4, 0.85) + [Habit.misses_first(0.4)]
   worst = run(crowd, even).panel.confusions("4")[0]
   expect worst.truth == "a" and worst.label == "b" and worst.rate.is_near(0.4, 0.07)
 }
 
 test "a judge who's always wrong in the same way is as useful as a good one" {
-  outcome = run(List.filled(4, Habit.right(0.8)) + [Habit.always_next], even)
+  outcome = run(judges(4, 0.8) + [Habit.always_next], even)
   expect outcome.is_honest() and outcome.accuracy_of(4) < 0.05
-  expect outcome.labels < run(List.filled(5, Habit.right(0.8)), even).labels
+  expect outcome.labels < run(judges(5, 0.8), even).labels
 }
 
 test "judges who guess are seldom believed, and agree only by chance" {
-  outcome = run(List.filled(6, Habit.right(1.0 / 3.0)), even)
+  outcome = run(judges(6, 1.0 / 3.0), even)
   expect outcome.confident < item_count / 50
   expect outcome.panel.agreement() is some(found) and found.kappa.is_near(0.0, 0.04)
 }
 
 test "agreement doesn't depend on how much confidence is asked for" {
   // Two judges agree on 0.8 * 0.8 + 2 * 0.1 * 0.1 of the items, and chance explains a third.
-  outcome = run(List.filled(6, Habit.right(0.8)), even, Options { confidence: each(0.9, 0.999) })
+  outcome = run(judges(6, 0.8), even, Options { confidence: each(0.9, 0.999) })
   expect outcome.panel.agreement() is some(found) and found.kappa.is_near(0.49, 0.04)
 }

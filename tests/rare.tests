@@ -1,7 +1,8 @@
 // Runs projects in which most items are of one class, and checks the verdicts that name the others.
 
 import random
-import ./trial { Trial, judges, lopsided }
+import ./habits { judges }
+import ./trial { Trial, lopsided }
 
 test "a list of frames that are 99% empty doesn't invent animals" {
   set_time_limit(120s)

@@ -3,23 +3,7 @@
 
 import credence { Label, Panel }
 import random
-
-type Habit =
-  | right(F64)  // Is right this often, and otherwise names any other class.
-  | guesses
-  | stuck  // Always names the first class.
-
-fn Habit.label(self, truth: Int, classes: Size, edit rng: random.Rng) -> Int {
-  match self {
-    :right(share) => if rng.chance(share) {
-      truth
-    } else {
-      (truth + 1 + rng.below(classes - 1)) % classes
-    }
-    :guesses => rng.below(classes)
-    :stuck => 0
-  }
-}
+import ./habits { Habit, judges, skilled }
 
 // Sensors and classes are named by their positions.
 data Line { panel: Panel, sensors: List<Habit>, rng: random.Rng }
@@ -56,7 +40,7 @@ fn Line.run(edit self, items: Size) -> Score {
 
 test "the best sensor soon loses its trust when it begins to guess, however long its record" {
   set_time_limit(120s)
-  var line = Line.new([Habit.right(0.97)] + List.filled(4, Habit.right(0.7)), each(0..4))
+  var line = Line.new(judges(1, 0.97) + judges(4, 0.7), each(0..4))
   _ = line.run(each(20_000, 200_000))
   line.sensors[0] = :guesses
   expect line.run(2000).right >= 0.9
@@ -68,18 +52,18 @@ test "the best sensor soon loses its trust when it begins to guess, however long
 }
 
 test "a stuck sensor soon stops holding up the other two" {
-  var line = Line.new([:right(0.99), :right(0.9), :right(0.9)], each(0..4))
+  var line = Line.new(judges(1, 0.99) + judges(2, 0.9), each(0..4))
   _ = line.run(20_000)
-  line.sensors[0] = :stuck
+  line.sensors[0] = :stuck(0)
   _ = line.run(2000)
   score = line.run(2000)
   expect score.confident >= 0.7 and score.right >= 0.94
 }
 
 test "a repaired sensor is soon trusted" {
-  var line = Line.new([Habit.guesses] + List.filled(4, Habit.right(0.7)), each(0..4))
+  var line = Line.new([Habit.guesses] + judges(4, 0.7), each(0..4))
   _ = line.run(20_000)
-  line.sensors[0] = :right(0.97)
+  line.sensors[0] = skilled(0.97)
   _ = line.run(2000)
   score = line.run(2000)
   expect score.confident >= 0.8 and score.right >= 0.94
@@ -88,7 +72,7 @@ test "a repaired sensor is soon trusted" {
 
 // A list has no times, so the one that spans the failure has the sensor's good and bad work mixed.
 test "a sensor that fails partway through a list does little harm, if the lists are short" {
-  var line = Line.new([Habit.right(0.97)] + List.filled(4, Habit.right(0.7)), each(0..4))
+  var line = Line.new(judges(1, 0.97) + judges(4, 0.7), each(0..4))
   var labels = List<Label>(), truths = Map<Text, Text>(), confident = 0, right = 0
   for n in 0..30_000 {
     if n == 25_250 { line.sensors[0] = :guesses }
@@ -114,7 +98,7 @@ test "a sensor that fails partway through a list does little harm, if the lists 
 }
 
 fn draw_habit(edit rng: random.Rng) -> Habit {
-  [Habit.right(0.98), :guesses, :stuck, :right(0.6)][rng.below(4)]
+  [skilled(0.98), :guesses, :stuck(0), skilled(0.6)][rng.below(4)]
 }
 
 // The second line's first sensor has always been as the first line's now is.
@@ -123,7 +107,7 @@ test "a sensor that changes is soon weighed as if it had always been that way" {
   seed = each(0..48)
   var rng = random.new(seed)
   classes = [2, 3, 5, 8, 20, 50][seed % 6]
-  others = List.filled_by(4 + rng.below(3), _ => Habit.right(0.7 + 0.15 * rng.float()))
+  others = List.filled_by(4 + rng.below(3), _ => skilled(0.7 + 0.15 * rng.float()))
   (before, after) = (draw_habit(edit rng), draw_habit(edit rng))
   var changed = Line.new([before] + others, seed, classes)
   var steady = Line.new([after] + others, seed, classes)

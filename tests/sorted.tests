@@ -4,19 +4,19 @@
 import crc
 import credence { Label, Options, Panel, Verdict }
 import random
+import ./habits { Mistakes }
 
-// The classes of a crowd with lookalikes come in pairs.
-data Crowd { classes: Size, judges: Size, accuracy: F64, has_lookalikes: Bool, per_item: Size }
+data Crowd { classes: Size, judges: Size, accuracy: F64, mistakes: Mistakes, per_item: Size }
 
 const volunteers = Crowd {
   classes: 5,
   judges: 2000,
   accuracy: 0.7,
-  has_lookalikes: false,
+  mistakes: :any_class,
   per_item: 7,
 }
 
-const regulars = Crowd { classes: 20, judges: 8, accuracy: 0.75, has_lookalikes: true, per_item: 8 }
+const regulars = Crowd { classes: 20, judges: 8, accuracy: 0.75, mistakes: :lookalike, per_item: 8 }
 
 // Items, judges and classes are named by their positions.
 fn Crowd.new_panel(self) -> Panel {
@@ -28,12 +28,7 @@ fn Crowd.labels_for(self, item: Str, truth: Int, edit rng: random.Rng) -> List<L
   var asked = Set<Int>()
   while asked.size < @per_item { asked.add(rng.below(@judges)) }
   asked.map(judge => {
-    wrong = if @has_lookalikes {
-      truth ^ 1
-    } else {
-      (truth + 1 + rng.below(@classes - 1)) % @classes
-    }
-
+    wrong = @mistakes.instead_of(truth, @classes, edit rng)
     Label { item, judge: "{judge}", class: "{if rng.chance(@accuracy) { truth } else { wrong }}" }
   })
 }

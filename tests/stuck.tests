@@ -2,7 +2,8 @@
 
 import credence { Panel }
 import random
-import ./trial { Habit, Pace, Trial, even, judges, lopsided }
+import ./habits { Habit, judges, skilled }
+import ./trial { Pace, Trial, even, lopsided }
 
 test "the two best sensors of five stick on the same class at once" {
   set_time_limit(120s)
@@ -28,7 +29,7 @@ test "two or three judges of eight have always been stuck" {
 
 test "a true run of one class still closes" {
   var line = Trial.new([1.0, 0.0], judges(3, 0.9), each(0..4))
-  line.give_tests(100, :right(0.9))
+  line.give_tests(100, skilled(0.9))
   _ = line.run(10_000)
   line.mix = [0.0, 1.0]
   score = line.run(10_000)
@@ -64,7 +65,7 @@ test "stuck judges leave the verdicts about as they'd be without them, whenever 
 
 test "good sensors still close items that are nearly all of one class, beside poor ones" {
   set_time_limit(120s)
-  guesses = Habit.right(0.25)
+  guesses = skilled(0.25)
   habits = each(
     judges(3, 1.0),
     judges(2, 0.97) + judges(3, 0.7),

@@ -3,27 +3,7 @@
 
 import credence { Label, Panel, Verdict }
 import random
-
-pub type Habit =
-  | right(F64)     // Is right this often, and otherwise names any other class.
-  | confuses(F64)  // Is right this often, and otherwise names the class's lookalike.
-  | stuck(Int)     // Always names this class.
-
-fn Habit.label(self, truth: Int, classes: Size, edit rng: random.Rng) -> Int {
-  match self {
-    :right(share) => if rng.chance(share) {
-      truth
-    } else {
-      (truth + 1 + rng.below(classes - 1)) % classes
-    }
-    :confuses(share) => if rng.chance(share) { truth } else { truth ^ 1 }
-    :stuck(class) => class
-  }
-}
-
-pub fn judges(count: Size, accuracy: F64) -> List<Habit> {
-  List.filled(count, Habit.right(accuracy))
-}
+import ./habits { Habit }
 
 pub type Pace = one_item_at_a_time | as_one_list | in_rounds
 

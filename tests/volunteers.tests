@@ -3,13 +3,7 @@
 
 import credence { Options, Panel }
 import random
-
-// What a volunteer names when they're wrong.
-type Mistakes =
-  | any_class
-  | lookalike    // The classes come in pairs.
-  | first_class  // They name it whenever they're unsure, even if it's right.
-  | next_class   // Each class has a lookalike, but it doesn't go both ways.
+import ./habits { Habit, Mistakes, Skill }
 
 type Turnout =
   | even
@@ -63,14 +57,8 @@ data Project {
 // many labels an item took on average.
 data Score { confident: F64, right: F64, labels: F64 }
 
-fn Project.label(self, truth: Int, accuracy: F64, edit rng: random.Rng) -> Int {
-  if rng.chance(if truth == 1 { accuracy - @handicap } else { accuracy }) { return truth }
-  match @mistakes {
-    :any_class => (truth + 1 + rng.below(@classes - 1)) % @classes
-    :lookalike => truth ^ 1
-    :first_class => 0
-    :next_class => (truth + 1) % @classes
-  }
+fn Project.habit(self, accuracy: F64) -> Habit {
+  :skilled(Skill { accuracy, mistakes: @mistakes, handicap: @handicap })
 }
 
 // Returns a running total of how often each volunteer turns up.
@@ -106,7 +94,11 @@ fn Project.ask(
     volunteer = rng.below(@volunteers)
     if asked.has(volunteer) { continue }
     asked.push(volunteer)
-    _ = panel.label("early", "{volunteer}", "{@label(truth, accuracies[volunteer], edit rng)}")
+    _ = panel.label(
+      "early",
+      "{volunteer}",
+      "{@habit(accuracies[volunteer]).label(truth, @classes, edit rng)}",
+    )
   }
 }
 
@@ -171,7 +163,11 @@ fn Project.run(self, pace: Pace, seed: Int, options: Options = Options {}) -> Sc
       }
 
       asked[item].push(volunteer)
-      status = panel.label("{item}", judge, names[@label(truths[item], accuracy, edit rng)])
+      status = panel.label(
+        "{item}",
+        judge,
+        names[@habit(accuracy).label(truths[item], @classes, edit rng)],
+      )
       if status is :closed(verdict) {
         confident += 1
         if verdict.outcome == :confident(names[truths[item]]) { right += 1 }
