@@ -4,6 +4,7 @@
 import credence { Label, Panel, Verdict }
 import random
 import ./habits { Habit }
+import ./scores { Score, score_of }
 
 pub type Pace = one_item_at_a_time | as_one_list | in_rounds
 
@@ -12,13 +13,13 @@ pub type Pace = one_item_at_a_time | as_one_list | in_rounds
 pub data Expert { looks_for: Kind, share: F64 = 1.0, after_labels: Size = 1 }
 pub type Kind = wrong | naming(Int)
 
-fn Expert.picks(self, vote: Vote, edit rng: random.Rng) -> Bool {
+fn Expert.picks(self, planned: Planned, edit rng: random.Rng) -> Bool {
   is_wanted = match @looks_for {
-    :wrong => vote.class != vote.truth
-    :naming(class) => vote.class == class
+    :wrong => planned.label.class != "{planned.truth}"
+    :naming(class) => planned.label.class == "{class}"
   }
 
-  vote.round + 1 == @after_labels and is_wanted and rng.chance(@share)
+  planned.round + 1 == @after_labels and is_wanted and rng.chance(@share)
 }
 
 // `mix` says how common each class is. Each item can have `per_item` judges, in a drawn order.
@@ -51,10 +52,41 @@ pub fn lopsided(classes: Size, share: F64) -> List<F64> {
   [share] + List.filled(classes - 1, (1.0 - share) / F64(classes - 1))
 }
 
+pub fn Trial.draw_truth(edit self) -> Int { @rng.weighted(@mix) else panic("no weights") }
+
 fn Trial.draw_judges(edit self, count: Size) -> List<Int> {
   var asked = List<Int>()
   while asked.size < count { asked.push_unique(@rng.below(@habits.size)) }
   asked
+}
+
+fn Trial.shuffle_judges(edit self) -> List<Int> {
+  @rng.sample(List.filled_by(@habits.size, judge => judge), @habits.size)
+}
+
+pub fn Trial.draw_label(edit self, item: Str, truth: Int, judge: Int) -> Label {
+  Label { item, judge: "{judge}", class: "{@habits[judge].label(truth, @mix.size, edit @rng)}" }
+}
+
+// Gives the panel a label, and returns the verdict if that closes its item. No trial sets
+// `max_judges`, so a label only ever closes an item as confident.
+fn Trial.pass(edit self, label: Label) -> Verdict? {
+  :closed(verdict) = @panel.label(label.item, label.judge, label.class) else return none
+  expect verdict.outcome is :confident(_)
+  verdict
+}
+
+pub fn Trial.pass_list(edit self, labels: [Label]) -> List<Verdict> {
+  verdicts = @panel.label_all(labels).verdicts
+  expect verdicts.all(verdict => verdict.outcome is :confident(_))
+  verdicts
+}
+
+// Closes an item that its last label has just left open.
+fn Trial.give_up(edit self, item: Str) -> Verdict {
+  verdict = @panel.close(item)
+  expect verdict.outcome == :unresolved
+  verdict
 }
 
 // Closes some test items, whose classes take turns. Each has ten judges, or all if there are fewer,
@@ -71,75 +103,64 @@ pub fn Trial.give_tests(edit self, items: Size, habit: Habit) {
   }
 }
 
-// The share of some items that closed as confident, and the share of those that were right. The
-// last two leave out the first class: how many of the confident verdicts for the others were right,
-// and how many of their items got one.
-pub data Score { confident: F64, right: F64, rare_right: F64, rare_found: F64 }
-
-fn score(verdicts: [Verdict], truths: [Int]) -> Score {
-  var confident = 0, right = 0, rare = 0, rare_right = 0
-  for verdict in verdicts {
-    :confident(class) = verdict.outcome else continue
-    truth = truths[verdict.item.to_int() else panic("it's a position")]
-    confident += 1
-    if class == "{truth}" { right += 1 }
-    if class != "0" { rare += 1 }
-    if class != "0" and class == "{truth}" { rare_right += 1 }
-  }
-
-  Score {
-    confident: F64(confident) / F64(truths.size),
-    right: F64(right) / F64(confident),
-    rare_right: F64(rare_right) / F64(rare),
-    rare_found: F64(rare_right) / F64(truths.count(truth => truth != 0)),
-  }
-}
-
-data Vote { item: Size, truth: Int, judge: Int, class: Int, round: Size }
+// A label that's drawn ahead of time, and how many come before it on its item.
+data Planned { label: Label, truth: Int, round: Size }
 
 // Whatever the pace, the same trial draws the same items and labels. It leaves none open.
 pub fn Trial.run(edit self, items: Size, pace: Pace = :one_item_at_a_time) -> Score {
-  truths = List.filled_by(items, _ => @rng.weighted(@mix) else panic("no weights"))
-  var votes = List<Vote>()
+  truths = List.filled_by(items, _ => @draw_truth())
+  var plan = List<Planned>()
   for item, truth in truths {
     @panel.open("{item}")
     for round, judge in @draw_judges(@per_item) {
-      votes.push(Vote {
-        item,
-        truth,
-        judge,
-        class: @habits[judge].label(truth, @mix.size, edit @rng),
-        round,
-      })
+      plan.push(Planned { label: @draw_label("{item}", truth, judge), truth, round })
     }
   }
 
-  if pace is :in_rounds { votes.sort_by_int(vote => vote.round) }
-  var verdicts = if pace is :as_one_list { @pass_list(votes) } else { @pass_singly(votes, pace) }
+  if pace is :in_rounds { plan.sort_by_int(planned => planned.round) }
+  var verdicts = if pace is :as_one_list {
+    @pass_list(plan.map(planned => planned.label))
+  } else {
+    @pass_singly(plan, pace)
+  }
+
   verdicts.append(@panel.close_confident())
   for item in @panel.open_items() { _ = @panel.close(item) }
-  score(verdicts, truths)
+  score_of(verdicts, truths)
 }
 
-fn Trial.pass_list(edit self, votes: [Vote]) -> List<Verdict> {
-  labels =
-    votes.map(vote => Label { item: "{vote.item}", judge: "{vote.judge}", class: "{vote.class}" })
-  @panel.label_all(labels).verdicts
-}
-
-fn Trial.pass_singly(edit self, votes: [Vote], pace: Pace) -> List<Verdict> {
+fn Trial.pass_singly(edit self, plan: [Planned], pace: Pace) -> List<Verdict> {
   var verdicts = List<Verdict>()
-  for vote in votes {
-    item = "{vote.item}"
+  for planned in plan {
+    item = planned.label.item
     if not @panel.is_open(item) { continue }
-    if @panel.label(item, "{vote.judge}", "{vote.class}") is :closed(verdict) {
+    if @pass(planned.label) is some(verdict) {
       verdicts.push(verdict)
-    } else if @expert is some(expert) and expert.picks(vote, edit @rng) {
-      verdicts.push(@panel.answer(item, "{vote.truth}"))
-    } else if pace is :one_item_at_a_time and vote.round == @per_item - 1 {
-      verdicts.push(@panel.close(item))
+    } else if @expert is some(expert) and expert.picks(planned, edit @rng) {
+      verdicts.push(@panel.answer(item, "{planned.truth}"))
+    } else if pace is :one_item_at_a_time and planned.round == @per_item - 1 {
+      verdicts.push(@give_up(item))
     }
   }
 
   verdicts
+}
+
+// Only one item is ever open, and all the judges are asked in a drawn order until it closes.
+pub fn Trial.stream(edit self, items: Size) -> Score {
+  var truths = List<Int>(), verdicts = List<Verdict>()
+  for n in 0..items {
+    (item, truth) = ("{n}", @draw_truth())
+    truths.push(truth)
+    @panel.open(item)
+    for judge in @shuffle_judges() {
+      verdict = @pass(@draw_label(item, truth, judge)) else continue
+      verdicts.push(verdict)
+      break
+    }
+
+    if @panel.is_open(item) { verdicts.push(@give_up(item)) }
+  }
+
+  score_of(verdicts, truths)
 }
