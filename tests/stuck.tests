@@ -55,7 +55,7 @@ test "stuck judges leave the verdicts about as they'd be without them, whenever 
     found.habits[judge] = :stuck(if rng.chance(0.8) { class } else { 0 })
   }
 
-  pace = Pace.all[seed % 3]
+  pace = [Pace.one_item_at_a_time, :as_one_list, :in_rounds][seed % 3]
   _ = found.run(1000)
   _ = alone.run(1000)
   (score, expected) = (found.run(4000, pace), alone.run(4000, pace))

@@ -1,12 +1,13 @@
 // Has simulated judges label simulated items, for tests that score the verdicts. Items, judges and
 // classes are named by their positions.
 
-import credence { Label, Panel, Verdict }
+import credence { Label, Options, Panel, Verdict }
 import random
 import ./habits { Habit }
 import ./scores { Score, score_of }
 
-pub type Pace = one_item_at_a_time | as_one_list | in_rounds
+// The order in which the labels come. At all but the first pace, many items are part done at once.
+pub type Pace = one_item_at_a_time | in_rounds | at_random | as_one_list
 
 // An expert gives the true answer for this share of the items whose label is of some kind, as soon
 // as they have that many labels.
@@ -33,11 +34,16 @@ pub data Trial {
 }
 
 // A few judges all see every item, and a crowd gives each item seven.
-pub fn Trial.new(take mix: List<F64>, take habits: List<Habit>, seed: Int) -> Trial {
+pub fn Trial.new(
+  take mix: List<F64>,
+  take habits: List<Habit>,
+  seed: Int,
+  options: Options = Options {},
+) -> Trial {
   names = List.filled_by(mix.size, class => "{class}")
   per_item = if habits.size <= 10 { habits.size } else { 7 }
   Trial {
-    panel: Panel.new(names.map(name => name[..])),
+    panel: Panel.new(names.map(name => name[..]), options),
     habits,
     mix,
     per_item,
@@ -54,13 +60,17 @@ pub fn lopsided(classes: Size, share: F64) -> List<F64> {
 
 pub fn Trial.draw_truth(edit self) -> Int { @rng.weighted(@mix) else panic("no weights") }
 
+pub fn Trial.draw_truths(edit self, items: Size) -> List<Int> {
+  List.filled_by(items, _ => @draw_truth())
+}
+
 fn Trial.draw_judges(edit self, count: Size) -> List<Int> {
   var asked = List<Int>()
   while asked.size < count { asked.push_unique(@rng.below(@habits.size)) }
   asked
 }
 
-fn Trial.shuffle_judges(edit self) -> List<Int> {
+pub fn Trial.shuffle_judges(edit self) -> List<Int> {
   @rng.sample(List.filled_by(@habits.size, judge => judge), @habits.size)
 }
 
@@ -108,7 +118,9 @@ data Planned { label: Label, truth: Int, round: Size }
 
 // Whatever the pace, the same trial draws the same items and labels. It leaves none open.
 pub fn Trial.run(edit self, items: Size, pace: Pace = :one_item_at_a_time) -> Score {
-  truths = List.filled_by(items, _ => @draw_truth())
+  require pace is :one_item_at_a_time | :in_rounds | :as_one_list
+
+  truths = @draw_truths(items)
   var plan = List<Planned>()
   for item, truth in truths {
     @panel.open("{item}")
@@ -144,6 +156,42 @@ fn Trial.pass_singly(edit self, plan: [Planned], pace: Pace) -> List<Verdict> {
   }
 
   verdicts
+}
+
+// The items' true classes, and the order in which they get their turns to be labeled.
+pub data Schedule { truths: List<Int>, turns: List<Int> }
+
+pub fn Trial.schedule(edit self, take truths: List<Int>, pace: Pace) -> Schedule {
+  require pace is not :as_one_list
+
+  var turns = List.filled_by(truths.size * @per_item, turn => turn % truths.size)
+  if pace is :one_item_at_a_time { turns.sort() }
+  if pace is :at_random { @rng.shuffle(edit turns) }
+  Schedule { truths, turns }
+}
+
+// At each turn of an item that's still open, `next_judge` says who labels it.
+pub fn Trial.hand_out(
+  edit self,
+  schedule: Schedule,
+  next_judge: fn(Int, edit random.Rng) -> Int,
+) -> Score {
+  Schedule { truths, turns } = schedule
+  var labels = List.filled(truths.size, 0), verdicts = List<Verdict>()
+  for n in 0..truths.size { @panel.open("{n}") }
+  for n in turns {
+    item = "{n}"
+    if not @panel.is_open(item) { continue }
+    judge = next_judge(n, edit @rng)
+    labels[n] += 1
+    if @pass(@draw_label(item, truths[n], judge)) is some(verdict) {
+      verdicts.push(verdict)
+    } else if labels[n] == @per_item {
+      verdicts.push(@give_up(item))
+    }
+  }
+
+  score_of(verdicts, truths)
 }
 
 // Only one item is ever open, and all the judges are asked in a drawn order until it closes.
