@@ -4,10 +4,15 @@
 import credence { Label, Options, Panel, Verdict }
 import random
 import ./habits { Habit }
-import ./scores { Score, score_of }
+import ./scores { Score, position_of, score_of }
 
 // The order in which the labels come. At all but the first pace, many items are part done at once.
-pub type Pace = one_item_at_a_time | in_rounds | at_random | as_one_list
+pub type Pace =
+  | one_item_at_a_time
+  | in_rounds
+  | at_random
+  | by_doubts  // In rounds, each of which starts with what `doubts` lists.
+  | as_one_list
 
 // An expert gives the true answer for this share of the items whose label is of some kind, as soon
 // as they have that many labels.
@@ -30,7 +35,12 @@ pub data Trial {
   mix: List<F64>,
   per_item: Size,
   rng: random.Rng,
+
+  // Who gives answers, in `run`.
   expert: Expert? = none,
+
+  // In `hand_out`, the user gives the answer to each item that would have been unresolved.
+  settles_disputes: Bool = false,
 }
 
 // A few judges all see every item, and a crowd gives each item seven.
@@ -80,7 +90,7 @@ pub fn Trial.draw_label(edit self, item: Str, truth: Int, judge: Int) -> Label {
 
 // Gives the panel a label, and returns the verdict if that closes its item. No trial sets
 // `max_judges`, so a label only ever closes an item as confident.
-fn Trial.pass(edit self, label: Label) -> Verdict? {
+pub fn Trial.pass(edit self, label: Label) -> Verdict? {
   :closed(verdict) = @panel.label(label.item, label.judge, label.class) else return none
   expect verdict.outcome is :confident(_)
   verdict
@@ -159,7 +169,7 @@ fn Trial.pass_singly(edit self, plan: [Planned], pace: Pace) -> List<Verdict> {
 }
 
 // The items' true classes, and the order in which they get their turns to be labeled.
-pub data Schedule { truths: List<Int>, turns: List<Int> }
+pub data Schedule { truths: List<Int>, pace: Pace, turns: List<Int> }
 
 pub fn Trial.schedule(edit self, take truths: List<Int>, pace: Pace) -> Schedule {
   require pace is not :as_one_list
@@ -167,7 +177,7 @@ pub fn Trial.schedule(edit self, take truths: List<Int>, pace: Pace) -> Schedule
   var turns = List.filled_by(truths.size * @per_item, turn => turn % truths.size)
   if pace is :one_item_at_a_time { turns.sort() }
   if pace is :at_random { @rng.shuffle(edit turns) }
-  Schedule { truths, turns }
+  Schedule { truths, pace, turns }
 }
 
 // At each turn of an item that's still open, `next_judge` says who labels it.
@@ -176,22 +186,33 @@ pub fn Trial.hand_out(
   schedule: Schedule,
   next_judge: fn(Int, edit random.Rng) -> Int,
 ) -> Score {
-  Schedule { truths, turns } = schedule
+  Schedule { truths, pace, turns } = schedule
   var labels = List.filled(truths.size, 0), verdicts = List<Verdict>()
   for n in 0..truths.size { @panel.open("{n}") }
-  for n in turns {
-    item = "{n}"
-    if not @panel.is_open(item) { continue }
-    judge = next_judge(n, edit @rng)
-    labels[n] += 1
-    if @pass(@draw_label(item, truths[n], judge)) is some(verdict) {
-      verdicts.push(verdict)
-    } else if labels[n] == @per_item {
-      verdicts.push(@give_up(item))
+  for round in turns.chunks(truths.size) {
+    order = if pace is :by_doubts { @doubts_first(round) } else { copy round }
+    for n in order {
+      item = "{n}"
+      if not @panel.is_open(item) { continue }
+      judge = next_judge(n, edit @rng)
+      labels[n] += 1
+      if @pass(@draw_label(item, truths[n], judge)) is some(verdict) {
+        verdicts.push(verdict)
+      } else if labels[n] == @per_item and @settles_disputes {
+        verdicts.push(@panel.answer(item, "{truths[n]}"))
+      } else if labels[n] == @per_item {
+        verdicts.push(@give_up(item))
+      }
     }
   }
 
   score_of(verdicts, truths)
+}
+
+fn Trial.doubts_first(self, items: [Int]) -> List<Int> {
+  doubts = @panel.doubts().map(doubt => position_of(doubt.item))
+  listed = Set.of(doubts)
+  doubts + items.filter(item => not listed.has(item))
 }
 
 // Only one item is ever open, and all the judges are asked in a drawn order until it closes.

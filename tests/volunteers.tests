@@ -1,20 +1,18 @@
 // Runs large crowds of simulated volunteers, most of whom label too little to be known one by one,
 // and checks that confident verdicts are right as often as was asked.
 
-import credence { Options, Panel }
+import credence { Options }
 import random
 import ./habits { Habit, Mistakes, Skill }
+import ./scores { Score }
+import ./trial { Pace, Trial, even }
+
+const paces = [Pace.one_item_at_a_time, Pace.in_rounds, Pace.at_random, Pace.by_doubts]
 
 type Turnout =
   | even
   | long_tail      // The nth volunteer is drawn in proportion to 1/n.
   | experts_first  // A few experts label the first half of the items, and then leave.
-
-type Pace =
-  | one_item_at_a_time
-  | in_rounds
-  | at_random
-  | by_doubts  // In rounds, each of which starts with what `doubts` lists.
 
 type Answers =
   | test_items       // Each gets ten labels.
@@ -53,10 +51,6 @@ data Project {
   settles_disputes: Bool = false,
 }
 
-// The share of the items that closed as confident, the share of those that were right, and how
-// many labels an item took on average.
-data Score { confident: F64, right: F64, labels: F64 }
-
 fn Project.habit(self, accuracy: F64) -> Habit {
   :skilled(Skill { accuracy, mistakes: @mistakes, handicap: @handicap })
 }
@@ -80,138 +74,89 @@ fn next_volunteer(turnouts: [F64], asked: [Int], edit rng: random.Rng) -> Int {
   }
 }
 
-// Has some volunteers label a new item, for as long as it stays open.
-fn Project.ask(
-  self,
-  edit panel: Panel,
-  truth: Int,
-  labels: Size,
-  accuracies: [F64],
-  edit rng: random.Rng,
-) {
+// Has some volunteers label the item "early", for as long as it stays open.
+fn ask(edit trial: Trial, truth: Int, labels: Size) {
   var asked = List<Int>()
-  while asked.size < labels and panel.is_open("early") {
-    volunteer = rng.below(@volunteers)
+  while asked.size < labels and trial.panel.is_open("early") {
+    volunteer = trial.rng.below(trial.habits.size)
     if asked.has(volunteer) { continue }
     asked.push(volunteer)
-    _ = panel.label(
-      "early",
-      "{volunteer}",
-      "{@habit(accuracies[volunteer]).label(truth, @classes, edit rng)}",
-    )
+    _ = trial.pass(trial.draw_label("early", truth, volunteer))
   }
 }
 
-fn Project.give_answers(self, edit panel: Panel, accuracies: [F64], edit rng: random.Rng) {
+fn Project.give_answers(self, edit trial: Trial) {
   if @known_by is :late_test_items {
     for n in 0..4 * @classes * @volunteers {
-      panel.open("early")
-      @ask(edit panel, n % @classes, 10, accuracies, edit rng)
-      if panel.is_open("early") { _ = panel.close("early") }
+      trial.panel.open("early")
+      ask(edit trial, n % @classes, 10)
+      if trial.panel.is_open("early") { _ = trial.panel.close("early") }
     }
   }
 
   for n in 0..@known_items {
     truth = n % @classes
     if @known_by is :after(labels) {
-      panel.open("early")
-      @ask(edit panel, truth, labels, accuracies, edit rng)
-      if panel.is_open("early") { _ = panel.answer("early", "{truth}") }
+      trial.panel.open("early")
+      ask(edit trial, truth, labels)
+      if trial.panel.is_open("early") { _ = trial.panel.answer("early", "{truth}") }
     } else {
-      panel.open("early", answer: "{truth}")
-      @ask(edit panel, truth, 10, accuracies, edit rng)
-      expect panel.close("early").outcome == :known("{truth}")
+      trial.panel.open("early", answer: "{truth}")
+      ask(edit trial, truth, 10)
+      expect trial.panel.close("early").outcome == :known("{truth}")
     }
   }
 }
 
-// Items, volunteers and classes are named by their positions.
 fn Project.run(self, pace: Pace, seed: Int, options: Options = Options {}) -> Score {
-  var rng = random.new(seed)
-  names = List.filled_by(@classes, class => "{class}")
-  var panel = Panel.new(names.map(name => name[..]), options)
-  mix = List.filled_by(@classes, class => if class == 0 { @lopsidedness } else { 1.0 })
-  var truths = List.filled_by(@items, _ => rng.weighted(mix) else panic("no weights"))
+  var trial = Trial.new([@lopsidedness] + even(@classes - 1), [], seed, options)
+  trial.per_item = @most_labels
+  trial.settles_disputes = @settles_disputes
+  var truths = trial.draw_truths(@items)
   for start in 0..@items by @batch { truths[start..min(start + @batch, @items)].sort() }
-  accuracies = List.filled_by(@volunteers, _ => @accuracy + @spread * (2.0 * rng.float() - 1.0))
+  for _ in 0..@volunteers {
+    trial.habits.push(@habit(@accuracy + @spread * (2.0 * trial.rng.float() - 1.0)))
+  }
+
+  schedule = trial.schedule(truths, pace)
+  @give_answers(edit trial)
+
+  // The experts are numbered after the volunteers, and take their turns.
+  trial.habits.grow_by(@most_labels, @habit(0.98))
   turnouts = @turnouts()
-  var turns = List.filled_by(@items * @most_labels, turn => turn % @items)
-  match pace {
-    :one_item_at_a_time => turns.sort()
-    :in_rounds | :by_doubts => {}
-    :at_random => rng.shuffle(edit turns)
-  }
-
-  @give_answers(edit panel, accuracies, edit rng)
-  var asked = List.filled(@items, List<Int>()), confident = 0, right = 0
-  for item in 0..@items { panel.open("{item}") }
-  for round in turns.chunks(@items) {
-    var items = copy round
-    if pace is :by_doubts {
-      items = panel.doubts().map(doubt => doubt.item.to_int() else panic("it's a position"))
-      listed = Set.of(items)
-      items.extend(round.filter(item => not listed.has(item)))
-    }
-
-    for item in items {
-      if not panel.is_open("{item}") { continue }
-      volunteer = next_volunteer(turnouts, asked[item], edit rng)
-      (judge, accuracy) = if @turnout is :experts_first and item < @items / 2 {
-        ("expert {(item + asked[item].size) % @most_labels}", 0.98)
-      } else {
-        ("{volunteer}", accuracies[volunteer])
-      }
-
-      asked[item].push(volunteer)
-      status = panel.label(
-        "{item}",
-        judge,
-        names[@habit(accuracy).label(truths[item], @classes, edit rng)],
-      )
-      if status is :closed(verdict) {
-        confident += 1
-        if verdict.outcome == :confident(names[truths[item]]) { right += 1 }
-      } else if asked[item].size == @most_labels {
-        if @settles_disputes {
-          _ = panel.answer("{item}", names[truths[item]])
-        } else {
-          expect panel.close("{item}").outcome == :unresolved
-        }
-      }
-    }
-  }
-
-  Score {
-    confident: F64(confident) / F64(@items),
-    right: F64(right) / F64(confident),
-    labels: F64(asked.sum(volunteers => volunteers.size)) / F64(@items),
-  }
+  var asked = List.filled(@items, List<Int>())
+  trial.hand_out(schedule, (item, edit rng) => {
+    volunteer = next_volunteer(turnouts, asked[item], edit rng)
+    expert = @volunteers + (item + asked[item].size) % @most_labels
+    asked[item].push(volunteer)
+    if @turnout is :experts_first and item < @items / 2 { expert } else { volunteer }
+  })
 }
 
 const photos = Project { classes: 20, volunteers: 2000, accuracy: 0.75, mistakes: :lookalike }
 
 test "a large crowd that mistakes each species for its lookalike" {
   set_time_limit(120s)
-  score = photos.run(each(Pace.all), each(0..2))
+  score = photos.run(each(paces), each(0..2))
   expect score.right >= 0.94 and score.confident >= 0.8
 }
 
 test "the same crowd, where a few do much of the work" {
   set_time_limit(120s)
-  score = Project { ..photos, turnout: :long_tail }.run(each(Pace.all), each(0..2))
+  score = Project { ..photos, turnout: :long_tail }.run(each(paces), each(0..2))
   expect score.right >= 0.94 and score.confident >= 0.8
 }
 
 test "a large, weak crowd with no favorite mistake" {
   set_time_limit(120s)
   project = Project { classes: 5, volunteers: 20_000, accuracy: 0.55, most_labels: 15 }
-  score = project.run(each(Pace.all), each(0..2))
+  score = project.run(each(paces), each(0..2))
   expect score.right >= 0.94 and score.confident >= 0.8
 }
 
 test "a large, good crowd needs few labels" {
   set_time_limit(120s)
-  score = Project { classes: 5, volunteers: 2000, accuracy: 0.9 }.run(each(Pace.all), each(0..2))
+  score = Project { classes: 5, volunteers: 2000, accuracy: 0.9 }.run(each(paces), each(0..2))
   expect score.right >= 0.95 and score.confident >= 0.99 and score.labels <= 2.6
 }
 
@@ -237,7 +182,7 @@ test "photos that come one species after another" {
 test "a crowd that sorts photos into hundreds of species" {
   set_time_limit(120s)
   project = Project { classes: 200, volunteers: 2000, accuracy: 0.6, items: 8000 }
-  score = project.run(each(Pace.all), 0)
+  score = project.run(each(paces), 0)
   expect score.right >= 0.95 and score.confident >= 0.9
 }
 
@@ -269,7 +214,7 @@ fn draw_project(seed: Int) -> Project {
 test "confident verdicts are right, whatever the crowd's size, skill, mistakes and turnout" {
   set_time_limit(120s)
   seed = each(0..36)
-  score = draw_project(seed).run(Pace.all[seed % 3], seed)
+  score = draw_project(seed).run(paces[seed % 3], seed)
   expect score.right >= 0.94 and score.confident >= 0.8
 }
 
@@ -284,7 +229,7 @@ test "confident verdicts are right, however many classes there are" {
     mistakes: :any_class,
   }
 
-  score = project.run(Pace.all[seed % 3], seed)
+  score = project.run(paces[seed % 3], seed)
   expect score.right >= 0.95 and score.confident >= 0.9
 }
 
@@ -292,7 +237,7 @@ test "confident verdicts are right, however the items are grouped by class" {
   set_time_limit(120s)
   seed = each(0..36)
   project = Project { ..draw_project(seed), batch: [500, 2000, 8000][seed % 3] }
-  score = project.run(Pace.all[seed % 4], seed)
+  score = project.run(paces[seed % 4], seed)
   expect score.right >= 0.94 and score.confident >= 0.8
 }
 
@@ -311,7 +256,7 @@ test "confident verdicts are right once known answers show a harder class, howev
     known_by: [Answers.test_items, :late_test_items, :after(1), :after(2)][seed % 4],
   }
 
-  score = project.run(Pace.all[seed % 3], seed)
+  score = project.run(paces[seed % 3], seed)
   if project.known_by is :late_test_items {
     // The items that closed before them have left the hard class looking rarer than it is.
     expect score.right >= 0.92 and score.confident >= 0.65
@@ -339,14 +284,14 @@ test "a few steady judges with long records aren't taken to have changed" {
     Project { classes: 5, volunteers: 5, accuracy: 0.7, batch: 5000, most_labels: 5 },
   )
 
-  score = project.run(each(Pace.all), 0)
+  score = project.run(each(paces), 0)
   expect score.right >= 0.94 and score.confident >= 0.65
 }
 
 // The rest hold README.md to its limits, and to what it says to do about them.
 
 test "a panel's first items are less sure than they say, unless they get more judges" {
-  pace = each(Pace.all)
+  pace = each(paces)
   seed = each(0..3)
   first = Project { ..photos, items: 1000 }
   expect first.run(pace, seed).right >= 0.91
@@ -366,7 +311,7 @@ test "it can take three judges to show which way a mistake goes" {
   set_time_limit(120s)
   (min_judges, least_right) = each((2, 0.93), (3, 0.97))
   project = Project { ..photos, mistakes: :next_class }
-  score = project.run(each(Pace.all), 0, Options { min_judges })
+  score = project.run(each(paces), 0, Options { min_judges })
   expect score.right >= least_right and score.confident >= 0.95
 }
 
@@ -380,7 +325,7 @@ test "ten busy judges who work by the doubts also need three to show which way a
 
 test "a much harder class falls far short with no known answers, and test items cure it" {
   set_time_limit(120s)
-  pace = each(Pace.all)
+  pace = each(paces)
   expect uneven.run(pace, 0).right >= if pace is :one_item_at_a_time { 0.89 } else { 0.8 }
 
   options = Options { min_judges: if pace is :by_doubts { 3 } else { 2 } }
