@@ -4,7 +4,9 @@
 import crc
 import credence { Label, Options, Panel, Verdict }
 import random
-import ./habits { Mistakes }
+import ./habits { Mistakes, judges }
+import ./scores { Score, position_of, score_of }
+import ./trial { Trial, even }
 
 data Crowd { classes: Size, judges: Size, accuracy: F64, mistakes: Mistakes, per_item: Size }
 
@@ -18,34 +20,32 @@ const volunteers = Crowd {
 
 const regulars = Crowd { classes: 20, judges: 8, accuracy: 0.75, mistakes: :lookalike, per_item: 8 }
 
-// Items, judges and classes are named by their positions.
-fn Crowd.new_panel(self) -> Panel {
-  names = List.filled_by(@classes, class => "{class}")
-  Panel.new(names.map(name => name[..]))
+fn Crowd.trial(self, seed: Int) -> Trial {
+  Trial.new(even(@classes), judges(@judges, @accuracy, @mistakes), seed)
 }
 
-fn Crowd.labels_for(self, item: Str, truth: Int, edit rng: random.Rng) -> List<Label> {
-  var asked = Set<Int>()
-  while asked.size < @per_item { asked.add(rng.below(@judges)) }
-  asked.map(judge => {
-    wrong = @mistakes.instead_of(truth, @classes, edit rng)
-    Label { item, judge: "{judge}", class: "{if rng.chance(@accuracy) { truth } else { wrong }}" }
+// These are labels as `Trial.draw_label` gives them, except that the mistake is drawn first. The
+// figures that are recorded below rest on that.
+fn Crowd.labels_for(self, item: Str, truth: Int, edit trial: Trial) -> List<Label> {
+  trial.draw_judges(@per_item).map(judge => {
+    wrong = @mistakes.instead_of(truth, @classes, edit trial.rng)
+    class = if trial.rng.chance(@accuracy) { truth } else { wrong }
+    Label { item, judge: "{judge}", class: "{class}" }
   })
 }
 
-// A panel with every item open, and the labels that it hasn't been given yet.
-data Backlog { panel: Panel, truths: Map<Text, Text>, labels: List<Label> }
+// A trial with every item open, and the labels that its panel hasn't been given yet.
+data Backlog { trial: Trial, truths: List<Int>, labels: List<Label> }
 
 fn Crowd.backlog(self, seed: Int, items: Size = 5000) -> Backlog {
-  var rng = random.new(seed), backlog = Backlog { panel: @new_panel(), truths: Map(), labels: [] }
+  var trial = @trial(seed), truths = List<Int>(), labels = List<Label>()
   for n in 0..items {
-    (item, truth) = ("{n}", rng.below(@classes))
-    backlog.panel.open(item)
-    backlog.truths[item] = "{truth}"
-    backlog.labels.append(@labels_for(item, truth, edit rng))
+    truths.push(trial.draw_truth())
+    trial.panel.open("{n}")
+    labels.append(@labels_for("{n}", truths[n], edit trial))
   }
 
-  backlog
+  Backlog { trial, truths, labels }
 }
 
 type Column = class | judge | item
@@ -58,73 +58,63 @@ fn sorted_by(column: Column, labels: [Label]) -> List<Label> {
   })
 }
 
-// The share of the items that closed, and the share of those that were confident and right.
-data Score { closed: F64, right: F64 }
-
-fn Backlog.score(self, verdicts: [Verdict]) -> Score {
-  right = verdicts.count(verdict => verdict.outcome == :confident(@truths[verdict.item]))
-  Score { closed: F64(verdicts.size) / F64(@truths.size), right: F64(right) / F64(verdicts.size) }
-}
-
 fn Backlog.take_as_list(edit self, column: Column) -> Score {
-  batch = @panel.label_all(sorted_by(column, @labels))
-  @score(batch.verdicts)
+  score_of(@trial.pass_list(sorted_by(column, @labels)), @truths)
 }
 
 fn Backlog.take_shuffled(edit self, seed: Int) -> Score {
   var rng = random.new(seed), labels = copy @labels, verdicts = List<Verdict>()
   rng.shuffle(edit labels)
   for label in labels {
-    if not @panel.is_open(label.item) { continue }
-    if @panel.label(label.item, label.judge, label.class) is :closed(verdict) {
-      verdicts.push(verdict)
-    }
+    if not @trial.panel.is_open(label.item) { continue }
+    if @trial.pass(label) is some(verdict) { verdicts.push(verdict) }
   }
 
-  @score(verdicts)
+  score_of(verdicts, @truths)
 }
 
 test "a large crowd's labels, sorted by class, judge or item" {
   var backlog = volunteers.backlog(each(0..3))
   score = backlog.take_as_list(each(Column.all))
-  expect score.closed >= 0.9 and score.right >= 0.95
+  expect score.confident >= 0.9 and score.right >= 0.95
 }
 
 test "eight judges who label everything, with lookalikes, sorted by class" {
   var backlog = regulars.backlog(each(0..3))
   score = backlog.take_as_list(:class)
-  expect score.closed >= 0.78 and score.right >= 0.95
+  expect score.confident >= 0.78 and score.right >= 0.95
 }
 
 test "a sorted list does as well as single labels that were shuffled" {
   crowd = each(volunteers, regulars, Crowd { ..volunteers, classes: 2, accuracy: 0.8 })
   var listed = crowd.backlog(3), shuffled = copy listed
   (score, expected) = (listed.take_as_list(:class), shuffled.take_shuffled(0))
-  expect score.closed.is_near(expected.closed, 0.03) and score.right.is_near(expected.right, 0.015)
+  expect score.confident.is_near(expected.confident, 0.03)
+    and score.right.is_near(expected.right, 0.015)
 }
 
 test "how a list is sorted makes no difference at all" {
   var drawn = volunteers.backlog(0), sorted = copy drawn
-  expect sorted.panel.label_all(sorted_by(each(Column.all), drawn.labels))
-    == drawn.panel.label_all(drawn.labels)
-  expect sorted.panel.save() == drawn.panel.save()
+  expect sorted.trial.panel.label_all(sorted_by(each(Column.all), drawn.labels))
+    == drawn.trial.panel.label_all(drawn.labels)
+  expect sorted.trial.panel.save() == drawn.trial.panel.save()
 }
 
 // An order that went by position would take the lowest or the highest classes first every time.
 test "many short lists of one length, each of which is sorted by class" {
-  var rng = random.new(0), panel = volunteers.new_panel()
+  var trial = volunteers.trial(0)
   var closed = List.filled(volunteers.classes, 0), right = List.filled(volunteers.classes, 0)
   for _ in 0..10_000 {
-    truth = rng.below(volunteers.classes)
-    panel.open("item")
-    labels = sorted_by(:class, volunteers.labels_for("item", truth, edit rng))
-    for verdict in panel.label_all(labels).verdicts {
-      class = verdict.estimate.class.to_int() else panic("it's a position")
+    truth = trial.draw_truth()
+    trial.panel.open("item")
+    labels = sorted_by(:class, volunteers.labels_for("item", truth, edit trial))
+    for verdict in trial.pass_list(labels) {
+      class = position_of(verdict.estimate.class)
       closed[class] += 1
       if class == truth { right[class] += 1 }
     }
 
-    if panel.is_open("item") { _ = panel.close("item") }
+    if trial.panel.is_open("item") { _ = trial.panel.close("item") }
   }
 
   for class, count in closed {
@@ -150,11 +140,11 @@ test "no judge is always taken first, even if the same name is opened each time"
 // The figures were recorded in another run of the program. They change only if the order, the
 // weighing or the format does.
 test "a restored panel takes a list just as the saved one does, and as it did in another run" {
-  var backlog = volunteers.backlog(0), restored = Panel.restore(backlog.panel.save())
+  var backlog = volunteers.backlog(0), restored = Panel.restore(backlog.trial.panel.save())
   labels = sorted_by(:class, backlog.labels)
   batch = restored.label_all(labels)
-  expect batch == backlog.panel.label_all(labels)
-  expect restored.save() == backlog.panel.save()
+  expect batch == backlog.trial.panel.label_all(labels)
+  expect restored.save() == backlog.trial.panel.save()
 
   order = batch.verdicts.map(verdict => verdict.item).join(" ")
   expect (batch.verdicts.size, batch.skipped, crc.crc32(0, order), crc.crc32(0, restored.save()))

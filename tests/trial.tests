@@ -1,5 +1,15 @@
 // Has simulated judges label simulated items, for tests that score the verdicts. Items, judges and
 // classes are named by their positions.
+//
+// There are three ways to run a trial:
+// - `run` draws every label first, so that paces can be compared on the same labels. It ends with
+//   `close_confident`.
+// - `hand_out` draws each label when it's asked for, so the test chooses the judges and the order
+//   can follow the doubts. An item is closed by hand at its last label, and there's no sweep.
+// - `stream` has only one item open at a time, for long records from a few judges.
+//
+// The tests' bounds were set on the labels that their seeds give, and some are tight. Drawing the
+// same things in another order gives other labels.
 
 import credence { Label, Options, Panel, Verdict }
 import random
@@ -28,7 +38,7 @@ fn Expert.picks(self, planned: Planned, edit rng: random.Rng) -> Bool {
   planned.round + 1 == @after_labels and is_wanted and rng.chance(@share)
 }
 
-// `mix` says how common each class is. Each item can have `per_item` judges, in a drawn order.
+// `mix` says how common each class is, and each item can have `per_item` judges.
 pub data Trial {
   panel: Panel,
   habits: List<Habit>,
@@ -74,7 +84,7 @@ pub fn Trial.draw_truths(edit self, items: Size) -> List<Int> {
   List.filled_by(items, _ => @draw_truth())
 }
 
-fn Trial.draw_judges(edit self, count: Size) -> List<Int> {
+pub fn Trial.draw_judges(edit self, count: Size) -> List<Int> {
   var asked = List<Int>()
   while asked.size < count { asked.push_unique(@rng.below(@habits.size)) }
   asked
@@ -126,7 +136,7 @@ pub fn Trial.give_tests(edit self, items: Size, habit: Habit) {
 // A label that's drawn ahead of time, and how many come before it on its item.
 data Planned { label: Label, truth: Int, round: Size }
 
-// Whatever the pace, the same trial draws the same items and labels. It leaves none open.
+// Each item gets its judges in a drawn order. It leaves none open.
 pub fn Trial.run(edit self, items: Size, pace: Pace = :one_item_at_a_time) -> Score {
   require pace is :one_item_at_a_time | :in_rounds | :as_one_list
 
@@ -215,7 +225,7 @@ fn Trial.doubts_first(self, items: [Int]) -> List<Int> {
   doubts + items.filter(item => not listed.has(item))
 }
 
-// Only one item is ever open, and all the judges are asked in a drawn order until it closes.
+// All the judges are asked about each item, in a drawn order, until it closes.
 pub fn Trial.stream(edit self, items: Size) -> Score {
   var truths = List<Int>(), verdicts = List<Verdict>()
   for n in 0..items {
