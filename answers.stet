@@ -13,8 +13,10 @@ pub data Evidence {
   // How many of those were on test items, and how many of that sample were right. Any other item
   // may have got its answer just because of its labels, however few it had.
   sampled: Int = 0,
-  right: Int = 0,
+  sampled_right: Int = 0,
 }
+
+pub Evidence is Bytes { sampled_right as "right" }
 
 pub type Answers {
   pub readonly by_class: List<Evidence>,
@@ -40,11 +42,11 @@ pub fn Answers.count(edit self, labels: Labels, truth: Class, is_test: Bool) {
     added += 1
     evidence.labels += 1
     if is_test { evidence.sampled += 1 }
-    if is_test and label == truth { evidence.right += 1 }
+    if is_test and label == truth { evidence.sampled_right += 1 }
   }
 }
 
 // Most labels on test items were wrong, so those were probably picked for being hard.
 pub fn Answers.are_tests_tricky(self) -> Bool {
-  @by_class.sum(evidence => evidence.sampled - 2 * evidence.right) > 0
+  @by_class.sum(evidence => evidence.sampled - 2 * evidence.sampled_right) > 0
 }

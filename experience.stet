@@ -10,6 +10,7 @@ import ./confusion { Cell, Change, Class, in_items, share_of }
 import ./crowd { Crowd, CrowdCell }
 import ./odds { Odds }
 import ./options { Options }
+import ./prior { Prior }
 import ./record { Age, Record }
 import ./runs { Runs, hedge, lift }
 import ./stuck { Company }
@@ -67,7 +68,7 @@ pub fn Experience.weigh(
 ) -> List<F64> {
   own_shares: [Int]? = if leaving_out is some(lesson) { lesson.shares[..] } else { none }
   var odds = Odds.new(@class_weights(run, leaving_out))
-  prior = @crowd.prior(labels, leaving_out)
+  prior = Prior.new(@crowd.without(labels, leaving_out))
   var evidence = List.filled(@class_counts.size, 0.0), age = Age.fresh, stuck_on = List<Class>()
   for at in 0..labels.size {
     label: Class = labels.value_at(at)
