@@ -1,5 +1,6 @@
 // What the items have taught: each judge's confusions and the crowd's, how common each class is,
-// and how often the judges agree.
+// and how often the judges agree. It also watches the latest items, for runs of one class and for
+// judges who are stuck on one.
 //
 // This is Dawid and Skene's model, fitted as the items go by. `weigh` is the expectation step for
 // one item, and `count` is its share of the maximization step.
@@ -8,12 +9,12 @@ import bytes { Bytes }
 import ./agreement { PairCell, Pairs }
 import ./confusion { Cell, Change, Class, in_items, share_of }
 import ./crowd { Crowd, CrowdCell }
-import ./odds { Odds }
 import ./options { Options }
 import ./prior { Prior }
-import ./record { Age, Record }
+import ./record { Record }
 import ./runs { Runs, hedge, lift }
 import ./stuck { Company }
+import ./weighing { Weighing }
 
 // Each judge's latest label for one item, in the order that the judges first spoke.
 pub type Labels = Map<Text, Class>
@@ -36,7 +37,7 @@ pub type Experience {
   pub readonly pairs: Pairs,
   runs: Runs,
 }
-  claim @blank.is_blank()
+  claim @blank.has_empty_tables()
 
 pub Experience is Bytes
 
@@ -67,37 +68,16 @@ pub fn Experience.weigh(
   leaving_out: Lesson? = none,
 ) -> List<F64> {
   own_shares: [Int]? = if leaving_out is some(lesson) { lesson.shares[..] } else { none }
-  var odds = Odds.new(@class_weights(run, leaving_out))
   prior = Prior.new(@crowd.without(labels, leaving_out))
-  var evidence = List.filled(@class_counts.size, 0.0), age = Age.fresh, stuck_on = List<Class>()
+  var weighing = Weighing.new(@class_weights(run, leaving_out), prior, own_shares, @starting_items)
   for at in 0..labels.size {
-    label: Class = labels.value_at(at)
-    record = @records.get(labels.key_at(at)) else @blank
-    age = age.next(record.has_faded(numbers.get(at), is_counted: leaving_out is not none))
-    if record.latest.is_stuck_on(label, numbers.get(at) else record.whole.items) {
-      stuck_on.push_unique(label)
-      continue
-    }
-
-    prior.count(label, edit evidence)
-    record.whole.allow_for_mistakes(
-      label,
-      prior.items,
-      truth => prior.most_mirrored(truth, label),
-      own_shares,
-      edit evidence,
-    )
-    record.whole.chances_of(label, prior.items, own_shares, edit evidence)
-    record.follow_change(label, age, own_shares, @starting_items, edit evidence)
-    odds.multiply(evidence)
+    weighing.add(@record_of(labels.key_at(at)), labels.value_at(at), numbers.get(at))
   }
 
-  if not stuck_on.is_empty() {
-    odds.multiply(stuck.discounts(@class_weights(run, leaving_out), stuck_on))
-  }
-
-  odds.chances()
+  weighing.chances(() => @class_weights(run, leaving_out))
 }
+
+inline fn Experience.record_of(self, judge: Str) -> read Record { @records.get(judge) else @blank }
 
 // Returns how sure the panel can be of each class, for an item that was weighed that way. It's just
 // the chances, unless the item arrived in a run.
@@ -153,7 +133,7 @@ pub fn Experience.lesson(
 
   var earlier_items = if last is some(lesson) { lesson.earlier_items } else { List<Int>() }
   for at in earlier_items.size..labels.size {
-    earlier_items.push((@records.get(labels.key_at(at)) else @blank).whole.items)
+    earlier_items.push(@record_of(labels.key_at(at)).whole.items)
   }
 
   Lesson { shares, earlier_items }
@@ -190,7 +170,9 @@ pub fn Experience.count_answer(
   @crowd.count_answer(labels, lesson, truth, is_test)
 }
 
-// Counts an item in the table of each of its judges and toward their agreement.
+// Counts an item toward its judges' agreement, and in each one's record: in their tables, and among
+// their latest votes, which show whether they're stuck. One pass does both, so that each record is
+// looked up once.
 fn Experience.credit(edit self, change: Change, labels: Labels, lesson: Lesson) {
   claim credits_once(old self, self, change, labels)
   claim every judge: Text, cell: Cell {
@@ -231,19 +213,19 @@ fn Experience.credit(edit self, change: Change, labels: Labels, lesson: Lesson) 
     invariant credits_old_work(old self, self, change, labels, lesson, at)
 
     edit record = @records.get_or_insert_by(labels.key_at(at), () => @blank)
-    record.count(change, lesson.earlier_items[at], labels.value_at(at), lesson.shares)
-    if company is some(found) {
-      record.note(lesson.earlier_items[at], labels.value_at(at), found)
-    }
+    (number, label) = (lesson.earlier_items[at], labels.value_at(at))
+    record.count(change, number, label, lesson.shares)
+    if company is some(found) { record.note_vote(number, label, found) }
   }
 }
 
+// Returns what an item's judges make of any among them who keeps naming one class.
 fn Experience.company(self, labels: Labels, lesson: Lesson) -> Company {
   var varied = List<Class>()
   for at in 0..labels.size {
     label: Class = labels.value_at(at)
-    record = @records.get(labels.key_at(at)) else @blank
-    if record.latest.names_several(label, lesson.earlier_items[at]) { varied.push(label) }
+    latest = @record_of(labels.key_at(at)).latest
+    if latest.names_several(label, lesson.earlier_items[at]) { varied.push(label) }
   }
 
   Company.new(varied, labels.size, @class_counts.size)

@@ -61,9 +61,11 @@ data Finding { marks: Marks, accuracy: Split, settled: F64 }
 pub fn Prior.new(take others: Others) -> Prior {
   crowd = others.crowd
   all = others.all_marks()
-  var findings = learn_classes(others, all)
-  believe_sample(crowd, edit findings)
-  excused = excused_share(crowd, findings, all)
+  var findings = learn_classes(others, all), excused = 0.0
+  if crowd.answers.by_class.any(evidence => evidence.labels != 0) {
+    believe_sample(crowd, edit findings)
+    excused = excused_share(crowd, findings, all)
+  }
 
   judges = F64(others.judges())
   belief = judges / (judges + halfway_judges)
@@ -136,8 +138,6 @@ fn believe_sample(crowd: Crowd, edit findings: [Finding]) {
 // Returns the share of each class's mistakes to leave out, so that known answers don't make the
 // whole crowd seem far worse than it is on the other items. It's the least that meets both floors.
 fn excused_share(crowd: Crowd, findings: [Finding], all: Marks) -> F64 {
-  if crowd.answers.by_class.all(evidence => evidence.labels == 0) { return 0.0 }
-
   // The crowd's accuracy on the average class, and on the average label.
   classes = F64(findings.size)
   var by_class = 0.0, by_label = 0.0

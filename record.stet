@@ -1,4 +1,5 @@
-// One judge's whole record, and the recent part of it that shows whether they've changed.
+// One judge's whole record, the recent part of it that shows whether they've changed, and their
+// latest votes, which show whether they're stuck. stuck.stet has the rules for those.
 //
 // A judge's items are numbered as they're first credited, and fall into stretches of one length.
 // Their recent work is the last full stretch and whatever has come since. Old work fades a stretch
@@ -70,8 +71,9 @@ pub fn Record.new(class_count: Size) -> Record {
   Record { whole: Table.new(class_count), next: stretch_per_class * class_count }
 }
 
-// Says whether the record holds nothing at all. A save is tested for this as it's read.
-pub fn Record.is_blank(self) -> Bool {
+// Says whether the record's tables count nothing. It doesn't look at the latest votes, which no
+// claim covers. A save is tested for this as it's read.
+pub fn Record.has_empty_tables(self) -> Bool {
   claim if result {
     @whole.items == 0 and every cell: Cell { @whole.value(cell) == 0 }
   }
@@ -110,8 +112,13 @@ pub fn Record.count(edit self, change: Change, number: Int, label: Class, shares
 }
 
 // Keeps the label on an item that has been counted, if it's among the latest.
-pub fn Record.note(edit self, number: Int, label: Class, company: Company) {
+pub fn Record.note_vote(edit self, number: Int, label: Class, company: Company) {
   @latest.note(number, label, company, @whole)
+}
+
+// Says whether this label is just the judge being stuck. An item with no number yet is their next.
+pub fn Record.is_stuck_on(self, label: Class, number: Int?) -> Bool {
+  @latest.is_stuck_on(label, number else @whole.items)
 }
 
 fn Prefix.count(edit self, change: Change, number: Int, label: Class, shares: [Int]) {
