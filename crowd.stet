@@ -60,20 +60,20 @@ pub fn Crowd.count(edit self, change: Change, labels: Labels, lesson: Lesson) {
       == (old self).value(cell) + change.sign * cell.gain(labels, lesson, @newcomer_limit)
   }
 
-  for at, earlier_items in lesson.earlier_items {
-    if not @is_newcomer(earlier_items) { continue }
+  for at, place in lesson.places {
+    if not @is_newcomer(place) { continue }
     label = labels.value_at(at)
     @table.count(change, label, lesson.shares)
     @right[label] += change.sign * lesson.shares[label]
-    if earlier_items == 0 { @judges += change.sign }
+    if place == 0 { @judges += change.sign }
   }
 }
 
 // Adds an item that's closing with a known answer to both counts of those. It's already in the
 // table.
 pub fn Crowd.count_answer(edit self, labels: Labels, lesson: Lesson, truth: Class, is_test: Bool) {
-  for at, earlier_items in lesson.earlier_items {
-    if not @is_newcomer(earlier_items) { continue }
+  for at, place in lesson.places {
+    if not @is_newcomer(place) { continue }
     @known_labels += 1
     if labels.value_at(at) == truth { @known_right += 1 }
   }
@@ -83,7 +83,7 @@ pub fn Crowd.count_answer(edit self, labels: Labels, lesson: Lesson, truth: Clas
 
 pub fn Crowd.class_count(self) -> Size { @right.size }
 
-fn Crowd.is_newcomer(self, items: Int) -> Bool { F64(items) < @newcomer_limit }
+fn Crowd.is_newcomer(self, place: Int) -> Bool { F64(place) < @newcomer_limit }
 
 // The crowd's counts without the item that's being weighed, which mustn't vouch for itself.
 pub type Others { pub readonly crowd: read Crowd, own: Own }
@@ -95,11 +95,11 @@ data Own { judges: Int = 0, shares: [Int] = [], labels: Int = 0, by_label: List<
 pub fn Crowd.without(self, labels: Labels, leaving_out: Lesson?) -> Others {
   lesson = leaving_out else return Others { crowd: self, own: Own {} }
   var by_label = List.filled(@right.size, 0)
-  for at, earlier_items in lesson.earlier_items {
-    if @is_newcomer(earlier_items) { by_label[labels.value_at(at)] += 1 }
+  for at, place in lesson.places {
+    if @is_newcomer(place) { by_label[labels.value_at(at)] += 1 }
   }
 
-  judges = lesson.earlier_items.count(items => items == 0)
+  judges = lesson.places.count(place => place == 0)
   own = Own { judges, shares: lesson.shares, labels: by_label.sum(), by_label }
   Others { crowd: self, own }
 }
@@ -158,15 +158,15 @@ pub spec fn Crowd.value(self, cell: CrowdCell) -> Int {
 
 // What an item adds to this count, through those of its judges who had fewer than `limit` items.
 pub spec fn CrowdCell.gain(self, labels: Labels, lesson: Lesson, limit: F64) -> Int {
-  range_list(0, lesson.earlier_items.size).sum(at => @gain_from(at, labels, lesson, limit))
+  range_list(0, lesson.places.size).sum(at => @gain_from(at, labels, lesson, limit))
 }
 
 spec fn CrowdCell.gain_from(self, at: Int, labels: Labels, lesson: Lesson, limit: F64) -> Int {
-  earlier_items = lesson.earlier_items.get(at) else return 0
-  if at >= labels.size or not (F64(earlier_items) < limit) { return 0 }
+  place = lesson.places.get(at) else return 0
+  if at >= labels.size or not (F64(place) < limit) { return 0 }
   label = labels.value_at(at)
   match self {
-    :judges => if earlier_items == 0 { 1 } else { 0 }
+    :judges => if place == 0 { 1 } else { 0 }
     :in_table(cell) => cell.gain(label, lesson.shares)
     :right(class) => if class == label { share_of(lesson.shares, class) } else { 0 }
   }

@@ -19,9 +19,11 @@ import ./weighing { Weighing }
 // Each judge's latest label for one item, in the order that the judges first spoke.
 pub type Labels = Map<Text, Class>
 
-// How an item is counted: its share of each class, and how many items each of its judges had
-// before it first credited them.
-pub data Lesson { shares: List<Int>, earlier_items: List<Int> }
+// How an item is counted: its share of each class, and its place in the record of each of its
+// judges. That's how many items they had before it first credited them.
+pub data Lesson { shares: List<Int>, places: List<Int> }
+
+pub Lesson is Bytes { places as "earlier_items" }
 
 pub type Experience {
   crowd: Crowd,
@@ -58,20 +60,20 @@ pub fn Experience.new(class_count: Size, options: Options) -> Experience {
 }
 
 // Returns the chance that an item with these labels, which arrived in this run, is of each class.
-// `numbers` has its number in the record of each judge that it has ever credited. If it's counted
+// `places` has its place in the record of each judge that it has ever credited. If it's counted
 // now, pass its lesson, and it's weighed as if it weren't.
 pub fn Experience.weigh(
   self,
   labels: Labels,
   run: Class? = none,
-  numbers: [Int] = [],
+  places: [Int] = [],
   leaving_out: Lesson? = none,
 ) -> List<F64> {
   own_shares: [Int]? = if leaving_out is some(lesson) { lesson.shares[..] } else { none }
   prior = Prior.new(@crowd.without(labels, leaving_out))
   var weighing = Weighing.new(@class_weights(run, leaving_out), prior, own_shares, @starting_items)
   for at in 0..labels.size {
-    weighing.add(@record_of(labels.key_at(at)), labels.value_at(at), numbers.get(at))
+    weighing.add(@record_of(labels.key_at(at)), labels.value_at(at), places.get(at))
   }
 
   weighing.chances(() => @class_weights(run, leaving_out))
@@ -111,8 +113,8 @@ fn Experience.class_weights(self, run: Class?, leaving_out: Lesson?) -> List<F64
 pub fn Experience.run(self) -> Class? { @runs.current(@pairs, @class_counts.size) }
 
 // Keeps an item among the latest, as `Runs.note` does.
-pub fn Experience.note(edit self, known_as: Int?, labels: Labels) -> Int {
-  @runs.note(known_as, labels)
+pub fn Experience.note_arrival(edit self, arrived: Int?, labels: Labels) -> Int {
+  @runs.note(arrived, labels)
 }
 
 // Returns how to count an item with these shares. A judge who was a newcomer in its last lesson
@@ -123,20 +125,18 @@ pub fn Experience.lesson(
   take shares: List<Int>,
   take last: Lesson?,
 ) -> Lesson {
-  spec kept = if (old last) is some(lesson) { lesson.earlier_items } else { List<Int>() }
+  spec kept = if (old last) is some(lesson) { lesson.places } else { List<Int>() }
 
   claim result.shares == old shares
-  claim result.earlier_items.size == max(kept.size, labels.size)
-  claim every at, items in result.earlier_items {
-    items == if at < kept.size { kept[at] } else { @items_of(labels.key_at(at)) }
+  claim result.places.size == max(kept.size, labels.size)
+  claim every at, place in result.places {
+    place == if at < kept.size { kept[at] } else { @items_of(labels.key_at(at)) }
   }
 
-  var earlier_items = if last is some(lesson) { lesson.earlier_items } else { List<Int>() }
-  for at in earlier_items.size..labels.size {
-    earlier_items.push(@record_of(labels.key_at(at)).whole.items)
-  }
+  var places = if last is some(lesson) { lesson.places } else { List<Int>() }
+  for at in places.size..labels.size { places.push(@record_of(labels.key_at(at)).whole.items) }
 
-  Lesson { shares, earlier_items }
+  Lesson { shares, places }
 }
 
 // Counts an item everywhere that it belongs, or withdraws one that was counted that way.
@@ -213,9 +213,9 @@ fn Experience.credit(edit self, change: Change, labels: Labels, lesson: Lesson) 
     invariant credits_old_work(old self, self, change, labels, lesson, at)
 
     edit record = @records.get_or_insert_by(labels.key_at(at), () => @blank)
-    (number, label) = (lesson.earlier_items[at], labels.value_at(at))
-    record.count(change, number, label, lesson.shares)
-    if company is some(found) { record.note_vote(number, label, found) }
+    (place, label) = (lesson.places[at], labels.value_at(at))
+    record.count(change, place, label, lesson.shares)
+    if company is some(found) { record.note_vote(place, label, found) }
   }
 }
 
@@ -225,7 +225,7 @@ fn Experience.company(self, labels: Labels, lesson: Lesson) -> Company {
   for at in 0..labels.size {
     label: Class = labels.value_at(at)
     latest = @record_of(labels.key_at(at)).latest
-    if latest.names_several(label, lesson.earlier_items[at]) { varied.push(label) }
+    if latest.names_several(label, lesson.places[at]) { varied.push(label) }
   }
 
   Company.new(varied, labels.size, @class_counts.size)
@@ -245,7 +245,7 @@ fn Experience.count_class(edit self, change: Change, shares: [Int]) {
 
 // Names one count. Between them, they're all that an Experience has learned, apart from its runs,
 // its judges' latest votes and what known answers have shown. `old_work` is over a judge's items
-// before some number.
+// before some place.
 pub spec type Tally =
   | judge(Text, Cell)
   | old_work(Text, Int, Cell)
@@ -293,8 +293,8 @@ spec fn judge_gain(judge: Text, cell: Cell, labels: Labels, shares: [Int]) -> In
 
 spec fn old_work_gain(judge: Text, end: Int, cell: Cell, labels: Labels, lesson: Lesson) -> Int {
   at = labels.position(judge) else return 0
-  number = lesson.earlier_items.get(at) else return 0
-  if number < end { judge_gain(judge, cell, labels, lesson.shares) } else { 0 }
+  place = lesson.places.get(at) else return 0
+  if place < end { judge_gain(judge, cell, labels, lesson.shares) } else { 0 }
 }
 
 // The item has been counted in the old work of its first `count` judges, if it belongs there.

@@ -18,23 +18,23 @@ pub type Item {
   // How the item is counted in the tables, if it is.
   lesson: Lesson?,
 
-  // Its place among the items that have had two judges, and the run that it arrived in, if any.
-  number: Int? = none,
+  // How many items got a second judge before it did, and the run that it arrived in, if any.
+  arrival: Int? = none,
   run: Class? = none,
 }
   claim (@lesson is not none) == (@labels.size >= 2 and @answer is none)
-  claim if @lesson is some(lesson) { lesson.earlier_items.size == @labels.size }
+  claim if @lesson is some(lesson) { lesson.places.size == @labels.size }
 
   // A test item is picked by hand, so the items around it say nothing about its class.
   claim if @answer is not none { @run is none }
 
-pub Item is Bytes
+pub Item is Bytes { arrival as "number" }
 
 pub fn Item.new(answer: Class?) -> Item { Item { labels: Map(), answer, lesson: none } }
 
 // Returns the chance that the item is of each class. It doesn't get to vouch for its own judges.
 pub fn Item.chances(self, experience: Experience) -> List<F64> {
-  experience.weigh(@labels, @run, numbers_in(@lesson), leaving_out: @lesson)
+  experience.weigh(@labels, @run, places_in(@lesson), leaving_out: @lesson)
 }
 
 // Returns how sure the panel can be that the item is of each class.
@@ -59,10 +59,10 @@ pub fn Item.label(edit self, judge: Str, class: Class, edit experience: Experien
   @labels[judge] = class
   if @answer is not none { return none }
 
-  chances = experience.weigh(@labels, @run, numbers_in(@lesson))
+  chances = experience.weigh(@labels, @run, places_in(@lesson))
   confidences = experience.confidences(chances, @run)
   @lesson = teach(edit experience, @labels, chances, @lesson.take())
-  if @labels.size >= 2 { @number = experience.note(@number, @labels) }
+  if @labels.size >= 2 { @arrival = experience.note_arrival(@arrival, @labels) }
   confidences
 }
 
@@ -116,9 +116,9 @@ pub fn Item.close(
   confidences
 }
 
-// Returns an item's number in the record of each judge that it has credited.
-fn numbers_in(lesson: Lesson?) -> [Int] {
-  if lesson is some(known) { known.earlier_items } else { [] }
+// Returns an item's place in the record of each judge that it has credited.
+fn places_in(lesson: Lesson?) -> [Int] {
+  if lesson is some(known) { known.places } else { [] }
 }
 
 // Counts an item whose answer isn't known, and returns how it was counted.
@@ -161,7 +161,7 @@ pub spec fn Entry.gain(self, tally: Tally, newcomer_limit: F64) -> Int {
 // then has one chance to count toward the crowd.
 pub spec fn Entry.is_fair(self) -> Bool {
   (@lesson is not none) == (@is_known or (@labels.size >= 2 and not @is_test))
-    and if @lesson is some(lesson) { lesson.earlier_items.size == @labels.size }
+    and if @lesson is some(lesson) { lesson.places.size == @labels.size }
 }
 
 // If it's counted, it's shared among the classes by these chances.
@@ -218,7 +218,7 @@ pub fn with_label(labels: Labels, judge: Str, class: Class) -> Labels {
 // taught.
 pub fn Item.chances_with(self, labels: Labels, experience: Experience) -> List<F64> {
   others = @left_out_of(experience)
-  others.weigh(labels, @next_run(others), numbers_in(@lesson))
+  others.weigh(labels, @next_run(others), places_in(@lesson))
 }
 
 pub fn Item.confidences_with(self, labels: Labels, experience: Experience) -> List<F64> {

@@ -1,10 +1,10 @@
 // One judge's whole record, the recent part of it that shows whether they've changed, and their
 // latest votes, which show whether they're stuck. stuck.stet has the rules for those.
 //
-// A judge's items are numbered as they're first credited, and fall into stretches of one length.
+// A judge's items take their places as they're first credited, and form stretches of one length.
 // Their recent work is the last full stretch and whatever has come since. Old work fades a stretch
 // at a time, and isn't scaled down, so that every count stays a plain sum. However long an item
-// stays open, its number then says just which tables it has to be taken back out of.
+// stays open, its place then says just which tables it has to be taken back out of.
 //
 // Recent work replaces the whole record only as far as it differs. Where it doesn't, the whole
 // record says the same thing more exactly. And the items' classes are only inferred, so steady
@@ -40,14 +40,14 @@ pub fn Age.next(self, has_faded: Bool) -> Age {
   if has_faded { :faded } else if self is :fresh { :fresh } else { :late }
 }
 
-// The counts of a judge's items up to this number, but not including it.
+// The counts of a judge's items up to this place, but not including it.
 type Prefix { end: Int, table: Table }
 pub Prefix is Bytes
 
 pub type Record {
   pub readonly whole: Table,
 
-  // The number of the item that will begin the next stretch.
+  // The place of the item that will begin the next stretch.
   next: Int,
 
   // The work before the latest stretch, and before the one ahead of that. Recent work is the whole
@@ -88,41 +88,41 @@ pub fn Record.has_empty_tables(self) -> Bool {
     and @fading is none
 }
 
-// Counts the item with this number, or withdraws it, as `Table.count` does.
-pub fn Record.count(edit self, change: Change, number: Int, label: Class, shares: [Int]) {
-  require number <= @next
+// Counts the item at this place, or withdraws it, as `Table.count` does.
+pub fn Record.count(edit self, change: Change, place: Int, label: Class, shares: [Int]) {
+  require place <= @next
 
   claim every end: Int, cell: Cell {
     if @keeps(end) {
       (old self).keeps(end)
         and @value_before(end, cell)
           == (old self).value_before(end, cell)
-            + if number < end { change.sign * cell.gain(label, shares) } else { 0 }
+            + if place < end { change.sign * cell.gain(label, shares) } else { 0 }
     }
   }
 
-  if number == @next {
+  if place == @next {
     @faded = replace(edit @fading, Prefix { end: @next, table: @whole })
     @next += stretch_per_class * @whole.seen.size
   }
 
   @whole.count(change, label, shares)
-  if edit @fading is some(prefix) { prefix.count(change, number, label, shares) }
-  if edit @faded is some(prefix) { prefix.count(change, number, label, shares) }
+  if edit @fading is some(prefix) { prefix.count(change, place, label, shares) }
+  if edit @faded is some(prefix) { prefix.count(change, place, label, shares) }
 }
 
 // Keeps the label on an item that has been counted, if it's among the latest.
-pub fn Record.note_vote(edit self, number: Int, label: Class, company: Company) {
-  @latest.note(number, label, company, @whole)
+pub fn Record.note_vote(edit self, place: Int, label: Class, company: Company) {
+  @latest.note(place, label, company, @whole)
 }
 
-// Says whether this label is just the judge being stuck. An item with no number yet is their next.
-pub fn Record.is_stuck_on(self, label: Class, number: Int?) -> Bool {
-  @latest.is_stuck_on(label, number else @whole.items)
+// Says whether this label is just the judge being stuck. An item with no place yet is their next.
+pub fn Record.is_stuck_on(self, label: Class, place: Int?) -> Bool {
+  @latest.is_stuck_on(label, place else @whole.items)
 }
 
-fn Prefix.count(edit self, change: Change, number: Int, label: Class, shares: [Int]) {
-  if number < @end { @table.count(change, label, shares) }
+fn Prefix.count(edit self, change: Change, place: Int, label: Class, shares: [Int]) {
+  if place < @end { @table.count(change, label, shares) }
 }
 
 // Returns the work that's no longer recent, if there is any. It goes by the judge's items apart
@@ -147,8 +147,8 @@ pub fn Record.recent_accuracy(self) -> F64? {
 }
 
 // Says whether the item that's being weighed is too old to be among the judge's recent ones.
-pub fn Record.has_faded(self, number: Int?, is_counted: Bool) -> Bool {
-  number is some(known) and @old_work(is_counted) is some(past) and known < past.end
+pub fn Record.has_faded(self, place: Int?, is_counted: Bool) -> Bool {
+  place is some(known) and @old_work(is_counted) is some(past) and known < past.end
 }
 
 // `chances` comes in as `Table.chances_of` gives it for the whole record. This moves it toward what
@@ -221,7 +221,7 @@ fn Gap.add(edit self, found: F64, expected: F64, by_chance: F64 = 0.0) {
 
 // The claims are written in these terms, which the running code doesn't use.
 
-// The record can tell what its items before this number add up to.
+// The record can tell what its items before this place add up to.
 pub spec fn Record.keeps(self, end: Int) -> Bool {
   end >= @next or @fading?.end == end or @faded?.end == end
 }

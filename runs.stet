@@ -24,27 +24,27 @@ const least_weight = 0.1
 // Any other class has to be confident even if the run's class is this common.
 const most_weight = 4.0
 
-// Items are numbered as they get their second judge. `latest` has the first two labels of each of
-// the latest, at its number modulo the window.
+// An item's arrival is how many items got a second judge before it did. `latest` has the first two
+// labels of each of the latest, at its arrival modulo the window.
 pub type Runs { items: Int, latest: List<[Class; 2]> }
 
 pub Runs is Bytes
 
 pub fn Runs.new() -> Runs { Runs { items: 0, latest: [] } }
 
-// Takes an item's first two labels, in place of any that it had under this number, and returns its
-// number.
-pub fn Runs.note(edit self, known_as: Int?, labels: Labels) -> Int {
-  number = known_as else @items
-  @items = max(@items, number + 1)
+// Takes an item's first two labels, and returns its arrival. If it has arrived before, pass that,
+// and these replace the labels that it had.
+pub fn Runs.note(edit self, arrived: Int?, labels: Labels) -> Int {
+  arrival = arrived else @items
+  @items = max(@items, arrival + 1)
   pair: [Class; 2] = [labels.value_at(0), labels.value_at(1)]
-  if number == @latest.size and number < window {
+  if arrival == @latest.size and arrival < window {
     @latest.push(pair)
-  } else if number >= @items - window {
-    @latest[number % window] = pair
+  } else if arrival >= @items - window {
+    @latest[arrival % window] = pair
   }
 
-  number
+  arrival
 }
 
 // Returns the class that the latest items were given furthest beyond its usual share, if that's

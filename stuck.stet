@@ -61,8 +61,8 @@ fn dissent_from(class: Class, labels: [Class]) -> Int {
 data Vote { label: Class, dissent: Int = 0, majority: Int = 0 }
 
 pub type Latest {
-  // The votes on a judge's latest items, out of those numbered from `start` up to `end`. The first
-  // is at 0, and they go round.
+  // The votes on a judge's latest items, out of those at the places from `start` up to `end`. The
+  // first is in slot 0, and they go round.
   votes: List<Vote> = [],
   start: Int = 0,
   end: Int = 0,
@@ -77,27 +77,27 @@ pub Latest is Bytes
 
 pub fn Latest.new() -> Latest { Latest {} }
 
-// Takes the label on the item with this number, in place of any earlier one. It's already counted
+// Takes the label on the item at this place, instead of any earlier one. It's already counted
 // in `whole`, which is the judge's table.
-pub fn Latest.note(edit self, number: Int, label: Class, company: Company, whole: Table) {
+pub fn Latest.note(edit self, place: Int, label: Class, company: Company, whole: Table) {
   // A judge from a save in format 1 has earlier items, but no votes for them.
   if @votes.is_empty() {
     (@start, @end) = (whole.items - 1, whole.items - 1)
     @by_label = List.filled(whole.seen.size, 0)
   }
 
-  if number < @end - @votes.size { return }
+  if place < @end - @votes.size { return }
 
-  vote = if @keeps_naming(label, number) {
+  vote = if @keeps_naming(label, place) {
     Vote { label, dissent: company.dissents[label], majority: company.majority }
   } else {
     Vote { label }
   }
 
   @count(:add, vote)
-  @end = max(@end, number + 1)
-  if @place_of(number) is some(at) {
-    @count(:withdraw, replace(edit @votes[at], vote))
+  @end = max(@end, place + 1)
+  if @slot_of(place) is some(slot) {
+    @count(:withdraw, replace(edit @votes[slot], vote))
   } else {
     @votes.push(vote)
   }
@@ -109,36 +109,36 @@ fn Latest.count(edit self, change: Change, vote: Vote) {
   @majority += change.sign * vote.majority
 }
 
-// Returns the place of the item's own vote, or of the one that it's about to push out. An item is
+// Returns the slot of the item's own vote, or of the one that it's about to push out. An item is
 // weighed without that, so it makes no difference whether it has been noted.
-fn Latest.place_of(self, number: Int) -> Size? {
-  at = (number - @start) % window
-  if number >= @end - @votes.size and at < @votes.size { at } else { none }
+fn Latest.slot_of(self, place: Int) -> Size? {
+  slot = (place - @start) % window
+  if place >= @end - @votes.size and slot < @votes.size { slot } else { none }
 }
 
-// Says whether the judge's labels, apart from the item with this number, are all this one but for
+// Says whether the judge's labels, apart from the item at this place, are all this one but for
 // at most so many in `items_per_exception`.
-fn Latest.keeps_naming(self, label: Class, number: Int, exceptions: Int = 1) -> Bool {
+fn Latest.keeps_naming(self, label: Class, place: Int, exceptions: Int = 1) -> Bool {
   var items = @votes.size, named = @by_label.get(label) else 0
-  if @place_of(number) is some(at) {
+  if @slot_of(place) is some(slot) {
     items -= 1
-    if @votes[at].label == label { named -= 1 }
+    if @votes[slot].label == label { named -= 1 }
   }
 
   items >= fewest_items and (items - named) * items_per_exception <= items * exceptions
 }
 
-// Says whether the judge who gave this label, on the item with this number, often gives others.
-pub fn Latest.names_several(self, label: Class, number: Int) -> Bool {
-  not @keeps_naming(label, number, exceptions: 2)
+// Says whether the judge who gave this label, on the item at this place, often gives others.
+pub fn Latest.names_several(self, label: Class, place: Int) -> Bool {
+  not @keeps_naming(label, place, exceptions: 2)
 }
 
-// Says whether this label, on the item with this number, is just the judge being stuck.
-pub fn Latest.is_stuck_on(self, label: Class, number: Int) -> Bool {
-  own = if @place_of(number) is some(at) { @votes[at] } else { Vote { label } }
+// Says whether this label, on the item at this place, is just the judge being stuck.
+pub fn Latest.is_stuck_on(self, label: Class, place: Int) -> Bool {
+  own = if @slot_of(place) is some(slot) { @votes[slot] } else { Vote { label } }
   @dissent - own.dissent >= margin
     and @majority - own.majority >= margin
-    and @keeps_naming(label, number)
+    and @keeps_naming(label, place)
 }
 
 // Returns how much less common each class is than `weights` says, if judges are stuck on these.

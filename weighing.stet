@@ -45,10 +45,10 @@ pub inline fn Weighing.new(
   }
 }
 
-// Takes the item's next label. `number` is the item's in this record, if it has one yet.
-pub inline fn Weighing.add(edit self, record: Record, label: Class, number: Int?) {
-  @age = @age.next(record.has_faded(number, is_counted: @own is not none))
-  if record.is_stuck_on(label, number) {
+// Takes the item's next label. `place` is where the item is in this record, if it is yet.
+pub inline fn Weighing.add(edit self, record: Record, label: Class, place: Int?) {
+  @age = @age.next(record.has_faded(place, is_counted: @own is not none))
+  if record.is_stuck_on(label, place) {
     @stuck_on.push_unique(label)
   } else {
     @believe(record, label)

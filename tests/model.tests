@@ -28,13 +28,13 @@ data Vote { judge: Judge, label: Class }
 // What the others made of a judge who kept naming one class, as of the item's latest count.
 data Company { dissent: Int, majority: Int }
 
-// `chances` are those that the item had after its latest label. `earlier_items` says how many items
-// each judge had before it first credited them. `arrival` is its place in the model's `arrivals`.
+// `chances` are those that the item had after its latest label. `places` says how many items each
+// judge had before it first credited them. `arrival` is its position in the model's `arrivals`.
 data Open {
   photo: Photo,
   test_answer: Class?,
   votes: List<Vote> = [],
-  earlier_items: Map<Judge, Int> = Map(),
+  places: Map<Judge, Int> = Map(),
   chances: List<F64> = [],
   company: Map<Judge, Company> = Map(),
   arrival: Size? = none,
@@ -43,7 +43,7 @@ data Open {
 
 data Closed {
   votes: List<Vote>,
-  earlier_items: Map<Judge, Int>,
+  places: Map<Judge, Int>,
   chances: List<F64>,
   company: Map<Judge, Company>,
   is_known: Bool,
@@ -80,7 +80,7 @@ fn Model.history(self, without: Photo? = none) -> History {
     .filter(item => item.test_answer is none and item.photo != without)
     .map(item => Frozen.of(Closed {
       votes: item.votes,
-      earlier_items: item.earlier_items,
+      places: item.places,
       chances: item.chances,
       company: item.company,
       is_known: false,
@@ -97,7 +97,7 @@ fn History.table_of(self, judge: Judge, skipped: Int = 0) -> List<List<F64>> {
   var counts = List.filled(@setup.classes, List.filled(@setup.classes, 0.0))
   for item in @lessons {
     vote = item.votes.first_where(vote => vote.judge == judge) else continue
-    if item.earlier_items[judge] < skipped { continue }
+    if item.places[judge] < skipped { continue }
     for truth, chance in item.chances { counts[truth][vote.label] += chance }
   }
 
@@ -115,18 +115,15 @@ fn History.faded(self, judge: Judge) -> Int {
 }
 
 // Says how many items each judge had before this one first credited them. It isn't in the history.
-fn History.earlier_items(self, item: Open) -> Map<Judge, Int> {
-  Map.of(
-    item.votes,
-    vote => (vote.judge, item.earlier_items.get(vote.judge) else @items_of(vote.judge)),
-  )
+fn History.places(self, item: Open) -> Map<Judge, Int> {
+  Map.of(item.votes, vote => (vote.judge, item.places.get(vote.judge) else @items_of(vote.judge)))
 }
 
 fn Setup.is_newcomer(self, items: Int) -> Bool { items < 2 * @options.starting_weight * @classes }
 
 // How far the crowd is believed. Each judge joins it with their first item.
 fn History.belief(self) -> F64 {
-  judges = F64(@lessons.sum(item => item.earlier_items.count((_, items) => items == 0)))
+  judges = F64(@lessons.sum(item => item.places.count((_, items) => items == 0)))
   judges / (judges + 100.0)
 }
 
@@ -154,12 +151,12 @@ fn History.settled(self, class: Class) -> F64 {
 
 // Returns the share of the crowd's mistakes that's left out, given its accuracy on each class and
 // how many labels each has.
-fn History.lift(self, shown: [F64], labels: [F64]) -> F64 {
+fn History.excused_share(self, shown: [F64], labels: [F64]) -> F64 {
   if @lessons.all(item => not item.is_known or item.votes.is_empty()) { return 0.0 }
   var seen = 0.0, right = 0.0
   for item in @lessons.filter(item => not item.is_known) {
     for vote in item.votes {
-      if not @setup.is_newcomer(item.earlier_items[vote.judge]) { continue }
+      if not @setup.is_newcomer(item.places[vote.judge]) { continue }
       seen += item.chances.sum()
       right += item.chances[vote.label]
     }
@@ -193,7 +190,7 @@ fn History.crowd(self) -> List<List<F64>> {
   var counts = List.filled(@setup.classes, List.filled(@setup.classes, 0.0))
   for item in @lessons {
     for vote in item.votes {
-      if not @setup.is_newcomer(item.earlier_items[vote.judge]) { continue }
+      if not @setup.is_newcomer(item.places[vote.judge]) { continue }
       for truth, chance in item.chances { counts[truth][vote.label] += chance }
     }
   }
@@ -217,10 +214,10 @@ fn History.crowd(self) -> List<List<F64>> {
     min(inferred, (right_in_sample + 16.0 * weight * inferred) / (F64(sample.size) + 16.0 * weight))
   })
 
-  lift = @lift(shown, counts.map(row => row.sum()))
+  excused = @excused_share(shown, counts.map(row => row.sum()))
   all.map(truth => {
     row = counts[truth]
-    learned = 1.0 - (1.0 - shown[truth]) * (1.0 - lift)
+    learned = 1.0 - (1.0 - shown[truth]) * (1.0 - excused)
     accuracy = belief * learned + (1.0 - belief) * start
     mistakes = all.map(label => {
       if label == truth { 0.0 } else { row[label] + 4.0 * weight / (classes - 1.0).powi(2) }
@@ -235,7 +232,7 @@ fn History.crowd(self) -> List<List<F64>> {
 }
 
 fn History.has_faded(self, item: Open, judge: Judge) -> Bool {
-  item.earlier_items.get(judge) is some(earlier) and earlier < @faded(judge)
+  item.places.get(judge) is some(earlier) and earlier < @faded(judge)
 }
 
 // Takes the chances of one of the item's votes by its judge's whole record, and returns them as the
@@ -248,7 +245,7 @@ fn History.as_of_now(self, item: Open, at: Size, by_record: [F64]) -> List<F64> 
   all = numbers_below(@setup.classes)
   whole = @table_of(judge)
   recent = @table_of(judge, skipped: faded)
-  items = @lessons.count(each => each.earlier_items.get(judge) is some(n) and n >= faded)
+  items = @lessons.count(each => each.places.get(judge) is some(n) and n >= faded)
   seen = recent.map(row => row.sum())
   usual = whole.map(row => row.sum() * F64(items) / F64(@items_of(judge)))
   found = recent.map(row => row[label])
@@ -280,7 +277,7 @@ fn History.latest(self, judge: Judge) -> List<(Class, Company?)> {
   oldest = @items_of(judge) + 1 - 64
   @lessons.filter_map(other => {
     vote = try other.votes.first_where(vote => vote.judge == judge)
-    if other.earlier_items[judge] < oldest { return none }
+    if other.places[judge] < oldest { return none }
     (vote.label, other.company.get(judge))
   })
 }
@@ -403,10 +400,10 @@ fn Model.close(edit self, at: Size, answer: Class?, verdict: Verdict) {
   }
 
   is_test = item.test_answer is not none
-  earlier_items = @history().earlier_items(item)
+  places = @history().places(item)
   @closed.push(Frozen.of(Closed {
     votes: item.votes,
-    earlier_items,
+    places,
     chances,
     company: @history().company(item),
     is_known: known is not none,
@@ -442,7 +439,7 @@ fn Model.label(edit self, at: Size, vote: Vote, status: Status) {
   weighed = @weigh(@open[at])
   @open[at].chances = rounded(weighed.chances)
   if @open[at].test_answer is none and @open[at].votes.size > 1 {
-    @open[at].earlier_items = @history(without: @open[at].photo).earlier_items(@open[at])
+    @open[at].places = @history(without: @open[at].photo).places(@open[at])
     @open[at].company = @history(without: @open[at].photo).company(@open[at])
     arrival = @open[at].arrival else @arrivals.size
     if arrival == @arrivals.size { @arrivals.push([]) }
@@ -790,7 +787,7 @@ fn mostly_labels(classes: Size, count: Size, edit rng: random.Rng) -> List<Step>
 
 // Says whether some judge has done too much to count toward the crowd.
 fn Model.has_veteran(self) -> Bool {
-  @closed.any(item => item.earlier_items.any((_, items) => not @setup.is_newcomer(items)))
+  @closed.any(item => item.places.any((_, items) => not @setup.is_newcomer(items)))
 }
 
 // Generated runs are short, and mostly close items before they have many labels.
