@@ -4,7 +4,7 @@
 // that would skew the result, so that even judges who toss coins would seem to agree.
 
 import bytes { Bytes }
-import ./confusion { Change, Class, share_of }
+import ./confusion { Change, Class, count_for }
 import ./experience { Labels }
 
 pub data Agreement {
@@ -77,8 +77,8 @@ pub spec fn Pairs.value(self, cell: PairCell) -> Int {
   match cell {
     :items => @items
     :agreed => @agreed
-    :first(class) => share_of(@first, class)
-    :second(class) => share_of(@second, class)
+    :first(class) => count_for(@first, class)
+    :second(class) => count_for(@second, class)
   }
 }
 

@@ -12,7 +12,7 @@ pub type Class = Size
 const whole_item = 1 << 20
 
 // Shares an item among the classes, given the chance that it's of each.
-pub fn shares_of(chances: [F64]) -> List<Int> {
+pub fn rounded_shares(chances: [F64]) -> List<Int> {
   chances.map(chance => {
     (chance * F64(whole_item)).round().to_int(0, whole_item) else panic("a chance is from 0 to 1")
   })
@@ -90,7 +90,7 @@ pub fn Table.allow_for_mistakes(
   own: [Int]?,
   edit made_up: [F64],
 ) {
-  per_mirrored = made_up_items / (in_items(@seen[label] - share_in(own, label)) + made_up_items)
+  per_mirrored = made_up_items / (in_items(@seen[label] - share_if_any(own, label)) + made_up_items)
   var wrong = copy @seen
   for truth, counts in @seen_by_label {
     if truth == label { continue }
@@ -101,7 +101,7 @@ pub fn Table.allow_for_mistakes(
 
   for truth, edit count in made_up {
     if truth == label { continue }
-    mistakes = in_items(wrong[truth] - share_in(own, truth))
+    mistakes = in_items(wrong[truth] - share_if_any(own, truth))
     count = max(count, mistakes * unseen_share(mistakes, @seen.size))
   }
 }
@@ -114,13 +114,14 @@ pub fn Table.chances_of(self, label: Class, made_up_items: F64, own: [Int]?, edi
   counts = @seen_by_label.get(label)
   for truth, edit chance in chances {
     count = if counts is some(known) { known[truth] } else { 0 }
-    left_out = share_in(own, truth)
+    left_out = share_if_any(own, truth)
     chance =
       (in_items(count - left_out) + chance) / (in_items(@seen[truth] - left_out) + made_up_items)
   }
 }
 
-pub fn share_in(shares: [Int]?, class: Class) -> Int {
+// Returns the class's share, or 0 if there are no shares.
+pub fn share_if_any(shares: [Int]?, class: Class) -> Int {
   if shares is some(known) { known[class] } else { 0 }
 }
 
@@ -163,9 +164,9 @@ pub spec type Cell = items | seen(Class) | labeled(Class, Class)
 pub spec fn Table.value(self, cell: Cell) -> Int {
   match cell {
     :items => @items
-    :seen(truth) => share_of(@seen, truth)
+    :seen(truth) => count_for(@seen, truth)
     :labeled(truth, label) => if @seen_by_label.get(label) is some(counts) {
-      share_of(counts, truth)
+      count_for(counts, truth)
     } else {
       0
     }
@@ -176,12 +177,13 @@ pub spec fn Table.value(self, cell: Cell) -> Int {
 pub spec fn Cell.gain(self, given: Class, shares: [Int]) -> Int {
   match self {
     :items => 1
-    :seen(truth) => share_of(shares, truth)
-    :labeled(truth, label) => if label == given { share_of(shares, truth) } else { 0 }
+    :seen(truth) => count_for(shares, truth)
+    :labeled(truth, label) => if label == given { count_for(shares, truth) } else { 0 }
   }
 }
 
-pub spec fn share_of(shares: [Int], class: Class) -> Int { shares.get(class) else 0 }
+// Reads a list that has a count for each class. It's 0 for a class that's out of range.
+pub spec fn count_for(counts: [Int], class: Class) -> Int { counts.get(class) else 0 }
 
 pub spec fn is_wholly(shares: [Int], truth: Class) -> Bool {
   every class, share in shares {

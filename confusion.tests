@@ -12,7 +12,7 @@ test "a new judge is known by the made-up items alone" {
 
 test "a mistake that keeps happening comes to be expected" {
   var judge = Table.new(3)
-  for _ in 0..10 { judge.count(:add, 1, shares_of([1.0, 0.0, 0.0])) }
+  for _ in 0..10 { judge.count(:add, 1, rounded_shares([1.0, 0.0, 0.0])) }
   expect judge.items == 10
   expect judge.expects(0, [8.0 / 20.0, 0.1, 0.1])
   expect judge.expects(1, [11.0 / 20.0, 0.8, 0.1])
@@ -33,17 +33,17 @@ test "a judge's mistake is expected the other way too, but no more than the made
 
 test "an uncertain item is shared among the classes" {
   var judge = Table.new(3)
-  judge.count(:add, 0, shares_of([0.75, 0.25, 0.0]))
+  judge.count(:add, 0, rounded_shares([0.75, 0.25, 0.0]))
   expect judge.items == 1
   expect judge.expects(0, [8.75 / 10.75, 1.25 / 10.25, 0.1])
 }
 
 test "a withdrawn item leaves no trace" {
   var judge = Table.new(3)
-  judge.count(:add, 0, shares_of([0.7, 0.2, 0.1]))
+  judge.count(:add, 0, rounded_shares([0.7, 0.2, 0.1]))
   before = copy judge
   label = each(0, 1)
-  judge.count(:add, label, shares_of([0.1, 0.3, 0.6]))
-  judge.count(:withdraw, label, shares_of([0.1, 0.3, 0.6]))
+  judge.count(:add, label, rounded_shares([0.1, 0.3, 0.6]))
+  judge.count(:withdraw, label, rounded_shares([0.1, 0.3, 0.6]))
   expect judge == before
 }

@@ -3,7 +3,7 @@
 
 import bytes { Bytes }
 import ./answers { Answers }
-import ./confusion { Cell, Change, Class, Table, share_of }
+import ./confusion { Cell, Change, Class, Table, count_for }
 import ./experience { Labels, Lesson }
 import ./options { Options }
 
@@ -152,7 +152,7 @@ pub spec fn Crowd.value(self, cell: CrowdCell) -> Int {
   match cell {
     :judges => @judges
     :in_table(inner) => @table.value(inner)
-    :right(class) => share_of(@right, class)
+    :right(class) => count_for(@right, class)
   }
 }
 
@@ -168,6 +168,6 @@ spec fn CrowdCell.gain_from(self, at: Int, labels: Labels, lesson: Lesson, limit
   match self {
     :judges => if place == 0 { 1 } else { 0 }
     :in_table(cell) => cell.gain(label, lesson.shares)
-    :right(class) => if class == label { share_of(lesson.shares, class) } else { 0 }
+    :right(class) => if class == label { count_for(lesson.shares, class) } else { 0 }
   }
 }

@@ -7,7 +7,7 @@
 
 import bytes { Bytes }
 import ./agreement { PairCell, Pairs }
-import ./confusion { Cell, Change, Class, in_items, share_of }
+import ./confusion { Cell, Change, Class, in_items, count_for }
 import ./crowd { Crowd, CrowdCell }
 import ./options { Options }
 import ./prior { Prior }
@@ -234,8 +234,8 @@ fn Experience.company(self, labels: Labels, lesson: Lesson) -> Company {
 // Counts an item toward how common each class is.
 fn Experience.count_class(edit self, change: Change, shares: [Int]) {
   claim every class: Class {
-    share_of(@class_counts, class)
-      == share_of(old @class_counts, class) + change.sign * share_of(shares, class)
+    count_for(@class_counts, class)
+      == count_for(old @class_counts, class) + change.sign * count_for(shares, class)
   }
 
   for class, share in shares { @class_counts[class] += change.sign * share }
@@ -271,7 +271,7 @@ pub spec fn Experience.value(self, tally: Tally) -> Int {
       0
     }
     :crowd(cell) => @crowd.value(cell)
-    :class(class) => share_of(@class_counts, class)
+    :class(class) => count_for(@class_counts, class)
     :pairs(cell) => @pairs.value(cell)
   }
 }
@@ -282,7 +282,7 @@ pub spec fn Tally.gain(self, labels: Labels, lesson: Lesson, is_test: Bool, limi
     :judge(judge, cell) => judge_gain(judge, cell, labels, lesson.shares)
     :old_work(judge, end, cell) => old_work_gain(judge, end, cell, labels, lesson)
     :crowd(cell) => cell.gain(labels, lesson, limit)
-    :class(class) => if is_test { 0 } else { share_of(lesson.shares, class) }
+    :class(class) => if is_test { 0 } else { count_for(lesson.shares, class) }
     :pairs(cell) => cell.gain(labels)
   }
 }

@@ -1,4 +1,4 @@
-import ./confusion { certain_shares, shares_of }
+import ./confusion { certain_shares, rounded_shares }
 
 fn labels_of(take pairs: List<(Text, Class)>) -> Labels { Map.of_pairs(pairs) }
 
@@ -12,7 +12,7 @@ test "new judges are weighed by Bayes' rule" {
 
 test "a common class is likelier" {
   var experience = Experience.new(2, Options {})
-  for _ in 0..8 { experience.count_class(:add, shares_of([0.0, 1.0])) }
+  for _ in 0..8 { experience.count_class(:add, rounded_shares([0.0, 1.0])) }
   expect experience.weigh(Map())[1].is_near(12.0 / 16.0, 1e-12)
 }
 
@@ -30,7 +30,7 @@ test "an item can be weighed as if it hadn't been counted" {
   var experience = Experience.new(2, Options {})
   labels = labels_of([("ann", 0), ("bob", 0)])
   chances = experience.weigh(labels)
-  lesson = experience.lesson(labels, shares_of(chances), none)
+  lesson = experience.lesson(labels, rounded_shares(chances), none)
   experience.count(:add, labels, lesson, is_test: false)
   expect experience.weigh(labels)[0] > chances[0]
   expect experience.weigh(labels, leaving_out: lesson) == chances

@@ -6,7 +6,7 @@
 // coins would come to be trusted.
 
 import bytes { Bytes }
-import ./confusion { Class, certain_shares, is_wholly, shares_of }
+import ./confusion { Class, certain_shares, is_wholly, rounded_shares }
 import ./experience { Experience, Labels, Lesson, Tally }
 
 pub type Item {
@@ -132,7 +132,7 @@ fn teach(
   // from the confident ones alone would make every judge look better than they are.
   if labels.size < 2 { return none }
 
-  lesson = experience.lesson(labels, shares_of(chances), last)
+  lesson = experience.lesson(labels, rounded_shares(chances), last)
   experience.count(:add, labels, lesson, is_test: false)
   lesson
 }
@@ -166,7 +166,7 @@ pub spec fn Entry.is_fair(self) -> Bool {
 
 // If it's counted, it's shared among the classes by these chances.
 pub spec fn Entry.is_shared_by(self, chances: [F64]) -> Bool {
-  if @lesson is some(lesson) { lesson.shares == shares_of(chances) }
+  if @lesson is some(lesson) { lesson.shares == rounded_shares(chances) }
 }
 
 // A known answer gets all of the item, whatever its labels say.

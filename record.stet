@@ -11,7 +11,7 @@
 // judges who were all known by their recent work alone could drift into a shared mistake.
 
 import bytes { Bytes }
-import ./confusion { Cell, Change, Class, Table, in_items, share_in }
+import ./confusion { Cell, Change, Class, Table, in_items, share_if_any }
 import ./stuck { Company, Latest }
 
 // These were chosen by simulation.
@@ -176,7 +176,7 @@ pub fn Record.follow_change(
   for truth, chance in chances {
     (seen, labeled) = recent.items_of(truth)
     labels.add(labeled, expected: seen * chance, by_chance: labeled * (1.0 - chance))
-    mix.add(seen, expected: recent_share * in_items(@whole.seen[truth] - share_in(own, truth)))
+    mix.add(seen, expected: recent_share * in_items(@whole.seen[truth] - share_if_any(own, truth)))
   }
 
   // A label that's seldom given has too few items to be judged by those alone.
@@ -203,11 +203,13 @@ data Difference { all: [Int]?, past: [Int]? }
 // Returns how many of the other recent items are of this class, and how many of those got the
 // label.
 fn Recent.items_of(self, truth: Class) -> (F64, F64) {
-  left_out = share_in(@own, truth)
+  left_out = share_if_any(@own, truth)
   (in_items(@seen.at(truth) - left_out), in_items(@labeled.at(truth) - left_out))
 }
 
-fn Difference.at(self, class: Class) -> Int { share_in(@all, class) - share_in(@past, class) }
+fn Difference.at(self, class: Class) -> Int {
+  share_if_any(@all, class) - share_if_any(@past, class)
+}
 
 // How far some counts are from what was expected. `apart / total` is their triangular
 // discrimination, which is 0 if they're the same and nears 1 if they have nothing in common.
