@@ -4,8 +4,12 @@
 //     var panel = Panel.new(["fox", "dog", "cat"])
 //     panel.open("photo 1")
 //     match panel.label("photo 1", "ann", "fox") { … }
+//
+// terms.stet defines the terms in the calls' claims, and laws.stet has the claims on several calls.
 
 pub module
+
+part terms, laws
 
 import bytes
 import ./agreement as kappa
@@ -97,7 +101,7 @@ pub type Panel {
 }
   // So `restore` never refuses a real save for its setup.
   claim @classes.size >= 2 and not (@options.starting_accuracy <= 1.0 / F64(@classes.size))
-  claim if @options.max_judges is some(most) { most >= @options.min_judges }
+  claim not has_most_under_fewest(@options)
 
   claim every name, class in @positions { @classes.get(class) == name }
   claim every class, name in @classes { @positions.get(name) == class }
@@ -130,7 +134,7 @@ pub fn Panel.new(classes: [Str], options: Options = Options {}) -> Panel fails B
     == (classes.size < 2
       or has_repeat
       or options.starting_accuracy <= 1.0 / F64(classes.size)
-      or (options.max_judges is some(most) and most < options.min_judges))
+      or has_most_under_fewest(options))
 
   claim if classes.size >= 2
       and not (options.starting_accuracy <= 1.0 / F64(classes.size))
@@ -286,8 +290,7 @@ pub fn Panel.label(edit self, item: Str, judge: Str, label: Str) -> Status fails
   // It closes at `max_judges`, and no sooner unless it's confident.
   claim if succeeds {
     match result {
-      :closed(verdict) =>
-        verdict.outcome is :confident(_) or reaches_limit(verdict.estimate.judges, @options)
+      :closed(verdict) => is_due(verdict, @options)
       :needs_opinion(estimate) => not reaches_limit(estimate.judges, @options)
       :test_item => true
     }
@@ -363,8 +366,10 @@ pub fn Panel.label_all(edit self, labels: [Label]) -> Batch fails Refusal {
       continue
     }
 
+    spec before = self
     if last_corrections.get(item) is some(latest) and done < latest {
       @label_and_keep_open(item, judge, @positions[class])
+      proof keeps_to_the_list(old self, before, self, labels, turn.last, verdicts, none)
       continue
     }
 
@@ -383,8 +388,9 @@ pub fn Panel.label_all(edit self, labels: [Label]) -> Batch fails Refusal {
       }
     }
 
-    status = @label(item, judge, class) catch _ { panic("the item is open and the class is known") }
-    if status is :closed(verdict) {
+    closing = @label_and_close_if_due(item, judge, class)
+    proof keeps_to_the_list(old self, before, self, labels, turn.last, verdicts, closing)
+    if closing is some(verdict) {
       prove is_up_to_date(self, labels, item, @closed[@closed.size - 1].labels)
       verdicts.push(verdict)
     }
@@ -535,6 +541,17 @@ pub fn Panel.confusions(self, judge: Str) -> List<Confusion> {
 // two judges, and for as long as those have only ever named one class.
 pub fn Panel.agreement(self) -> Agreement? { @experience.pairs.agreement() }
 
+// Takes a label that can't be refused, and returns the verdict if its item closes. It claims just
+// what `label_all` needs of `label`, which keeps that proof small.
+fn Panel.label_and_close_if_due(edit self, item: Str, judge: Str, label: Str) -> Verdict? {
+  proved require @is_open(item) and @positions.has(label)
+
+  claim takes_label(old self, self, item, judge, @positions[label], result)
+
+  status = @label(item, judge, label) catch _ { panic("the item is open and the class is known") }
+  if status is :closed(verdict) { verdict } else { none }
+}
+
 // Takes a label as `label` does, but leaves the item open, however confident or full it is.
 fn Panel.label_and_keep_open(edit self, item: Str, judge: Str, class: Class) {
   require @is_open(item)
@@ -601,257 +618,4 @@ fn Panel.is_ready(self, item: Str) -> Bool {
 
 fn Panel.is_confident(self, estimate: Estimate) -> Bool {
   estimate.confidence >= @options.confidence and estimate.judges >= @options.min_judges
-}
-
-// The claims above are written in these terms, which the running code doesn't use.
-
-// What the items that closed before the save had added to this count. It's taken as given to be all
-// that the save's open items don't account for.
-spec fn inherited(origin: Contents?, tally: Tally, limit: F64) -> Int {
-  saved = origin else return 0
-  saved.experience.value(tally) - saved.items.values().sum(item => item.entry().gain(tally, limit))
-}
-
-spec fn Panel.contents(self) -> Contents {
-  setup = Setup { classes: @classes, options: @options }
-  Contents { setup, items: @items, experience: @experience }
-}
-
-spec fn is_save_of(save: [u8], saved: Contents) -> Bool {
-  any encoded: List<u8> {
-    envelope.is_wrapping(save, encoded) and contents.spells(encoded, saved)
-  }
-}
-
-spec fn has_most_under_fewest(options: Options) -> Bool {
-  options.max_judges is some(most) and most < options.min_judges
-}
-
-spec fn keeps_other_items(before: Panel, after: Panel, item: Str) -> Bool {
-  every other: Text {
-    other == item or identical(after.items.get(other), before.items.get(other))
-  }
-}
-
-spec fn has_enough_confidence(estimate: Estimate, options: Options) -> Bool {
-  estimate.confidence >= options.confidence and estimate.judges >= options.min_judges
-}
-
-// The judge labeled it, and either its answer is known or somebody else labeled it too. A test item
-// waits until it closes, when its answer counts as known.
-spec fn may_credit(entry: Entry, judge: Text) -> Bool {
-  entry.labels.has(judge) and (entry.is_known or (entry.labels.size >= 2 and not entry.is_test))
-}
-
-spec fn reaches_limit(judges: Int, options: Options) -> Bool {
-  options.max_judges is some(most) and judges >= most
-}
-
-// The item is a test item, or its labels don't give enough confidence as things stand.
-spec fn has_to_wait(panel: Panel, item: Str) -> Bool {
-  entry = panel.items.get(item) else return false
-  if entry.answer is not none { return true }
-  if panel.estimate_of(entry) returns estimate {
-    not has_enough_confidence(estimate, panel.options)
-  }
-}
-
-// The item is forgotten, and its verdict is marked honestly, whichever call closed it.
-spec fn closes(after: Panel, item: Str, judges: Int, known: Class?, verdict: Verdict) -> Bool {
-  spec is_sure = has_enough_confidence(verdict.estimate, after.options)
-  spec is_marked_honestly = match verdict.outcome {
-    :known(class) => known is some(truth) and after.classes.get(truth) == class
-    :confident(class) => known is none and is_sure and class == verdict.estimate.class
-    :unresolved => known is none and not is_sure
-  }
-
-  not after.items.has(item)
-    and verdict.item == item
-    and verdict.estimate.judges == judges
-    and is_marked_honestly
-}
-
-// The item closes with the labels that it had, and credits its judges only if it may.
-spec fn concludes(before: Panel, after: Panel, item: Str, known: Class?, verdict: Verdict) -> Bool {
-  was = before.items.get(item) else return false
-  spec counts = was.labels.size >= 2 or known is not none
-  closes(after, item, was.labels.size, known, verdict)
-    and identical(verdict.estimate, before.estimate_of(was))
-    and revises(before.experience, after.experience, was, was.labels, counts)
-    and records_closed(before, after, was.labels, known, was.answer is not none)
-    and after.closed.last() is some(entry)
-    and entry.is_settled_by(known, was.chances(before.experience))
-}
-
-// The closed items gain just this one.
-spec fn records_closed(
-  before: Panel,
-  after: Panel,
-  labels: Labels,
-  known: Class?,
-  is_test: Bool,
-) -> Bool {
-  entry = after.closed.last() else return false
-  identical(after.closed, before.closed + [entry])
-    and identical(entry.labels, labels)
-    and entry.is_known == (known is not none)
-    and entry.is_test == is_test
-}
-
-// Each verdict closes a different open item, none of them a test item, and the rest are untouched.
-spec fn closes_just(before: Panel, after: Panel, verdicts: [Verdict]) -> Bool {
-  spec are_honest = every verdict in verdicts {
-    before.items.get(verdict.item) is some(was)
-      and was.answer is none
-      and closes(after, verdict.item, was.labels.size, none, verdict)
-  }
-
-  spec are_distinct = every at, verdict in verdicts {
-    every earlier in 0..at { verdicts[earlier].item != verdict.item }
-  }
-
-  spec keeps_the_rest = every item: Text {
-    verdicts.any(verdict => verdict.item == item)
-      or identical(after.items.get(item), before.items.get(item))
-  }
-
-  spec are_recorded = after.closed.size == before.closed.size + verdicts.size
-    and (every at, entry in before.closed { identical(after.closed[at], entry) })
-    and every at, verdict in verdicts {
-      spec entry = after.closed[before.closed.size + at]
-      before.items.get(verdict.item) is some(was)
-        and identical(entry.labels, was.labels)
-        and not entry.is_known
-        and not entry.is_test
-    }
-
-  are_honest and are_distinct and keeps_the_rest and are_recorded
-}
-
-// No item has been opened, and each that has closed has one verdict, which is marked honestly. None
-// of those is a test item.
-spec fn accounts_for(before: Panel, after: Panel, verdicts: [Verdict]) -> Bool {
-  spec are_honest = every verdict in verdicts {
-    before.items.get(verdict.item) is some(was)
-      and was.answer is none
-      and closes(after, verdict.item, verdict.estimate.judges, none, verdict)
-      and (verdict.outcome is :confident(_)
-        or reaches_limit(verdict.estimate.judges, after.options))
-  }
-
-  spec are_distinct = every at, verdict in verdicts {
-    every earlier in 0..at { verdicts[earlier].item != verdict.item }
-  }
-
-  spec none_is_lost = every item, _ in before.items {
-    after.items.has(item) or verdicts.any(verdict => verdict.item == item)
-  }
-
-  spec none_is_new = every item, now in after.items {
-    before.items.get(item) is some(was) and was.answer == now.answer
-  }
-
-  are_honest and are_distinct and none_is_lost and none_is_new
-}
-
-// If its item is open, this is the judge's label for it.
-spec fn has_taken(panel: Panel, label: Label) -> Bool {
-  if panel.items.get(label.item) is some(now) {
-    now.labels.get(label.judge) is some(class) and panel.positions.get(label.class) == class
-  }
-}
-
-// Each label that an item has, or closed with, is one that it had before or its judge's last in the
-// list. A verdict's count of judges is the number of those.
-spec fn takes_only_last(before: Panel, after: Panel, labels: [Label], verdicts: [Verdict]) -> Bool {
-  (every item, now in after.items { comes_from(before, labels, item, now.labels) })
-    and after.closed.size == before.closed.size + verdicts.size
-    and every at, verdict in verdicts {
-      spec held = after.closed[before.closed.size + at].labels
-      comes_from(before, labels, verdict.item, held) and verdict.estimate.judges == held.size
-    }
-}
-
-spec fn comes_from(before: Panel, labels: [Label], item: Str, held: Labels) -> Bool {
-  every judge, class in held {
-    (before.items.get(item) is some(was) and was.labels.get(judge) == class)
-      or any at, label in labels {
-        mixing.is_last(labels, at)
-          and label.item == item
-          and label.judge == judge
-          and before.positions.get(label.class) == class
-      }
-  }
-}
-
-// Each of these labels is its judge's last word on the item, if the list has one.
-spec fn is_up_to_date(panel: Panel, labels: [Label], item: Str, held: Labels) -> Bool {
-  every at, label in labels {
-    if mixing.is_last(labels, at) and label.item == item and held.get(label.judge) is some(class) {
-      panel.positions.get(label.class) == class
-    }
-  }
-}
-
-// Nobody gains or loses an item of credit, and a judge's table only changes if they shared an item
-// that has closed with another judge.
-spec fn keeps_credit(before: Panel, after: Panel) -> Bool {
-  every judge: Text {
-    spec is_involved = any item, was in before.items {
-      not after.items.has(item) and was.labels.has(judge) and was.labels.size >= 2
-    }
-
-    after.experience.items_of(judge) == before.experience.items_of(judge)
-      and (is_involved
-        or identical(after.experience.records.get(judge), before.experience.records.get(judge)))
-  }
-}
-
-// Nothing but a judge's own table goes into what's reported about them.
-pub proof fn reports_ignore_others(one: Panel, other: Panel, judge: Str) {
-  require one.classes == other.classes
-  require identical(one.experience.records.get(judge), other.experience.records.get(judge))
-
-  claim identical(one.reliability(judge), other.reliability(judge))
-  claim identical(one.confusions(judge), other.confusions(judge))
-}
-
-// A save gives back all that the panel held, with the new options. A copy has every number the same
-// to the bit, and every Map in the same order.
-pub proof fn restoring_undoes_saving(panel: Panel, new_options: NewOptions) {
-  spec options = new_options.applied_to(panel.options)
-
-  claim if has_most_under_fewest(options) {
-    Panel.restore(panel.save(), new_options) fails BadSetup.max_below_min
-  } else {
-    spec restored = Panel.restore(panel.save(), new_options)
-    restored.classes == panel.classes
-      and identical(restored.options, options)
-      and bytes.is_copy(restored.items, panel.items)
-      and bytes.is_copy(restored.experience, panel.experience)
-  }
-}
-
-// This goes by the size in the envelope, so it doesn't rest on the checksum's luck.
-pub proof fn a_save_of_another_size_is_refused(panel: Panel, other: [u8], new_options: NewOptions) {
-  spec save = panel.save()
-
-  claim if other.size != save.size and (save.starts_with(other) or other.starts_with(save)) {
-    Panel.restore(other, new_options) fails BadSave.damaged
-  }
-}
-
-// This is the Panel's claim about every count, for a judge's count of items.
-proof fn counts_credits(panel: Panel, judge: Str) {
-  claim panel.experience.items_of(judge)
-    == inherited(panel.origin, :judge(judge, :items), panel.experience.newcomer_limit())
-      + panel.closed.count(entry => may_credit(entry, judge))
-      + panel.items.values().count(item => may_credit(item.entry(), judge))
-
-  spec tally = Tally.judge(judge, :items)
-  spec limit = panel.experience.newcomer_limit()
-  prove panel.closed.sum(entry => entry.gain(tally, limit))
-    == panel.closed.count(entry => may_credit(entry, judge))
-  prove panel.items.values().sum(item => item.entry().gain(tally, limit))
-    == panel.items.values().count(item => may_credit(item.entry(), judge))
 }

@@ -7,7 +7,7 @@
 
 import bytes { Bytes }
 import ./agreement { PairCell, Pairs }
-import ./confusion { Cell, Change, Class, in_items, count_for }
+import ./confusion { Cell, Change, Class, count_for, in_items }
 import ./crowd { Crowd, CrowdCell }
 import ./options { Options }
 import ./prior { Prior }
