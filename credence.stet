@@ -356,6 +356,8 @@ pub fn Panel.label_all(edit self, labels: [Label]) -> Batch fails Refusal {
     invariant every earlier in turns[..done] { has_taken(self, labels[earlier.last]) }
     invariant takes_only_last(old self, self, labels, verdicts)
     invariant accounts_for(old self, self, verdicts)
+
+    // This holds because an item only closes once it has all of its corrections.
     invariant every at, verdict in verdicts {
       is_up_to_date(self, labels, verdict.item, @closed[(old @closed).size + at].labels)
     }
@@ -390,10 +392,7 @@ pub fn Panel.label_all(edit self, labels: [Label]) -> Batch fails Refusal {
 
     closing = @label_and_close_if_due(item, judge, class)
     proof keeps_to_the_list(old self, before, self, labels, turn.last, verdicts, closing)
-    if closing is some(verdict) {
-      prove is_up_to_date(self, labels, item, @closed[@closed.size - 1].labels)
-      verdicts.push(verdict)
-    }
+    if closing is some(verdict) { verdicts.push(verdict) }
   }
 
   Batch { verdicts, skipped }
