@@ -70,7 +70,8 @@ pub fn Experience.weigh(
   leaving_out: Lesson? = none,
 ) -> List<F64> {
   own_shares: [Int]? = if leaving_out is some(lesson) { lesson.shares[..] } else { none }
-  prior = Prior.new(@crowd.without(labels, leaving_out))
+  others = @crowd.without(labels, leaving_out)
+  prior = Prior.new(others)
   var weighing = Weighing.new(@class_weights(run, leaving_out), prior, own_shares, @starting_items)
   for at in 0..labels.size {
     weighing.add(@record_of(labels.key_at(at)), labels.value_at(at), places.get(at))

@@ -43,7 +43,7 @@ const most_borne_out = 0.65
 pub type Prior {
   // How many made-up items there are of each class.
   pub readonly items: F64,
-  others: Others,
+  others: read Others,
   rows: List<Row>,
 
   // The crowd is taken to have made each mistake this many more times than it has.
@@ -58,7 +58,7 @@ data Row { right: F64, per_mistake: F64, least: F64, settled: F64 }
 // its accuracy, from 0 to 1.
 data Finding { marks: Marks, accuracy: Split, settled: F64 }
 
-pub fn Prior.new(take others: Others) -> Prior {
+pub fn Prior.new(others: Others) -> Prior {
   crowd = others.crowd
   all = others.all_marks()
   var findings = learn_classes(others, all), excused = 0.0
